@@ -1,0 +1,112 @@
+// A pull is a run of short tugs. A tug carries the dough under the hand along with it, and the
+// dough around that less and less, so the sheet thins behind the hand and bunches in front of it.
+import ./places { Point, Spot, microns_per_mm }
+
+pub const reach_mm = 240
+const reach = reach_mm * microns_per_mm
+
+// A tug is short compared with its reach, which is why no dough can overtake other dough.
+pub const longest_tug = 24
+
+// Grips and squeezes are fractions, in which this stands for 1.
+pub const whole = reach
+
+pub data Tug { from: Spot, to: Spot }
+  where (to.x - from.x).abs() <= longest_tug and (to.y - from.y).abs() <= longest_tug
+
+// Where the dough that's at `point` after this tug was before it.
+pub fn Tug.source(self, point: Point) -> Point {
+  held = @grip(point)
+  Point { x: point.x - shift(@to.x - @from.x, held), y: point.y - shift(@to.y - @from.y, held) }
+}
+
+// What this tug multiplies the thickness at `point` by. No dough is made or lost, so it's the area
+// that the dough there used to cover, over the area that it covers now.
+pub fn Tug.squeeze(self, point: Point) -> Int {
+  hand = @to.point()
+  (x, y) = (point.x - hand.x, point.y - hand.y)
+  across = (@to.x - @from.x) * (bell_slope(x) * bell(y) / reach)
+  down = (@to.y - @from.y) * (bell_slope(y) * bell(x) / reach)
+  whole - (across + down) / reach_mm
+}
+
+// How much of the hand's movement the dough that ends up at `point` shares.
+fn Tug.grip(self, point: Point) -> Int {
+  hand = @to.point()
+  times(bell(point.x - hand.x), bell(point.y - hand.y))
+}
+
+fn times(a: Int, b: Int) -> Int { a * b / whole }
+
+// How many microns dough moves when a hand that has this grip on it moves `distance` millimeters.
+fn shift(distance: Int, grip: Int) -> Int { distance * grip / reach_mm }
+
+// A smooth hump made of parabolas, which is `whole` at 0 and nothing from `reach` on.
+fn bell(offset: Int) -> Int {
+  claim 0 <= result <= whole
+
+  away = offset.abs()
+  if away >= reach { return 0 }
+  if away * 2 < reach { whole - parabola(away) } else { parabola(reach - away) }
+}
+
+fn parabola(x: Int) -> Int { 2 * x * x / reach }
+
+fn bell_slope(offset: Int) -> Int {
+  away = offset.abs()
+  if away >= reach { return 0 }
+  steepness = 4 * min(away, reach - away)
+  if offset < 0 { steepness } else { -steepness }
+}
+
+// Stretching never reorders the dough. Take any two points, and the axis on which they're further
+// apart. They were in the same order along it before the tug, and at least half as far apart.
+pub proof fn keeps_order(tug: Tug, a: Point, b: Point) {
+  require is_within_a_kilometer(a) and is_within_a_kilometer(b)
+  claim if b.x - a.x >= (b.y - a.y).abs() { tug.source(b).x - tug.source(a).x >= (b.x - a.x) / 2 }
+  claim if b.y - a.y >= (b.x - a.x).abs() { tug.source(b).y - tug.source(a).y >= (b.y - a.y) / 2 }
+
+  hand = tug.to.point()
+  bell_is_gentle(a.x - hand.x, b.x - hand.x)
+  bell_is_gentle(a.y - hand.y, b.y - hand.y)
+  times_is_gentle(bell(a.x - hand.x), bell(b.x - hand.x), bell(a.y - hand.y))
+  times_is_gentle(bell(a.y - hand.y), bell(b.y - hand.y), bell(b.x - hand.x))
+  shift_is_gentle(tug.to.x - tug.from.x, tug.grip(a), tug.grip(b))
+  shift_is_gentle(tug.to.y - tug.from.y, tug.grip(a), tug.grip(b))
+}
+
+// The dough in the hand never slips out of it.
+pub proof fn follows_the_hand(tug: Tug) { claim tug.source(tug.to.point()) == tug.from.point() }
+
+// Dough that's out of reach is neither moved nor thinned.
+pub proof fn leaves_far_dough_alone(tug: Tug, point: Point) {
+  require (point.x - tug.to.point().x).abs() >= reach or (point.y - tug.to.point().y).abs() >= reach
+  claim tug.source(point) == point and tug.squeeze(point) == whole
+}
+
+proof fn bell_is_gentle(a: Int, b: Int) {
+  claim (bell(a) - bell(b)).abs() <= 2 * (a - b).abs()
+
+  half = reach / 2
+  parabola_is_gentle(min(a.abs(), half), min(b.abs(), half))
+  parabola_is_gentle((reach - a.abs()).clamp(0, half), (reach - b.abs()).clamp(0, half))
+}
+
+proof fn parabola_is_gentle(a: Int, b: Int) {
+  require 0 <= a <= reach / 2 and 0 <= b <= reach / 2
+  claim (parabola(a) - parabola(b)).abs() <= 2 * (a - b).abs()
+}
+
+proof fn times_is_gentle(a: Int, b: Int, factor: Int) {
+  require 0 <= a <= whole and 0 <= b <= whole and 0 <= factor <= whole
+  claim (times(a, factor) - times(b, factor)).abs() <= (a - b).abs()
+}
+
+proof fn shift_is_gentle(distance: Int, a: Int, b: Int) {
+  require distance.abs() <= longest_tug and 0 <= a <= whole and 0 <= b <= whole
+  claim (shift(distance, a) - shift(distance, b)).abs() <= ((a - b).abs() + 9) / 10
+}
+
+spec fn is_within_a_kilometer(point: Point) -> Bool {
+  max(point.x.abs(), point.y.abs()) <= 1_000_000 * microns_per_mm
+}
