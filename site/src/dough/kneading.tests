@@ -1,0 +1,16 @@
+// Short ways for tests to work a sheet and to touch it, in millimeters.
+import ./places { Spot }
+import ./sheet { Layer, Sheet }
+import ./tug { Tug }
+
+pub fn at(dough: Sheet, x: Int, y: Int) -> List<Layer> { dough.layers_at(Spot { x, y }.point()) }
+
+pub fn pull(edit dough: Sheet, from: (Int, Int), to: (Int, Int)) {
+  (dx, dy) = (to.0 - from.0, to.1 - from.1)
+  steps = max(dx.abs(), dy.abs()) / 20 + 1
+  path =
+    List.filled_by(steps + 1, i => Spot { x: from.0 + dx * i / steps, y: from.1 + dy * i / steps })
+  for i in 0..steps {
+    expect dough.make(:tug(Tug { from: path[i], to: path[i + 1] }))
+  }
+}

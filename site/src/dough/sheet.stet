@@ -1,0 +1,103 @@
+// A sheet is the list of what has been done to it. To find what lies at a place on the table, that
+// place is followed back through every move to the fresh sheet. So there's no mesh to tangle, and
+// each point has a thickness of its own, and tears by itself.
+import ./fresh
+import ./places { Point, in_mm, microns_per_mm }
+import ./tug { Tug }
+
+// Dough that gets thinner than this, a quarter of a millimeter, tears.
+pub const tearing_limit = fresh.nanometers_per_mm / 4
+
+// Bunching has no natural end, so the count stops at a meter.
+pub const thickest = 1000 * fresh.nanometers_per_mm
+
+// Every touch goes back through every move, and this many still fit well within a frame.
+pub const most_moves = 2000
+
+// One layer of dough at a point. `along` says which moment it carries, as microns from the left end
+// of the fresh sheet.
+pub data Layer { along: Int, thickness: Int }
+
+pub type Move = | tug(Tug)
+
+pub type Sheet { pub readonly moves: List<Move> }
+  claim @moves.size <= most_moves
+
+pub fn Sheet.new() -> Sheet { Sheet { moves: [] } }
+
+pub fn Sheet.is_overworked(self) -> Bool { @moves.size == most_moves }
+
+// Returns false if the sheet can't take the move.
+pub fn Sheet.make(edit self, move: Move) -> Bool {
+  claim @moves == if result { old @moves + [move] } else { old @moves }
+
+  if @is_overworked() { return false }
+  @moves.push(move)
+  true
+}
+
+// The layers at a point, from the table upward.
+pub fn Sheet.layers_at(self, point: Point) -> List<Layer> {
+  claim every layer in result { layer.thickness >= tearing_limit }
+
+  layers_after(@moves, point)
+}
+
+fn layers_after(moves: [Move], point: Point) -> List<Layer> {
+  claim every layer in result { tearing_limit <= layer.thickness <= thickest }
+
+  latest = moves.last() else return fresh_layers(point)
+  earlier = moves[..moves.size - 1]
+  match latest {
+    :tug(pull) => survivors(layers_after(earlier, pull.source(point)), pull.squeeze(point))
+  }
+}
+
+fn fresh_layers(point: Point) -> List<Layer> {
+  (x, y) = (in_mm(point.x), in_mm(point.y))
+  if fresh.depth_inside(x, y) < 0.0 { return [] }
+  [Layer { along: point.x + fresh.length * microns_per_mm / 2, thickness: fresh.thickness(x, y) }]
+}
+
+fn survivors(layers: [Layer], squeeze: Int) -> List<Layer> {
+  claim result == still_whole(layers, squeeze)
+
+  var kept = List<Layer>()
+  for layer in layers {
+    thinned = layer.squeezed(squeeze)
+    if thinned.thickness >= tearing_limit { kept.push(thinned) }
+  }
+
+  kept
+}
+
+fn Layer.squeezed(self, squeeze: Int) -> Layer {
+  claim result.along == @along
+
+  Layer { along: @along, thickness: squeezed(@thickness, squeeze) }
+}
+
+pub fn squeezed(thickness: Int, squeeze: Int) -> Int {
+  min(thickness * squeeze / tug.whole, thickest)
+}
+
+spec fn still_whole(layers: [Layer], squeeze: Int) -> [Layer] {
+  layers.map(layer => layer.squeezed(squeeze)).filter(layer => layer.thickness >= tearing_limit)
+}
+
+// A tug brings each layer along with the moment that it had, unless that leaves it thinner than the
+// limit. It brings nothing else.
+pub proof fn tears_only_below_the_limit(before: Sheet, pull: Tug, after: Sheet, point: Point) {
+  require after.moves == before.moves + [Move.tug(pull)]
+  claim after.layers_at(point)
+    == still_whole(before.layers_at(pull.source(point)), pull.squeeze(point))
+
+  prove after.moves[..after.moves.size - 1] == before.moves
+}
+
+// Nobody loses dough by bunching it, or by one tug at dough that's still twice the limit.
+pub proof fn never_tears_by_surprise(thickness: Int, pull: Tug, point: Point) {
+  require tearing_limit <= thickness <= thickest
+  require pull.squeeze(point) >= tug.whole or thickness >= 2 * tearing_limit
+  claim squeezed(thickness, pull.squeeze(point)) >= tearing_limit
+}
