@@ -1,4 +1,5 @@
 // Short ways for tests to work a sheet and to touch it, in millimeters.
+import ./crease { Crease }
 import ./places { Spot }
 import ./sheet { Layer, Sheet }
 import ./tug { Tug }
@@ -13,4 +14,9 @@ pub fn pull(edit dough: Sheet, from: (Int, Int), to: (Int, Int)) {
   for i in 0..steps {
     expect dough.make(:tug(Tug { from: path[i], to: path[i + 1] }))
   }
+}
+
+pub fn fold(edit dough: Sheet, from: (Int, Int), to: (Int, Int)) {
+  line = Crease { from: Spot { x: from.0, y: from.1 }, to: Spot { x: to.0, y: to.1 } }
+  expect dough.make(:fold(line))
 }

@@ -1,6 +1,7 @@
 // A sheet is the list of what has been done to it. To find what lies at a place on the table, that
 // place is followed back through every move to the fresh sheet. So there's no mesh to tangle, and
 // each point has a thickness of its own, and tears by itself.
+import ./crease { Crease }
 import ./fresh
 import ./places { Point, in_mm, microns_per_mm }
 import ./tug { Tug }
@@ -14,24 +15,31 @@ pub const thickest = 1000 * fresh.nanometers_per_mm
 // Every touch goes back through every move, and this many still fit well within a frame.
 pub const most_moves = 2000
 
+// Each fold can double the layers, and so the voices that a finger plays. This allows sixteen.
+pub const most_folds = 4
+
 // One layer of dough at a point. `along` says which moment it carries, as microns from the left end
 // of the fresh sheet.
 pub data Layer { along: Int, thickness: Int }
 
-pub type Move = | tug(Tug)
+pub type Move = tug(Tug) | fold(Crease)
 
 pub type Sheet { pub readonly moves: List<Move> }
-  claim @moves.size <= most_moves
+  claim @moves.size <= most_moves and @moves.count(is_fold) <= most_folds
+
+fn is_fold(move: Move) -> Bool { move is :fold(_) }
 
 pub fn Sheet.new() -> Sheet { Sheet { moves: [] } }
 
 pub fn Sheet.is_overworked(self) -> Bool { @moves.size == most_moves }
 
+pub fn Sheet.folds(self) -> Int { @moves.count(is_fold) }
+
 // Returns false if the sheet can't take the move.
 pub fn Sheet.make(edit self, move: Move) -> Bool {
   claim @moves == if result { old @moves + [move] } else { old @moves }
 
-  if @is_overworked() { return false }
+  if @is_overworked() or (is_fold(move) and @folds() == most_folds) { return false }
   @moves.push(move)
   true
 }
@@ -50,6 +58,9 @@ fn layers_after(moves: [Move], point: Point) -> List<Layer> {
   earlier = moves[..moves.size - 1]
   match latest {
     :tug(pull) => survivors(layers_after(earlier, pull.source(point)), pull.squeeze(point))
+    :fold(line) if line.lifts(point) => []
+    :fold(line) =>
+      layers_after(earlier, point) + layers_after(earlier, line.mirror(point)).reversed()
   }
 }
 
@@ -100,4 +111,18 @@ pub proof fn never_tears_by_surprise(thickness: Int, pull: Tug, point: Point) {
   require tearing_limit <= thickness <= thickest
   require pull.squeeze(point) >= tug.whole or thickness >= 2 * tearing_limit
   claim squeezed(thickness, pull.squeeze(point)) >= tearing_limit
+}
+
+// A fold leaves nothing where it lifted the dough. On the other side, every layer that was there
+// stays, and every layer from across the crease lies upside down on top, as thick as it was.
+pub proof fn folding_loses_nothing(before: Sheet, line: Crease, after: Sheet, point: Point) {
+  require after.moves == before.moves + [Move.fold(line)]
+  claim if line.lifts(point) {
+    after.layers_at(point).is_empty()
+  } else {
+    after.layers_at(point)
+      == before.layers_at(point) + before.layers_at(line.mirror(point)).reversed()
+  }
+
+  prove after.moves[..after.moves.size - 1] == before.moves
 }

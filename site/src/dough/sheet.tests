@@ -1,4 +1,8 @@
-import ./kneading { at, pull }
+import ./kneading { at, fold, pull }
+
+fn moments_at(dough: Sheet, x: Int, y: Int) -> List<Int> {
+  at(dough, x, y).map(layer => layer.along / microns_per_mm)
+}
 
 test "a fresh sheet is one layer, with time running from left to right" {
   dough = Sheet()
@@ -55,4 +59,54 @@ test "an overworked sheet takes no more moves" {
   first = dough.moves[0]
   expect not dough.make(first)
   expect at(dough, 0, 0).size == 1
+}
+
+test "a fold lays one moment on another, and leaves bare table behind" {
+  var dough = Sheet()
+  fold(edit dough, (250, 0), (-50, 0))
+  expect moments_at(dough, -50, 0) == [220, 520]
+  expect moments_at(dough, 90, 0) == [360, 380]
+  expect moments_at(dough, -100, 0) == [170]
+  expect moments_at(dough, 110, 0) == []
+}
+
+test "a corner can be folded on the slant" {
+  var dough = Sheet()
+  fold(edit dough, (200, -120), (100, -20))
+  expect moments_at(dough, 100, -40) == [370, 450]
+  expect moments_at(dough, 200, 120) == [470]
+}
+
+test "a second fold turns the lifted layers upside down" {
+  var dough = Sheet()
+  fold(edit dough, (200, 0), (-200, 0))
+  fold(edit dough, (-220, 0), (-20, 0))
+  expect moments_at(dough, -20, 0) == [250, 290, 490, 50]
+}
+
+test "a folded edge can be pulled out past its crease" {
+  var dough = Sheet()
+  fold(edit dough, (200, 0), (-200, 0))
+  pull(edit dough, (-30, 0), (150, 0))
+  expect moments_at(dough, 150, 0) == [240, 300]
+}
+
+test "a thin layer tears while the thick one that lies on it holds" {
+  var dough = Sheet()
+  pull(edit dough, (200, 0), (500, 0))
+  fold(edit dough, (-200, 0), (280, 0))
+  expect at(dough, 280, 0).size == 2
+  pull(edit dough, (380, 0), (520, 0))
+  expect moments_at(dough, 340, 0) is [60..=80]
+}
+
+test "four folds make sixteen layers, and a fifth is refused" {
+  var dough = Sheet()
+  fold(edit dough, (200, 0), (-200, 0))
+  fold(edit dough, (0, 100), (0, -100))
+  fold(edit dough, (-260, 0), (0, 0))
+  fold(edit dough, (0, -150), (0, 0))
+  expect at(dough, -70, -40).size == 16
+  first = dough.moves[0]
+  expect not dough.make(first)
 }
