@@ -1,0 +1,65 @@
+// The few notes that a sheet is marked with. Times are in milliseconds.
+import ../dough/fresh
+import ../dough/places { microns_per_mm }
+import ./pitch { Pitch }
+
+pub const most_beats = 12
+pub const largest_chord = 4
+pub const shortest_beat = 250
+const longest_beat = 1500
+const last_beat = 800
+
+// Keys that go down this close together are one chord.
+const chord_gap = 60
+
+pub type BeatLength = Int where shortest_beat <= it <= longest_beat
+
+// A note, or several at once. It lasts until the next begins, so no part of a sheet is silent.
+pub data Beat { pitches: List<Pitch>, length: BeatLength = last_beat }
+  where 1 <= pitches.size <= largest_chord
+
+pub data Phrase { beats: List<Beat> } where 1 <= beats.size <= most_beats
+
+// A time in a phrase, as the number of its beat and how far into that it is.
+pub data Cue { beat: Int, offset: Int }
+
+pub fn Phrase.new(first: Pitch) -> Phrase { Phrase { beats: [Beat { pitches: [first] }] } }
+
+// Adds a note that was played `gap` after the one before. Returns false if there's no room for it.
+pub fn Phrase.add(edit self, note: Pitch, gap: Int) -> Bool {
+  last = @beats.size - 1
+  if gap < chord_gap {
+    if @beats[last].pitches.has(note) { return true }
+    if @beats[last].pitches.size == largest_chord { return false }
+    @beats[last].pitches.push(note)
+  } else {
+    if @beats.size == most_beats { return false }
+    @beats[last].length = gap.clamp(shortest_beat, longest_beat)
+    @beats.push(Beat { pitches: [note] })
+  }
+
+  true
+}
+
+pub fn Phrase.start_of(self, beat: Int) -> Int { @beats[..beat].sum(it => it.length) }
+
+pub fn Phrase.duration(self) -> Int { @start_of(@beats.size) }
+
+// The moment that's `along` microns from the left end of a fresh sheet.
+pub fn Phrase.moment_at(self, along: Int) -> Int {
+  (along * @duration() / (fresh.length * microns_per_mm)).clamp(0, @duration() - 1)
+}
+
+pub fn Phrase.cue(self, moment: Int) -> Cue {
+  require 0 <= moment < @duration()
+  claim 0 <= result.beat < @beats.size and 0 <= result.offset < @beats[result.beat].length
+  claim @start_of(result.beat) + result.offset == moment
+
+  var offset = moment
+  for number, beat in @beats {
+    if offset < beat.length { return Cue { beat: number, offset } }
+    offset -= beat.length
+  }
+
+  panic("every moment is in a beat")
+}
