@@ -20,6 +20,22 @@ pub fn Tug.source(self, point: Point) -> Point {
   Point { x: point.x - shift(@to.x - @from.x, held), y: point.y - shift(@to.y - @from.y, held) }
 }
 
+// Where this tug takes the dough that's at `point`. It undoes `source`, by Newton's method.
+pub fn Tug.carry(self, point: Point) -> Point {
+  var held = 0, guess = point
+  for _ in 0..4 {
+    error = @grip(guess) - held
+    if error.abs() <= 1 { break }
+    held += error * whole / @squeeze(guess)
+    guess = Point {
+      x: point.x + shift(@to.x - @from.x, held),
+      y: point.y + shift(@to.y - @from.y, held),
+    }
+  }
+
+  guess
+}
+
 // What this tug multiplies the thickness at `point` by. No dough is made or lost, so it's the area
 // that the dough there used to cover, over the area that it covers now.
 pub fn Tug.squeeze(self, point: Point) -> Int {

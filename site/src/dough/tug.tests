@@ -23,3 +23,10 @@ test "thickness changes by just as much as area does" (dx: Step, dy: Step, x: Ne
   area_before = (right.x - left.x) * (below.y - above.y) - (right.y - left.y) * (below.x - above.x)
   expect (F64(area_before) / 4_000_000.0).is_near(F64(tug.squeeze(point)) / F64(whole), 0.003)
 }
+
+test "carrying a point undoes finding its source" (dx: Step, dy: Step, x: Nearby, y: Nearby) {
+  tug = tug_to_middle(dx, dy)
+  point = Spot { x, y }.point()
+  back = tug.source(tug.carry(point))
+  expect (back.x - point.x).abs() <= 1 and (back.y - point.y).abs() <= 1
+}

@@ -1,0 +1,34 @@
+import ../dough/kneading { fold, pull }
+import ../dough/sheet { Sheet }
+
+fn worked() -> Sheet {
+  var dough = Sheet()
+  pull(edit dough, (200, 0), (480, -60))
+  fold(edit dough, (-220, 100), (100, -30))
+  pull(edit dough, (0, 0), (-300, 150))
+  pull(edit dough, (100, -100), (120, -330))
+  dough
+}
+
+test "each knot is where the sheet has that moment, and is as thick" {
+  dough = worked()
+  var meshes = Pile()
+  plies = meshes.after(dough.moves)
+  expect plies.size == 2
+  for knot in plies.flat_map(it => it.knots) {
+    if knot.depth < 3.0 or knot.thinnest < 280_000 { continue }
+    expect dough.layers_at(knot.place).any(
+      layer => (F64(layer.along) / 1000.0 - 270.0).is_near(knot.home_x, 2.0)
+        and (F64(layer.thickness) / F64(knot.thickness)).is_near(1.0, 0.1)
+    )
+  }
+}
+
+test "going back and forth gives the same meshes as starting over" {
+  moves = worked().moves
+  var reused = Pile()
+  for count in [moves.size, 42, 41, 40, 3, 0, moves.size] {
+    var unused = Pile()
+    expect reused.after(moves[..count]) == unused.after(moves[..count])
+  }
+}
