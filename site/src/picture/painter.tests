@@ -1,0 +1,50 @@
+import ../dough/kneading { at, fold, pull }
+import ../dough/sheet { Sheet }
+import ../music/phrase { Beat }
+
+// A red C on the left half of the sheet, and a blue G on the right.
+const two_notes = Phrase { beats: [Beat { pitches: [60] }, Beat { pitches: [67] }] }
+
+// Each pixel is two millimeters wide, and the table's middle is at (400, 155).
+fn picture_of(dough: Sheet) -> Bitmap {
+  var artist = Painter()
+  artist.paint(dough.moves, two_notes, 800, 310)
+}
+
+fn Bitmap.is_bluish(self, x: Int, y: Int) -> Bool {
+  first = 4 * ((155 + y / 2) * @width + 400 + x / 2)
+  [0, 4, 8, 12].sum(i => Int(@bytes[first + i + 2]) - @bytes[first + i]) > 0
+}
+
+test "a note's mark goes where its moment is pulled" {
+  var dough = Sheet()
+  expect picture_of(dough).is_bluish(10, 10) and not picture_of(dough).is_bluish(-20, 10)
+  pull(edit dough, (0, 10), (100, 10))
+  expect picture_of(dough).is_bluish(110, 10) and not picture_of(dough).is_bluish(80, 10)
+}
+
+test "thin dough is translucent" {
+  var dough = Sheet()
+  pull(edit dough, (200, 0), (500, 0))
+  picture = picture_of(dough)
+  expect picture.opacity(300, 155) > 0.9
+  expect 0.25 < picture.opacity(560, 155) < 0.5
+}
+
+test "dough is drawn where a touch finds some, and nowhere else" {
+  var dough = Sheet()
+  pull(edit dough, (200, 0), (700, 40))
+  fold(edit dough, (-220, 120), (-60, -40))
+  pull(edit dough, (-150, -60), (-420, -120))
+  picture = picture_of(dough)
+  for row in 0..310 by 4 {
+    for column in 0..800 by 4 {
+      (x, y) = (2 * column - 799, 2 * row - 309)
+
+      // Edges have shadows, so only places that are 6 mm clear of one are judged.
+      around = List.filled_by(9, i => at(dough, x + i % 3 * 6 - 6, y + i / 3 * 6 - 6).size)
+      if around.all(count => count > 0) { expect picture.opacity(column, row) > 0.25 }
+      if around.all(count => count == 0) { expect picture.opacity(column, row) < 0.05 }
+    }
+  }
+}
