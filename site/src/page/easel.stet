@@ -1,0 +1,76 @@
+// Keeps a canvas showing the dough. The painting is done in a worker, so hands never wait for it.
+import browser
+import worker
+import ../dough/sheet { Move }
+import ../music/phrase { Phrase }
+import ../picture/bitmap { Bitmap }
+import ../picture/painter { Painter }
+import ./kitchen
+
+// Moving dough is painted with fewer pixels, and again with more once it has been still for a
+// while.
+const moving_pixels = 900_000.0
+const still_pixels = 4_000_000.0
+const stillness = 150ms
+
+type Scene { moves: List<Move>, played: Phrase, width: Int, height: Int }
+
+// The canvas's size, in the screen's own pixels.
+var size = (0.0, 0.0)
+var is_still = true
+
+live scene = scene_within(if @is_still { still_pixels } else { moving_pixels })
+
+fn scene_within(most_pixels: F64) -> Scene {
+  (width, height) = @size
+  scale = min(1.0, (most_pixels / max(1.0, width * height)).sqrt())
+  Scene {
+    moves: kitchen.dough.moves,
+    played: kitchen.played,
+    width: (width * scale).round().to_int_clamped(1, 8192),
+    height: (height * scale).round().to_int_clamped(1, 8192),
+  }
+}
+
+task notice_stillness {
+  restart on kitchen.dough
+
+  @is_still = false
+  await sleep(stillness)
+  @is_still = true
+}
+
+fn measure(canvas: HTMLCanvasElement) {
+  ratio = window.device_pixel_ratio
+  @size = (F64(canvas.client_width) * ratio, F64(canvas.client_height) * ratio)
+}
+
+fn keep_painted(canvas: HTMLCanvasElement) {
+  measure(canvas)
+  ResizeObserver(_ => measure(canvas)).observe(canvas)
+  var artist = await worker.keep(() => Painter()) else panic("the painter couldn't be loaded")
+  loop {
+    wanted = @scene
+    show(
+      canvas,
+      await artist.run(
+        (edit it) => it.paint(wanted.moves, wanted.played, wanted.width, wanted.height)
+      ),
+    )
+    await until @scene != wanted
+  }
+}
+
+fn show(canvas: HTMLCanvasElement, picture: Bitmap) {
+  pen = canvas.get_context("2d") else return
+  if (canvas.width, canvas.height) != (picture.width, picture.height) {
+    canvas.width = picture.width
+    canvas.height = picture.height
+  }
+
+  pen.put_image_data(ImageData(Uint8ClampedArray(picture.bytes), picture.width), 0, 0)
+}
+
+pub view Easel() {
+  <canvas aria-hidden="true" on.mount={await keep_painted(element)}></canvas>
+}

@@ -1,0 +1,28 @@
+// Steps and questions that the page's tests share. Places are millimeters from the table's middle.
+import test_tabs { BrowserTab, css, wait }
+
+pub fn point(tab: BrowserTab, x: Int, y: Int) { tab.point_at(css("#hands"), F64(x), F64(y)) }
+
+pub fn hold(tab: BrowserTab, x: Int, y: Int) {
+  point(tab, x, y)
+  tab.pointer_down()
+}
+
+pub fn count(tab: BrowserTab) -> Text { tab.texts(css("#readout [role=status]")).join("") }
+
+// The count at each finger that's down.
+pub fn rings(tab: BrowserTab) -> List<Text> { tab.texts(css(".touch text")) }
+
+// The notes that the readout lists for a place, from the top layer down.
+pub fn notes_at(tab: BrowserTab, x: Int, y: Int) -> List<Text> {
+  point(tab, x, y)
+  tab.texts(css("#readout b"))
+}
+
+// How opaque the picture is at a place, from 0 to 255, in a window of the usual shape.
+pub fn opacity_at(tab: BrowserTab, x: Int, y: Int) -> Int {
+  wait(300ms)
+  box = tab.bounding_box(css("#table"))
+  scale = box.height / 620.0
+  tab.color_at(css("canvas"), box.width / 2.0 + F64(x) * scale, box.height / 2.0 + F64(y) * scale).a
+}

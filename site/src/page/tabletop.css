@@ -1,0 +1,71 @@
+/* A checked linen cloth under a lamp. */
+#table {
+  position: relative;
+  overflow: hidden;
+  touch-action: none;
+  -webkit-user-select: none;
+  user-select: none;
+  cursor: pointer;
+  outline-offset: -3px;
+  --stripe: rgb(160 190 240 / 0.05) 0 14px, transparent 0 36px, rgb(160 190 240 / 0.1) 0 37px, transparent 0 60px;
+  --thread: rgb(0 0 0 / 0.09) 0 1px, transparent 0 3px;
+  background:
+    radial-gradient(ellipse at 46% 44%, rgb(255 220 160 / 0.09), transparent 50%, rgb(6 10 22 / 0.6)),
+    repeating-linear-gradient(0deg, var(--thread)),
+    repeating-linear-gradient(90deg, var(--thread)),
+    repeating-linear-gradient(0deg, var(--stripe)),
+    repeating-linear-gradient(90deg, var(--stripe)),
+    var(--cloth);
+}
+
+svg,
+#table :global(canvas) {
+  position: absolute;
+  inset: 0;
+  width: 100%;
+  height: 100%;
+}
+
+svg * { pointer-events: none; }
+text { text-anchor: middle; }
+
+.letter {
+  font: italic 26px var(--font-heading);
+  fill: #b9c8ea;
+  opacity: 0.5;
+}
+
+.fingertip {
+  fill: rgb(16 24 42 / 0.2);
+  stroke: white;
+  stroke-width: 3;
+  filter: drop-shadow(0 1px 3px rgb(16 24 42 / 0.8));
+}
+
+.silent .fingertip {
+  stroke: var(--faint);
+  stroke-width: 1.5;
+  stroke-dasharray: 3 5;
+}
+
+.count circle { fill: var(--night); }
+.count text { fill: var(--dough); font-size: 17px; font-weight: 600; }
+
+.ripple {
+  fill: none;
+  stroke: white;
+  stroke-width: 1.5;
+  animation: spread 1.6s ease-out infinite;
+}
+
+@keyframes spread {
+  to { scale: 3.6; opacity: 0; }
+}
+
+@media (prefers-reduced-motion: reduce) {
+  .ripple { display: none; }
+}
+
+@media (max-width: 44rem) {
+  .touch > * { transform: scale(2); }
+}

@@ -1,0 +1,54 @@
+// The table: its cloth, the dough on that, and the hands on the dough.
+import ../dough/places { Spot }
+import ../picture/camera { Camera, view_height, view_width }
+import ./easel { Easel }
+import ./kitchen { Touch }
+
+const view_box = "{-view_width / 2.0} {-view_height / 2.0} {view_width} {view_height}"
+
+// Strudel dough is said to be thin enough when a love letter can be read through it.
+const letter: List<Text> = [
+  "My dear, they say it is thin enough",
+  "when you can read a love letter through it.",
+  "So here I am, under every note,",
+  "asking this one moment to stay.",
+]
+
+fn spot_of(event: PointerEvent) -> Spot {
+  Camera { width: event.width, height: event.height }.spot_at(event.x, event.y)
+}
+
+pub view Tabletop() {
+  <div
+    id="table"
+    role="application"
+    aria-label="The dough"
+    on.pointerdown={if event.button == 0 { kitchen.press(event.id, spot_of(event)) }}
+    on.pointermove={kitchen.slide(event.id, spot_of(event))}
+    on.pointerup={kitchen.lift(event.id)}
+    on.pointercancel={kitchen.lift(event.id)}
+  >
+    <svg class="letter" viewBox={view_box} aria-hidden="true">
+      for i, line in letter key i { <text y={-54 + 42 * i}>{line}</text> }
+    </svg>
+    <Easel/>
+    <svg id="hands" viewBox={view_box} aria-hidden="true">
+      for touch in kitchen.touches { <Ring touch={touch}/> }
+    </svg>
+  </div>
+}
+
+// The count is above the ring, where a real finger doesn't hide it.
+view Ring(touch: Touch) {
+  <g
+    class="touch"
+    class.silent={touch.voices.is_empty()}
+    transform="translate({touch.spot.x} {touch.spot.y})"
+  >
+    for i in 0..min(touch.voices.size, 6) {
+      <circle class="ripple" r="18" style.animation-delay="{-270 * i}ms"/>
+    }
+    <circle class="fingertip" r="18"/>
+    <g class="count"><circle cy="-42" r="14"/><text y="-36">{touch.voices.size}</text></g>
+  </g>
+}
