@@ -23,4 +23,11 @@ pub fn Spot.point(self) -> Point { Point { x: @x * microns_per_mm, y: @y * micro
 
 pub fn Spot.distance_to(self, other: Spot) -> F64 { F64(other.x - @x).hypot(F64(other.y - @y)) }
 
+pub fn Spot.moved(self, dx: F64, dy: F64) -> Spot { Spot.nearest(F64(@x) + dx, F64(@y) + dy) }
+
+pub fn Spot.toward(self, other: Spot, distance: F64) -> Spot {
+  share = distance / @distance_to(other)
+  @moved(F64(other.x - @x) * share, F64(other.y - @y) * share)
+}
+
 pub fn in_mm(microns: Int) -> F64 { F64(microns) / F64(microns_per_mm) }

@@ -3,7 +3,7 @@
 // each point has a thickness of its own, and tears by itself.
 import ./crease { Crease }
 import ./fresh
-import ./places { Point, in_mm, microns_per_mm }
+import ./places { Point, Spot, in_mm, microns_per_mm }
 import ./tug { Tug }
 
 // Dough that gets thinner than this, a quarter of a millimeter, tears.
@@ -50,6 +50,8 @@ pub fn Sheet.layers_at(self, point: Point) -> List<Layer> {
 
   layers_after(@moves, point)
 }
+
+pub fn Sheet.covers(self, spot: Spot) -> Bool { not @layers_at(spot.point()).is_empty() }
 
 fn layers_after(moves: [Move], point: Point) -> List<Layer> {
   claim every layer in result { tearing_limit <= layer.thickness <= thickest }
