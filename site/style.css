@@ -19,3 +19,9 @@ h2 {
   font: italic 400 1.15rem/1.2 var(--font-heading);
   letter-spacing: 0;
 }
+
+button { border: 1px solid var(--seam); box-shadow: none; background: transparent; color: var(--dough); }
+button:hover:enabled { background: var(--seam); }
+button:disabled { opacity: 0.4; }
+button.ghost { border-color: transparent; }
+button[aria-pressed="true"]:enabled { background: var(--dough); color: var(--night); }

@@ -2,6 +2,7 @@ main {
   display: grid;
   grid-template: minmax(19rem, 1fr) auto / minmax(0, 1fr);
   min-height: 100dvh;
+  background: var(--night);
   color: var(--dough);
 }
 
@@ -17,6 +18,8 @@ header {
   background: linear-gradient(rgb(16 24 42 / 0.85), transparent);
   pointer-events: none;
 }
+
+.actions { display: flex; pointer-events: auto; }
 
 h1 {
   margin: 0;

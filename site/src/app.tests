@@ -12,6 +12,7 @@ test "the first sheet has its phrase from left to right, and is drawn where it's
 
 test "a touch says what's under it, until it's lifted" {
   tab = open_tab("/")
+  tab.click("Touch")
   hold(tab, 0, 0)
   expect count(tab) == "1 layer" and rings(tab) == ["1"]
   expect tab.texts(css("#readout li")) == ["D5 at 2.00 s 2.00 mm plain"]
@@ -19,7 +20,7 @@ test "a touch says what's under it, until it's lifted" {
   expect count(tab) == "0 layers" and rings(tab) == ["0"]
   expect tab.is_visible("Bare cloth, and silence. Dough tears below 0.25 mm.")
   tab.pointer_up()
-  expect rings(tab).is_empty()
+  expect rings(tab).is_empty() and tab.is_disabled("Undo")
 }
 
 test "several fingers touch at once, and an interruption lifts them all" {

@@ -8,6 +8,13 @@ pub fn hold(tab: BrowserTab, x: Int, y: Int) {
   tab.pointer_down()
 }
 
+pub fn drag(tab: BrowserTab, tool: Str, from: (Int, Int), to: (Int, Int)) {
+  tab.click(tool)
+  hold(tab, from.0, from.1)
+  point(tab, to.0, to.1)
+  tab.pointer_up()
+}
+
 pub fn count(tab: BrowserTab) -> Text { tab.texts(css("#readout [role=status]")).join("") }
 
 // The count at each finger that's down.

@@ -1,19 +1,35 @@
 // The page's state: the dough, and the fingers that are on it.
+import extra/undo
+import ../dough/grip { Grip, Intent }
 import ../dough/places { Spot }
 import ../dough/sheet { Sheet }
+import ../music/batch { Batch }
 import ../music/recipes { Recipe }
 import ../music/voice { Voice }
+
+pub table Tool | label: Str | intent: Intent? {
+  pull         | "Pull"     | :pull
+  fold         | "Fold"     | :fold
+  touch        | "Touch"    | none
+}
 
 type Finger { id: Int, spot: Spot }
 pub data Touch { key id: Int, spot: Spot, voices: List<Voice> }
 
-pub var played = Recipe.apple.phrase()
-pub var dough = Sheet()
+// Only one finger works the dough at a time. Any others just touch it.
+type Hold { finger: Int, grip: Grip }
 
+var finished = Batch { played: Recipe.apple.phrase() }
+var hold: Hold? = none
 var fingers: List<Finger> = []
+pub var history = undo.History<Batch>.new(max_steps: 200)
+pub var tool = Tool.pull
 
 // Where the pointer last was, whether or not it was pressed.
 pub var pointer = Spot { x: 0, y: 0 }
+
+pub live played = @finished.played
+pub live dough = @hold?.grip.outcome() else @finished.dough
 
 // Everything that's sounding. The speaker, the rings and the readout all go by this.
 pub live touches =
@@ -24,15 +40,59 @@ pub live beneath = @touches.last()?.voices else voices_at(@pointer)
 
 fn voices_at(spot: Spot) -> List<Voice> { voice.voices_at(@played, @dough, spot.point()) }
 
+pub fn choose(chosen: Tool) { @tool = chosen }
+
 pub fn press(id: Int, spot: Spot) {
   lift(id)
   @pointer = spot
   @fingers.push(Finger { id, spot })
+  if @hold is none and @tool.intent is some(intent) {
+    @hold = Hold { finger: id, grip: Grip(intent, @finished.dough, spot) }
+  }
 }
 
 pub fn slide(id: Int, spot: Spot) {
   @pointer = spot
   if edit @fingers.first_where(it => it.id == id) is some(finger) { finger.spot = spot }
+  if edit @hold is some(held) and held.finger == id { held.grip.move_to(spot) }
 }
 
-pub fn lift(id: Int) { @fingers.retain(it => it.id != id) }
+pub fn lift(id: Int) {
+  if @hold?.finger == id { change_to(Batch { played: @played, dough: @dough }) }
+  abandon(id)
+}
+
+// Lifts a finger, and takes back what it was doing to the dough.
+pub fn abandon(id: Int) {
+  if @hold?.finger == id { @hold = none }
+  @fingers.retain(it => it.id != id)
+}
+
+pub fn abandon_all() {
+  @hold = none
+  @fingers.clear()
+}
+
+pub fn roll_out() { change_to(Batch { played: @played }) }
+
+fn change_to(take next: Batch) {
+  @hold = none
+  if next != @finished { @history.record(replace(edit @finished, next)) }
+}
+
+// In the middle of a drag, the thing to undo is that drag.
+pub fn undo_change() {
+  if @hold.take() is none { @history.undo(edit @finished) }
+}
+
+pub fn redo_change() {
+  if @history.redo(edit @finished) { @hold = none }
+}
+
+// A pointer that's let go in another window is never reported, and would sound forever.
+task lift_when_away {
+  loop {
+    await Window.wait_for(["blur"])
+    for id in @fingers.map(it => it.id) { lift(id) }
+  }
+}

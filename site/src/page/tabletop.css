@@ -18,6 +18,9 @@
     var(--cloth);
 }
 
+#table:not(.touching) { cursor: grab; }
+#table:not(.touching):active { cursor: grabbing; }
+
 svg,
 #table :global(canvas) {
   position: absolute;

@@ -14,19 +14,24 @@ const letter: List<Text> = [
   "asking this one moment to stay.",
 ]
 
+// A drag stops at the table's edge, so that dough isn't pulled out of reach.
 fn spot_of(event: PointerEvent) -> Spot {
-  Camera { width: event.width, height: event.height }.spot_at(event.x, event.y)
+  Camera { width: event.width, height: event.height }.spot_at(
+    event.x.clamp(0.0, event.width),
+    event.y.clamp(0.0, event.height),
+  )
 }
 
 pub view Tabletop() {
   <div
     id="table"
+    class="{kitchen.tool.name}ing"
     role="application"
     aria-label="The dough"
     on.pointerdown={if event.button == 0 { kitchen.press(event.id, spot_of(event)) }}
     on.pointermove={kitchen.slide(event.id, spot_of(event))}
     on.pointerup={kitchen.lift(event.id)}
-    on.pointercancel={kitchen.lift(event.id)}
+    on.pointercancel={kitchen.abandon(event.id)}
   >
     <svg class="letter" viewBox={view_box} aria-hidden="true">
       for i, line in letter key i { <text y={-54 + 42 * i}>{line}</text> }

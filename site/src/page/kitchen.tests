@@ -1,0 +1,77 @@
+import test_tabs { css, open_tab }
+import ./hands { count, drag, notes_at, opacity_at, point, rings }
+
+with test_tabs
+
+test "a pull thins the dough, and one that goes too far tears it" {
+  tab = open_tab("/")
+  drag(tab, "Pull", (140, 0), (400, 0))
+  expect notes_at(tab, 400, 0) == ["A4"]
+  expect notes_at(tab, 150, 0) == ["D5"] and tab.has_text(css("#readout"), "airy")
+  expect 70 < opacity_at(tab, 250, 0) < 150
+
+  drag(tab, "Pull", (400, 0), (620, 0))
+  expect notes_at(tab, 350, 0) == [] and count(tab) == "0 layers"
+  expect opacity_at(tab, 350, 0) == 0
+}
+
+test "a fold makes a chord, which is counted and listed from the top down" {
+  tab = open_tab("/")
+  drag(tab, "Fold", (-230, 0), (110, 0))
+  expect tab.has_text(css("#hint"), "3 folds left.")
+  expect notes_at(tab, 110, 0) == ["C4", "A4"] and count(tab) == "2 layers"
+  tab.pointer_down()
+  expect rings(tab) == ["2"]
+  tab.pointer_up()
+  expect notes_at(tab, 220, 0) == ["E4"] and notes_at(tab, -150, 0) == []
+  expect opacity_at(tab, -150, 0) == 0
+}
+
+test "after four folds the page says that there are no more, and means it" {
+  tab = open_tab("/")
+  drag(tab, "Fold", (200, 0), (-200, 0))
+  drag(tab, "Fold", (-100, 100), (-100, -100))
+  drag(tab, "Fold", (-260, -50), (0, -50))
+  drag(tab, "Fold", (-50, -150), (-50, 0))
+  expect tab.has_text(css("#hint"), "as many folds as a sheet will take")
+  drag(tab, "Fold", (-110, -40), (-20, -40))
+  expect notes_at(tab, -90, -40).size == 16 and count(tab) == "16 layers"
+}
+
+test "a whole drag is one step to undo, and so is a fresh sheet" {
+  tab = open_tab("/")
+  expect tab.is_disabled("Fresh sheet")
+  drag(tab, "Pull", (230, 0), (400, 0))
+  tab.click("Fresh sheet")
+  expect notes_at(tab, 400, 0) == []
+  tab.click("Undo")
+  expect notes_at(tab, 400, 0) == ["E4"] and opacity_at(tab, 400, 0) > 200
+  tab.click("Undo")
+  expect tab.is_disabled("Undo") and opacity_at(tab, 400, 0) == 0
+  tab.click("Redo")
+  expect notes_at(tab, 400, 0) == ["E4"]
+}
+
+test "a tap, or a drag on bare cloth, leaves nothing to undo" {
+  tab = open_tab("/")
+  for chosen in ["Pull", "Fold"] {
+    drag(tab, chosen, (0, 0), (0, 0))
+    drag(tab, chosen, (400, 0), (500, 0))
+  }
+
+  expect tab.is_disabled("Undo")
+}
+
+test "a second finger only listens, and an interrupted fold falls back" {
+  tab = open_tab("/")
+  tab.click("Fold")
+  tab.finger_down(css("#hands"), -230.0, 0.0, finger: 1)
+  tab.finger_down(css("#hands"), 240.0, 0.0, finger: 2)
+  tab.finger_move(css("#hands"), 50.0, 0.0, finger: 2)
+  expect rings(tab) == ["1", "1"]
+  tab.finger_move(css("#hands"), 110.0, 0.0, finger: 1)
+  expect rings(tab) == ["2", "2"]
+  tab.finger_up(finger: 2)
+  tab.cancel_touch()
+  expect notes_at(tab, 110, 0) == ["A4"] and tab.is_disabled("Undo")
+}

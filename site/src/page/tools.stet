@@ -1,0 +1,42 @@
+import icons { Icon }
+import ../dough/sheet { Sheet, most_folds }
+import ./kitchen { Tool }
+
+fn hint(tool: Tool, dough: Sheet) -> Text {
+  folds_left = most_folds - dough.folds()
+  match tool {
+    :touch =>
+      "Press anywhere and slide slowly. Thin places sound airy, and folded ones make chords."
+    :pull | :fold if dough.is_overworked() =>
+      "This dough is overworked, and won't move. Undo, or start a fresh sheet."
+    :pull =>
+      "Drag the dough. It thins behind your hand and bunches in front. Go too far and it tears."
+    :fold if folds_left == 0 =>
+      "That's as many folds as a sheet will take. Undo one, or start a fresh sheet."
+    :fold => "Drag an edge over the sheet, to lay one moment on another. {folds_left.with_noun("fold", "folds")} left."
+  }
+}
+
+pub view Tools() {
+  <section>
+    <h2>"Work the dough"</h2>
+    <div class="tools" role="group" aria-label="What a drag does">
+      for tool in Tool.all {
+        <button aria-pressed={kitchen.tool == tool} on.click={kitchen.choose(tool)}>
+          match tool {
+            :pull => <Icon name={icons.move_horizontal}/>
+            :fold => <Icon name={icons.layers}/>
+            :touch => <Icon name={icons.pointer}/>
+          }
+          {tool.label}
+        </button>
+      }
+    </div>
+    <p id="hint" role="status">{hint(kitchen.tool, kitchen.dough)}</p>
+    <div class="row">
+      <button class="small" disabled={kitchen.dough == Sheet()} on.click={kitchen.roll_out()}>
+        <Icon name={icons.rotate_ccw}/>"Fresh sheet"
+      </button>
+    </div>
+  </section>
+}
