@@ -40,6 +40,8 @@ hgroup p {
   color: var(--faint);
 }
 
+.alert { position: absolute; inset: 5.5rem 1rem auto; z-index: 1; width: fit-content; margin: auto; }
+
 .dock {
   display: grid;
   grid-template-columns: repeat(3, minmax(0, 27rem));

@@ -1,6 +1,7 @@
 import icons { Icon }
 import site
 import ./page/kitchen
+import ./page/speaker
 import ./page/tools { Tools }
 import ./page/readout { Readout }
 import ./page/tabletop { Tabletop }
@@ -8,7 +9,12 @@ import ./page/tabletop { Tabletop }
 const config = site.Config { wasm: ["site/src/picture/painter"] }
 
 view Page() {
-  <main class="dark">
+  // A browser lets a mouse start the sound as it goes down, but a finger only as it's lifted.
+  <main
+    class="dark"
+    on.pointerdown={if not event.touch { speaker.wake() }}
+    on.pointerup={speaker.wake()}
+  >
     <header>
       <hgroup>
         <h1>"Stretch a Sound " <span>"Thin"</span></h1>
@@ -16,6 +22,11 @@ view Page() {
       </hgroup>
       <Actions/>
     </header>
+    if speaker.is_broken {
+      <p class="alert warning" role="alert">
+        "This browser wouldn't start the sound. The page needs Web Audio, and an https address."
+      </p>
+    }
     <Tabletop/>
     <div class="dock">
       <Tools/>

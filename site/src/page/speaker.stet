@@ -1,0 +1,86 @@
+// Plays the kitchen's touches through the browser's audio.
+import browser
+import random
+import sound
+import worker
+import ../music/grains { Granulator }
+import ../music/phrase { Phrase }
+import ../music/tape
+import ./kitchen
+
+const echo_seconds = 2.4
+
+// A browser allows sound only after a press, so this is made at the first one.
+var audio: AudioContext? = none
+pub var is_broken = false
+
+live voices = kitchen.touches.flat_map(touch => touch.voices)
+
+pub action wake() {
+  overlap if running
+
+  if not window.supports("AudioContext") {
+    @is_broken = true
+    return
+  }
+
+  context = @audio else AudioContext()
+  @audio = context
+  await context.resume() catch _ { @is_broken = true }
+}
+
+task play_touches {
+  run while @audio is not none
+
+  if @audio is some(context) { await keep_playing(context) }
+  @is_broken = true
+}
+
+// This returns only if part of the audio can't be loaded.
+fn keep_playing(context: AudioContext) {
+  rate = context.sample_rate.to_int_clamped()
+  var (node, player) =
+    await sound.keep(context, () => Granulator(rate), Granulator.fill, channels: 2) else return
+  node.connect(room(context))
+  var loaded: Phrase? = none
+  loop {
+    // These are read together, since a voice only makes sense on its own phrase's tape.
+    played = kitchen.played
+    sounding = @voices
+    if loaded != played {
+      takes = await worker.run(() => tape.record(played, rate)) else return
+      await player.run((edit it) => it.load(takes))
+      loaded = played
+      continue
+    }
+
+    await player.run((edit it) => it.play(sounding))
+    await until @voices != sounding or kitchen.played != played
+  }
+}
+
+// Gives the way in to a small, soft hall, whose way out is the loudspeaker.
+fn room(context: AudioContext) -> AudioNode {
+  door = GainNode(context)
+  echo = ConvolverNode(context, buffer: echoes(context))
+  limiter = DynamicsCompressorNode(context, threshold: -10, knee: 8, ratio: 12)
+  door.connect(limiter)
+  door.connect(echo)
+  echo.connect(limiter)
+  limiter.connect(context.destination)
+  door
+}
+
+// A hall's answer to a clap is close to noise that dies away.
+fn echoes(context: AudioContext) -> AudioBuffer {
+  size = (echo_seconds * context.sample_rate).to_int_clamped(1)
+  buffer = AudioBuffer(length: size, number_of_channels: 2, sample_rate: context.sample_rate)
+  for channel in 0..2 {
+    var noise = random.new(channel)
+    samples =
+      List.filled_by(size, i => F32((noise.float() - 0.5) * (1.0 - F64(i) / F64(size)).powi(4)))
+    buffer.copy_to_channel(Float32Array(samples), channel)
+  }
+
+  buffer
+}
