@@ -71,4 +71,11 @@ await withPage(eavesdrop, async (tab) => {
   await mouse("Pressed", -230, 0);
   await mouse("Moved", -130, 0);
   await expect("a fold plays a chord", "hear()", "60 67");
+
+  await click("Poppy seed");
+  await expect("a new phrase is heard under a finger that's still down", "hear()", "70");
+  await mouse("Released", -130, 0);
+
+  await tab("Input.dispatchKeyEvent", { type: "keyDown", key: "f", code: "KeyF" });
+  await expect("a piano key plays its note", "hear()", "65");
 });

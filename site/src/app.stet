@@ -1,6 +1,8 @@
 import icons { Icon }
 import site
+import ./page/keys
 import ./page/kitchen
+import ./page/piano { Piano }
 import ./page/speaker
 import ./page/tools { Tools }
 import ./page/readout { Readout }
@@ -9,11 +11,14 @@ import ./page/tabletop { Tabletop }
 const config = site.Config { wasm: ["site/src/picture/painter"] }
 
 view Page() {
-  // A browser lets a mouse start the sound as it goes down, but a finger only as it's lifted.
   <main
     class="dark"
-    on.pointerdown={if not event.touch { speaker.wake() }}
+    on.pointerdown={speaker.wake_at_press(event)}
     on.pointerup={speaker.wake()}
+    on.keydown={
+      speaker.wake()
+      keys.press(event)
+    }
   >
     <header>
       <hgroup>
@@ -29,6 +34,7 @@ view Page() {
     }
     <Tabletop/>
     <div class="dock">
+      <Piano/>
       <Tools/>
       <Readout/>
     </div>

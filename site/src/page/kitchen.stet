@@ -4,8 +4,13 @@ import ../dough/grip { Grip, Intent }
 import ../dough/places { Spot }
 import ../dough/sheet { Sheet }
 import ../music/batch { Batch }
+import ../music/phrase { Phrase }
+import ../music/pitch { Pitch }
 import ../music/recipes { Recipe }
 import ../music/voice { Voice }
+
+// After this long with no note, the next one begins a new phrase.
+const pause_between_phrases = 2500ms
 
 pub table Tool | label: Str | intent: Intent? {
   pull         | "Pull"     | :pull
@@ -28,6 +33,10 @@ pub var tool = Tool.pull
 // Where the pointer last was, whether or not it was pressed.
 pub var pointer = Spot { x: 0, y: 0 }
 
+// When the latest note was played, in milliseconds. It's none once its phrase is over.
+var last_note_time: F64? = none
+pub live is_listening = @last_note_time is not none
+
 pub live played = @finished.played
 pub live dough = @hold?.grip.outcome() else @finished.dough
 
@@ -38,12 +47,19 @@ pub live touches =
 // The layers of the newest touch, or with none, those that a touch at the pointer would play.
 pub live beneath = @touches.last()?.voices else voices_at(@pointer)
 
+pub live sounding_notes = if @is_listening {
+  @played.beats[@played.beats.size - 1].pitches
+} else {
+  @touches.flat_map(it => it.voices).flat_map(it => @played.beats[it.cue.beat].pitches)
+}
+
 fn voices_at(spot: Spot) -> List<Voice> { voice.voices_at(@played, @dough, spot.point()) }
 
 pub fn choose(chosen: Tool) { @tool = chosen }
 
 pub fn press(id: Int, spot: Spot) {
   lift(id)
+  end_phrase()
   @pointer = spot
   @fingers.push(Finger { id, spot })
   if @hold is none and @tool.intent is some(intent) {
@@ -68,12 +84,28 @@ pub fn abandon(id: Int) {
   @fingers.retain(it => it.id != id)
 }
 
-pub fn abandon_all() {
-  @hold = none
-  @fingers.clear()
+pub fn roll_out(notes: Phrase) {
+  end_phrase()
+  change_to(Batch { played: notes })
 }
 
-pub fn roll_out() { change_to(Batch { played: @played }) }
+// The first note of a phrase rolls out a new sheet, and the rest join it as part of the same step.
+pub action add_note(note: Pitch, time: F64) {
+  restart if running
+
+  if @last_note_time is some(last) {
+    _ = @finished.played.add(note, (time - last).to_int_clamped())
+  } else {
+    @hold = none
+    @history.record(replace(edit @finished, Batch { played: Phrase(note) }))
+  }
+
+  @last_note_time = time
+  await sleep(pause_between_phrases)
+  end_phrase()
+}
+
+fn end_phrase() { @last_note_time = none }
 
 fn change_to(take next: Batch) {
   @hold = none
@@ -82,6 +114,7 @@ fn change_to(take next: Batch) {
 
 // In the middle of a drag, the thing to undo is that drag.
 pub fn undo_change() {
+  end_phrase()
   if @hold.take() is none { @history.undo(edit @finished) }
 }
 

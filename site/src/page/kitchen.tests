@@ -1,5 +1,5 @@
 import test_tabs { css, open_tab }
-import ./hands { count, drag, notes_at, opacity_at, point, rings }
+import ./hands { count, drag, hold, notes_at, opacity_at, point, rings }
 
 with test_tabs
 
@@ -74,4 +74,28 @@ test "a second finger only listens, and an interrupted fold falls back" {
   tab.finger_up(finger: 2)
   tab.cancel_touch()
   expect notes_at(tab, 110, 0) == ["A4"] and tab.is_disabled("Undo")
+}
+
+test "undoing in the middle of a drag takes back only that drag" {
+  tab = open_tab("/")
+  drag(tab, "Pull", (230, 0), (400, 0))
+  hold(tab, -230, 0)
+  point(tab, -400, 0)
+  tab.press("ctrl+z")
+  point(tab, -420, 0)
+  tab.pointer_up()
+  expect notes_at(tab, -400, 0) == [] and notes_at(tab, 400, 0) == ["E4"]
+  tab.press("ctrl+z")
+  expect count(tab) == "0 layers"
+  tab.press("ctrl+shift+z")
+  expect count(tab) == "1 layer"
+}
+
+test "a pull stays a pull if the tool is changed halfway" {
+  tab = open_tab("/")
+  hold(tab, 230, 0)
+  tab.press("2")
+  point(tab, 400, 0)
+  tab.pointer_up()
+  expect notes_at(tab, 400, 0) == ["E4"] and tab.has_text(css("#hint"), "4 folds left.")
 }

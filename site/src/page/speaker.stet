@@ -5,6 +5,7 @@ import sound
 import worker
 import ../music/grains { Granulator }
 import ../music/phrase { Phrase }
+import ../music/pitch { Pitch }
 import ../music/tape
 import ./kitchen
 
@@ -27,6 +28,27 @@ pub action wake() {
   context = @audio else AudioContext()
   @audio = context
   await context.resume() catch _ { @is_broken = true }
+}
+
+// A browser lets a mouse start the sound as it goes down, but a finger only as it's lifted.
+pub fn wake_at_press(event: PointerEvent) {
+  if not event.touch { wake() }
+}
+
+// Plays a piano key's own sound, which is the tape's bell.
+pub fn strike(note: Pitch) {
+  context = @audio else return
+  now = context.current_time
+  bell = PeriodicWave(context, imag: Float32Array([F32(0.0)] + tape.harmonics.map(it => F32(it))))
+  tone = OscillatorNode(context, frequency: pitch.hertz(note))
+  tone.set_periodic_wave(bell)
+  volume = GainNode(context, gain: 0)
+  volume.gain.set_target_at_time(0.18, now, 0.004)
+  volume.gain.set_target_at_time(0, now + 0.03, 0.3)
+  tone.connect(volume)
+  volume.connect(context.destination)
+  tone.start(now)
+  tone.stop(now + 2.5)
 }
 
 task play_touches {

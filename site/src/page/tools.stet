@@ -34,7 +34,11 @@ pub view Tools() {
     </div>
     <p id="hint" role="status">{hint(kitchen.tool, kitchen.dough)}</p>
     <div class="row">
-      <button class="small" disabled={kitchen.dough == Sheet()} on.click={kitchen.roll_out()}>
+      <button
+        class="small"
+        disabled={kitchen.dough == Sheet()}
+        on.click={kitchen.roll_out(kitchen.played)}
+      >
         <Icon name={icons.rotate_ccw}/>"Fresh sheet"
       </button>
     </div>

@@ -1,0 +1,59 @@
+import test_tabs { css, open_tab, role, wait }
+import ./hands { drag, hold, notes_at }
+
+with test_tabs
+
+test "played notes become a fresh sheet, in the rhythm that they were played" {
+  tab = open_tab("/")
+  drag(tab, "Pull", (230, 0), (400, 0))
+  tab.click(role(:button, "D4"))
+  wait(1200ms)
+  tab.press("t")
+  wait(400ms)
+  tab.press_in(role(:button, "B4"), "enter")
+  expect tab.is_visible("Listening: 3 of 12")
+  expect [-10, 10, 80, 100, 400].flat_map(x => notes_at(tab, x, 0)) == ["D4", "F♯4", "F♯4", "B4"]
+
+  tab.click("Undo")
+  expect notes_at(tab, 400, 0) == ["E4"] and not tab.has_text(css("#piano"), "Listening")
+}
+
+test "keys that go down together share a layer, and a held key doesn't repeat" {
+  tab = open_tab("/")
+  tab.key_down("a")
+  tab.key_down("g")
+  wait(500ms)
+  tab.key_repeat("g")
+  expect notes_at(tab, 200, 0) == ["C4 G4"] and tab.is_visible("Listening: 1 of 12")
+}
+
+test "a pause ends a phrase, and so does touching the dough" {
+  tab = open_tab("/")
+  tab.press("a")
+  wait(3s)
+  tab.press("s")
+  expect notes_at(tab, -200, 0) == ["D4"]
+  drag(tab, "Pull", (0, 0), (50, 0))
+  tab.press("d")
+  expect notes_at(tab, -200, 0) == ["E4"]
+}
+
+test "a sheet is full at twelve notes" {
+  tab = open_tab("/")
+  for _ in 0..12 {
+    tab.press("a")
+    wait(100ms)
+  }
+
+  tab.press("k")
+  expect tab.is_visible("The sheet is full") and notes_at(tab, 250, 0) == ["C4"]
+}
+
+test "the keys light up with the notes of a fold" {
+  tab = open_tab("/")
+  tab.click("Sour cherry")
+  drag(tab, "Fold", (-230, 0), (200, 0))
+  expect tab.count(css(".lit")) == 0
+  hold(tab, 200, 0)
+  expect tab.texts(css(".lit")) == ["G", "H"]
+}
