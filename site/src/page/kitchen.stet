@@ -1,7 +1,8 @@
 // The page's state: the dough, and the fingers that are on it.
 import extra/undo
+import ../dough/course { Course }
 import ../dough/grip { Grip, Intent }
-import ../dough/places { Spot }
+import ../dough/places { Millimeters, Spot }
 import ../dough/sheet { Sheet }
 import ../music/batch { Batch }
 import ../music/phrase { Phrase }
@@ -18,6 +19,10 @@ pub table Tool | label: Str | intent: Intent? {
   touch        | "Touch"    | none
 }
 
+// The browser's pointers have ids from 0 up.
+const drifting_finger = -2
+const drift_per_mm = 30ms
+
 type Finger { id: Int, spot: Spot }
 pub data Touch { key id: Int, spot: Spot, voices: List<Voice> }
 
@@ -32,6 +37,10 @@ pub var tool = Tool.pull
 
 // Where the pointer last was, whether or not it was pressed.
 pub var pointer = Spot { x: 0, y: 0 }
+
+pub var is_drifting = false
+var last_touched_row: Millimeters = 0
+var drift_row: Millimeters = 0
 
 // When the latest note was played, in milliseconds. It's none once its phrase is over.
 var last_note_time: F64? = none
@@ -75,6 +84,7 @@ pub fn slide(id: Int, spot: Spot) {
 
 pub fn lift(id: Int) {
   if @hold?.finger == id { change_to(Batch { played: @played, dough: @dough }) }
+  if @fingers.first_where(it => it.id == id) is some(finger) { @last_touched_row = finger.spot.y }
   abandon(id)
 }
 
@@ -126,6 +136,28 @@ pub fn redo_change() {
 task lift_when_away {
   loop {
     await Window.wait_for(["blur"])
-    for id in @fingers.map(it => it.id) { lift(id) }
+    for id in @fingers.map(it => it.id).filter(it => it != drifting_finger) { lift(id) }
+  }
+}
+
+pub fn toggle_drift() {
+  end_phrase()
+  abandon(drifting_finger)
+  @drift_row = @last_touched_row
+  @is_drifting = not @is_drifting
+}
+
+task drift {
+  run while @is_drifting
+  restart on @finished.dough
+
+  way = Course.across(@finished.dough, @drift_row) else return
+  loop {
+    spot = way.after(@fingers.first_where(it => it.id == drifting_finger)?.spot)
+    abandon(drifting_finger)
+
+    // It goes first, so that the readout prefers a real finger.
+    @fingers.insert(0, Finger { id: drifting_finger, spot })
+    await sleep(drift_per_mm)
   }
 }

@@ -1,4 +1,4 @@
-import test_tabs { css, open_tab }
+import test_tabs { css, open_tab, wait }
 import ./hands { count, drag, hold, notes_at, opacity_at, point, rings }
 
 with test_tabs
@@ -98,4 +98,20 @@ test "a pull stays a pull if the tool is changed halfway" {
   point(tab, 400, 0)
   tab.pointer_up()
   expect notes_at(tab, 400, 0) == ["E4"] and tab.has_text(css("#hint"), "4 folds left.")
+}
+
+test "a drifting finger plays the phrase in order, gives way to a real one, and stops" {
+  tab = open_tab("/")
+  tab.click("Let a finger drift")
+  wait(1s)
+  expect tab.texts(css("#readout b")) == ["C4"] and rings(tab) == ["1"]
+  wait(2s)
+  expect tab.texts(css("#readout b")) == ["G4"]
+  hold(tab, 230, 0)
+  wait(100ms)
+  expect tab.texts(css("#readout b")) == ["E4"] and rings(tab) == ["1", "1"]
+  tab.pointer_up()
+  tab.click("Let a finger drift")
+  wait(100ms)
+  expect rings(tab).is_empty()
 }

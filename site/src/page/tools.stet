@@ -34,6 +34,9 @@ pub view Tools() {
     </div>
     <p id="hint" role="status">{hint(kitchen.tool, kitchen.dough)}</p>
     <div class="row">
+      <button class="small" aria-pressed={kitchen.is_drifting} on.click={kitchen.toggle_drift()}>
+        <Icon name={icons.play}/>"Let a finger drift"
+      </button>
       <button
         class="small"
         disabled={kitchen.dough == Sheet()}
