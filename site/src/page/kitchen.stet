@@ -21,6 +21,8 @@ pub table Tool | label: Str | intent: Intent? {
 
 // The browser's pointers have ids from 0 up.
 const drifting_finger = -2
+pub const keyboard_finger = -3
+
 const drift_per_mm = 30ms
 
 type Finger { id: Int, spot: Spot }

@@ -115,3 +115,17 @@ test "a drifting finger plays the phrase in order, gives way to a real one, and 
   wait(100ms)
   expect rings(tab).is_empty()
 }
+
+test "the dough can be worked with the keyboard alone" {
+  tab = open_tab("/")
+  tab.press_in("The dough", "2")
+  for key in ["left", "left", "left", "space", "right", "right", "right", "right"] {
+    tab.press(key)
+  }
+
+  expect tab.texts(css("#readout b")) == ["E5", "D5"] and rings(tab) == ["2"]
+
+  (ending, layers) = each(("space", "2 layers"), ("tab", "2 layers"), ("escape", "1 layer"))
+  tab.press(ending)
+  expect count(tab) == layers and rings(tab).is_empty()
+}

@@ -38,6 +38,19 @@ text { text-anchor: middle; }
   opacity: 0.5;
 }
 
+#table:not(:focus-visible) :is(.aim, #key-help) { display: none; }
+.aim { fill: var(--night); stroke: white; stroke-width: 3; }
+
+#key-help {
+  position: absolute;
+  inset: auto 1rem 0.6rem;
+  width: fit-content;
+  margin: 0 auto;
+  padding: 0.2rem 0.8rem;
+  border-radius: var(--radius);
+  background: var(--night);
+}
+
 .fingertip {
   fill: rgb(16 24 42 / 0.2);
   stroke: white;

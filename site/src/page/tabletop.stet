@@ -2,7 +2,7 @@
 import ../dough/places { Spot }
 import ../picture/camera { Camera, view_height, view_width }
 import ./easel { Easel }
-import ./kitchen { Touch }
+import ./kitchen { Touch, keyboard_finger }
 
 const view_box = "{-view_width / 2.0} {-view_height / 2.0} {view_width} {view_height}"
 
@@ -22,12 +22,47 @@ fn spot_of(event: PointerEvent) -> Spot {
   )
 }
 
+const arrow_step = 15.0
+
+fn steer(event: KeyEvent) {
+  if event.ctrl or event.meta or event.alt { return }
+  match event.key {
+    "ArrowLeft" => nudge(-arrow_step, 0.0)
+    "ArrowRight" => nudge(arrow_step, 0.0)
+    "ArrowUp" => nudge(0.0, -arrow_step)
+    "ArrowDown" => nudge(0.0, arrow_step)
+    " " | "Enter" => if not event.repeat { press_or_lift() }
+    "Escape" => kitchen.abandon(keyboard_finger)
+    else => return
+  }
+
+  event.prevent_default()
+}
+
+live keyboard_spot = kitchen.touches.first_where(touch => touch.id == keyboard_finger)?.spot
+
+fn nudge(dx: F64, dy: F64) {
+  kitchen.slide(keyboard_finger, (@keyboard_spot else kitchen.pointer).moved(dx, dy))
+}
+
+fn press_or_lift() {
+  if @keyboard_spot is none {
+    kitchen.press(keyboard_finger, kitchen.pointer)
+  } else {
+    kitchen.lift(keyboard_finger)
+  }
+}
+
 pub view Tabletop() {
   <div
     id="table"
     class="{kitchen.tool.name}ing"
     role="application"
     aria-label="The dough"
+    aria-describedby="key-help"
+    tabindex="0"
+    on.keydown={steer(event)}
+    on.blur={kitchen.lift(keyboard_finger)}
     on.pointerdown={if event.button == 0 { kitchen.press(event.id, spot_of(event)) }}
     on.pointermove={kitchen.slide(event.id, spot_of(event))}
     on.pointerup={kitchen.lift(event.id)}
@@ -38,8 +73,12 @@ pub view Tabletop() {
     </svg>
     <Easel/>
     <svg id="hands" viewBox={view_box} aria-hidden="true">
+      <circle class="aim" cx={kitchen.pointer.x} cy={kitchen.pointer.y} r="7"/>
       for touch in kitchen.touches { <Ring touch={touch}/> }
     </svg>
+    <p id="key-help">
+      "The arrow keys move a finger. Space puts it down or lifts it, and 1, 2 and 3 choose what it does."
+    </p>
   </div>
 }
 
