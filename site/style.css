@@ -25,3 +25,5 @@ button:hover:enabled { background: var(--seam); }
 button:disabled { opacity: 0.4; }
 button.ghost { border-color: transparent; }
 button[aria-pressed="true"]:enabled { background: var(--dough); color: var(--night); }
+
+.toasts { --toasts-inset: 4rem 1rem auto auto; }

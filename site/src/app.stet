@@ -1,5 +1,7 @@
 import icons { Icon }
 import site
+import widgets/toasts
+import ./page/sharing
 import ./page/keys
 import ./page/kitchen
 import ./page/piano { Piano }
@@ -38,6 +40,7 @@ view Page() {
       <Tools/>
       <Readout/>
     </div>
+    <toasts.ToastList/>
   </main>
 }
 
@@ -58,6 +61,9 @@ view Actions() {
       on.click={kitchen.redo_change()}
     >
       <Icon name={icons.redo_2}/><span class="wide-only">"Redo"</span>
+    </button>
+    <button class="ghost" aria-label="Copy link" on.click={sharing.copy_link()}>
+      <Icon name={icons.link}/><span class="wide-only">"Copy link"</span>
     </button>
   </div>
 }

@@ -31,7 +31,8 @@ pub data Touch { key id: Int, spot: Spot, voices: List<Voice> }
 // Only one finger works the dough at a time. Any others just touch it.
 type Hold { finger: Int, grip: Grip }
 
-var finished = Batch { played: Recipe.apple.phrase() }
+// The batch, apart from any drag that's under way.
+pub var finished = Batch { played: Recipe.apple.phrase() }
 var hold: Hold? = none
 var fingers: List<Finger> = []
 pub var history = undo.History<Batch>.new(max_steps: 200)
@@ -96,9 +97,11 @@ pub fn abandon(id: Int) {
   @fingers.retain(it => it.id != id)
 }
 
-pub fn roll_out(notes: Phrase) {
+pub fn roll_out(notes: Phrase) { serve(Batch { played: notes }) }
+
+pub fn serve(made: Batch) {
   end_phrase()
-  change_to(Batch { played: notes })
+  change_to(made)
 }
 
 // The first note of a phrase rolls out a new sheet, and the rest join it as part of the same step.

@@ -1,0 +1,44 @@
+// The address always holds the batch, so that it outlasts a reload and can be sent to a friend.
+import browser
+import router
+import widgets/toasts
+import ../music/link
+import ./kitchen
+
+live written = link.write(kitchen.finished)
+
+// One task does both directions, so that the first batch can't overwrite a link before it's read.
+task keep_address_in_step {
+  var fragment = "", text = @written
+  loop {
+    if router.fragment() != fragment {
+      open(router.fragment())
+    } else if @written != text {
+      router.replace("#{@written}")
+    }
+
+    fragment = router.fragment()
+    text = @written
+    await until router.fragment() != fragment or @written != text
+  }
+}
+
+fn open(fragment: Str) {
+  if fragment.is_empty() or fragment == @written { return }
+  match link.parse(fragment) {
+    some(made) => kitchen.serve(made)
+    none =>
+      toasts.show("That link's dough couldn't be read. It may have been cut short.", kind: :warning)
+  }
+}
+
+pub action copy_link() {
+  skip if running
+
+  router.replace("#{@written}")
+  if await Clipboard.write(window.location.href) {
+    toasts.show("Copied a link to this dough.")
+  } else {
+    toasts.show("This browser wouldn't copy it. The link is in the address bar.", kind: :warning)
+  }
+}

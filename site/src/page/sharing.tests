@@ -1,0 +1,25 @@
+import test_tabs { open_tab }
+import ./hands { drag, notes_at }
+
+with test_tabs
+
+test "the dough outlasts a reload, and a copied link gives it to a friend" {
+  tab = open_tab("/")
+  tab.click("Sour cherry")
+  drag(tab, "Pull", (230, 0), (400, 0))
+  drag(tab, "Fold", (-230, 0), (400, 0))
+  tab.reload()
+  expect notes_at(tab, 400, 0) == ["A4", "G4"]
+
+  tab.click("Copy link")
+  expect tab.is_visible("Copied a link to this dough.")
+  copied = tab.copied() else ""
+  friend = open_tab("/#{copied.cut('#').1 else ""}", browser: "friend")
+  expect notes_at(friend, 400, 0) == ["A4", "G4"]
+}
+
+test "a damaged link says so, and leaves the usual dough" {
+  tab = open_tab("/#n700.60_p0")
+  expect tab.is_visible("That link's dough couldn't be read. It may have been cut short.")
+  expect notes_at(tab, 220, 0) == ["E4"]
+}
