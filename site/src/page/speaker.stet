@@ -14,6 +14,7 @@ const echo_seconds = 2.4
 // A browser allows sound only after a press, so this is made at the first one.
 var audio: AudioContext? = none
 pub var is_broken = false
+pub live is_awake = @audio is not none
 
 live voices = kitchen.touches.flat_map(touch => touch.voices)
 

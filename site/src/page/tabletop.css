@@ -41,7 +41,7 @@ text { text-anchor: middle; }
 #table:not(:focus-visible) :is(.aim, #key-help) { display: none; }
 .aim { fill: var(--night); stroke: white; stroke-width: 3; }
 
-#key-help {
+p {
   position: absolute;
   inset: auto 1rem 0.6rem;
   width: fit-content;
@@ -64,6 +64,9 @@ text { text-anchor: middle; }
   stroke-dasharray: 3 5;
 }
 
+.invitation path { fill: none; stroke: var(--dough); stroke-width: 2; stroke-linecap: round; }
+.invitation text { fill: var(--dough); font: italic 24px var(--font-heading); }
+
 .count circle { fill: var(--night); }
 .count text { fill: var(--dough); font-size: 17px; font-weight: 600; }
 
@@ -71,6 +74,8 @@ text { text-anchor: middle; }
   fill: none;
   stroke: white;
   stroke-width: 1.5;
+  transform-box: fill-box;
+  transform-origin: center;
   animation: spread 1.6s ease-out infinite;
 }
 
@@ -84,4 +89,5 @@ text { text-anchor: middle; }
 
 @media (max-width: 44rem) {
   .touch > * { transform: scale(2); }
+  .invitation text { font-size: 32px; translate: 0 14px; }
 }

@@ -3,6 +3,7 @@ import ../dough/places { Spot }
 import ../picture/camera { Camera, view_height, view_width }
 import ./easel { Easel }
 import ./kitchen { Touch, keyboard_finger }
+import ./speaker
 
 const view_box = "{-view_width / 2.0} {-view_height / 2.0} {view_width} {view_height}"
 
@@ -53,6 +54,8 @@ fn press_or_lift() {
   }
 }
 
+live is_inviting = kitchen.tool == :pull and kitchen.dough.moves.is_empty()
+
 pub view Tabletop() {
   <div
     id="table"
@@ -73,13 +76,26 @@ pub view Tabletop() {
     </svg>
     <Easel/>
     <svg id="hands" viewBox={view_box} aria-hidden="true">
+      if @is_inviting { <Invitation/> }
       <circle class="aim" cx={kitchen.pointer.x} cy={kitchen.pointer.y} r="7"/>
       for touch in kitchen.touches { <Ring touch={touch}/> }
     </svg>
+    if not speaker.is_awake and not kitchen.touches.is_empty() {
+      <p>"Lift your finger once, and the sound will start."</p>
+    }
     <p id="key-help">
       "The arrow keys move a finger. Space puts it down or lifts it, and 1, 2 and 3 choose what it does."
     </p>
   </div>
+}
+
+view Invitation() {
+  <g class="invitation">
+    <circle class="ripple" cx="226" cy="116" r="18"/>
+    <circle class="fingertip" cx="226" cy="116" r="18"/>
+    <path d="M 270 152 Q 310 188 366 200 m -18 -15 l 18 15 l -23 6"/>
+    <text x="190" y="232">"take hold here, and pull"</text>
+  </g>
 }
 
 // The count is above the ring, where a real finger doesn't hide it.

@@ -61,6 +61,6 @@ fn Band.ink_at(self, along: F64, distance: F64, blur: F64) -> F64 {
   sharp = covered / (2.0 * pixel)
   line = sharp + (weight - sharp) * (3.0 * pixel - 0.9).clamp(0.0, 1.0)
 
-  wash = 0.05 + 0.12 * loudness + 0.15 * swell
+  wash = 0.02 + 0.08 * loudness + 0.2 * swell
   wash + (0.95 - wash) * line
 }

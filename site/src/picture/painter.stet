@@ -14,7 +14,7 @@ import ./ply { Knot, Ply, Triangle }
 const shadow = Color { red: 34.0, green: 18.0, blue: 14.0 }
 const shadow_mm = 7.0
 const bevel_mm = 5.0
-const lip_mm = 2.5
+const lip_mm = 3.5
 
 pub unique type Painter { meshes: Pile }
 
@@ -118,8 +118,17 @@ fn paint_facet(edit picture: Bitmap, shape: Facet, surface: Surface, print: Mark
       edge = min(inside, untorn)
       clearing = 1.0 - 0.36 * picture.opacity(column, row)
       opacity = max(body * clearing, 0.95 * nearness(edge, lip_mm * scale))
-      picture.glaze(column, row, paint, opacity * min(1.0, edge + 0.5))
+      picture.glaze(column, row, warmed(paint, 1.0 - body), opacity * min(1.0, edge + 0.5))
     }
+  }
+}
+
+// Cream over a blue cloth would be gray, so thin dough is given the glow of a lampshade.
+fn warmed(paint: Color, clearness: F64) -> Color {
+  Color {
+    red: min(255.0, paint.red + 70.0 * clearness),
+    green: paint.green + 0.7 * (185.0 - paint.green) * clearness,
+    blue: paint.blue * (1.0 - 0.5 * clearness * paint.red / 255.0),
   }
 }
 
