@@ -1,5 +1,5 @@
 import test_tabs { css, open_tab }
-import ./page/hands { count, hold, notes_at, opacity_at, point, rings }
+import ./page/hands { count, drag, hold, notes_at, opacity_at, point, rings }
 
 with test_tabs
 
@@ -32,4 +32,18 @@ test "several fingers touch at once, and an interruption lifts them all" {
   expect rings(tab) == ["0"] and count(tab) == "0 layers"
   tab.cancel_touch()
   expect rings(tab).is_empty()
+}
+
+test "the page fits a phone, and steps back to make room as the dough grows" {
+  tab = open_tab("/")
+  tab.resize(360, 740)
+  expect not tab.overflows_horizontally(css("html"))
+  drag(tab, "Pull", (230, 0), (390, 0))
+  expect opacity_at(tab, 415, 0) > 200 and opacity_at(tab, 450, 0) == 0
+  expect notes_at(tab, 415, 0) == ["E4"] and notes_at(tab, 450, 0) == []
+}
+
+test "random use breaks nothing" {
+  set_time_limit(120s)
+  open_tab("/").run_random_steps(40)
 }

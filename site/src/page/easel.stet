@@ -1,10 +1,9 @@
 // Keeps a canvas showing the dough. The painting is done in a worker, so hands never wait for it.
 import browser
 import worker
-import ../dough/sheet { Move }
-import ../music/phrase { Phrase }
 import ../picture/bitmap { Bitmap }
-import ../picture/painter { Painter }
+import ../picture/camera { Frame }
+import ../picture/painter { Painter, Scene }
 import ./kitchen
 
 // Moving dough is painted with fewer pixels, and again with more once it has been still for a
@@ -13,11 +12,12 @@ const moving_pixels = 900_000.0
 const still_pixels = 4_000_000.0
 const stillness = 150ms
 
-type Scene { moves: List<Move>, played: Phrase, width: Int, height: Int }
-
 // The canvas's size, in the screen's own pixels.
 var size = (0.0, 0.0)
 var is_still = true
+
+pub var frame = Frame {}
+live needed_frame = Frame.around(kitchen.finished.dough.moves)
 
 live scene = scene_within(if @is_still { still_pixels } else { moving_pixels })
 
@@ -27,13 +27,23 @@ fn scene_within(most_pixels: F64) -> Scene {
   Scene {
     moves: kitchen.dough.moves,
     played: kitchen.played,
+    frame: @frame,
     width: (width * scale).round().to_int_clamped(1, 8192),
     height: (height * scale).round().to_int_clamped(1, 8192),
   }
 }
 
+task glide {
+  run while @frame != @needed_frame
+
+  loop {
+    await sleep(16ms)
+    @frame = @frame.nearer(@needed_frame)
+  }
+}
+
 task notice_stillness {
-  restart on kitchen.dough
+  restart on kitchen.dough, @frame
 
   @is_still = false
   await sleep(stillness)
@@ -51,12 +61,7 @@ fn keep_painted(canvas: HTMLCanvasElement) {
   var artist = await worker.keep(() => Painter()) else panic("the painter couldn't be loaded")
   loop {
     wanted = @scene
-    show(
-      canvas,
-      await artist.run(
-        (edit it) => it.paint(wanted.moves, wanted.played, wanted.width, wanted.height)
-      ),
-    )
+    show(canvas, await artist.run((edit it) => it.paint(wanted)))
     await until @scene != wanted
   }
 }

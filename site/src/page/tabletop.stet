@@ -1,11 +1,12 @@
 // The table: its cloth, the dough on that, and the hands on the dough.
 import ../dough/places { Spot }
-import ../picture/camera { Camera, view_height, view_width }
+import ../picture/camera { Camera }
 import ./easel { Easel }
 import ./kitchen { Touch, keyboard_finger }
 import ./speaker
 
-const view_box = "{-view_width / 2.0} {-view_height / 2.0} {view_width} {view_height}"
+live frame = easel.frame
+live view_box = "{-@frame.width / 2.0} {-@frame.height / 2.0} {@frame.width} {@frame.height}"
 
 // Strudel dough is said to be thin enough when a love letter can be read through it.
 const letter: List<Text> = [
@@ -17,7 +18,7 @@ const letter: List<Text> = [
 
 // A drag stops at the table's edge, so that dough isn't pulled out of reach.
 fn spot_of(event: PointerEvent) -> Spot {
-  Camera { width: event.width, height: event.height }.spot_at(
+  Camera { width: event.width, height: event.height, frame: @frame }.spot_at(
     event.x.clamp(0.0, event.width),
     event.y.clamp(0.0, event.height),
   )
@@ -71,11 +72,11 @@ pub view Tabletop() {
     on.pointerup={kitchen.lift(event.id)}
     on.pointercancel={kitchen.abandon(event.id)}
   >
-    <svg class="letter" viewBox={view_box} aria-hidden="true">
+    <svg class="letter" viewBox={@view_box} aria-hidden="true">
       for i, line in letter key i { <text y={-54 + 42 * i}>{line}</text> }
     </svg>
     <Easel/>
-    <svg id="hands" viewBox={view_box} aria-hidden="true">
+    <svg id="hands" viewBox={@view_box} aria-hidden="true">
       if @is_inviting { <Invitation/> }
       <circle class="aim" cx={kitchen.pointer.x} cy={kitchen.pointer.y} r="7"/>
       for touch in kitchen.touches { <Ring touch={touch}/> }

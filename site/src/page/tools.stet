@@ -13,7 +13,7 @@ fn hint(tool: Tool, dough: Sheet) -> Text {
       "Drag the dough. It thins behind your hand and bunches in front. Go too far and it tears."
     :fold if folds_left == 0 =>
       "That's as many folds as a sheet will take. Undo one, or start a fresh sheet."
-    :fold => "Pick up an edge or a corner and drag it over the sheet, to lay one moment on another. {folds_left.with_noun("fold", "folds")} left."
+    :fold => "Drag an edge over the sheet, to lay one moment on another. You have {folds_left.with_noun("fold", "folds")} left."
   }
 }
 

@@ -4,7 +4,7 @@ import ../dough/places { in_mm }
 import ../dough/sheet { Move }
 import ../music/phrase { Phrase }
 import ./bitmap { Bitmap }
-import ./camera { Camera }
+import ./camera { Camera, Frame }
 import ./color { Color }
 import ./facet { Facet, Pixel, Ramp }
 import ./marks { Marks }
@@ -16,20 +16,18 @@ const shadow_mm = 7.0
 const bevel_mm = 5.0
 const lip_mm = 3.5
 
+// Everything that a picture depends on. Its size is in pixels.
+pub data Scene { moves: List<Move>, played: Phrase, frame: Frame, width: Int, height: Int }
+
 pub unique type Painter { meshes: Pile }
 
 export fn Painter.new() -> Painter { Painter { meshes: Pile() } }
 
-export fn Painter.paint(
-  edit self,
-  moves: List<Move>,
-  played: Phrase,
-  width: Int,
-  height: Int,
-) -> Bitmap {
-  var picture = Bitmap(width, height)
-  print = Marks(played)
-  for mesh in @meshes.after(moves) { paint_ply(edit picture, mesh, print) }
+export fn Painter.paint(edit self, scene: Scene) -> Bitmap {
+  var picture = Bitmap(scene.width, scene.height)
+  lens = Camera { width: F64(scene.width), height: F64(scene.height), frame: scene.frame }
+  print = Marks(scene.played)
+  for mesh in @meshes.after(scene.moves) { paint_ply(edit picture, mesh, print, lens) }
   picture
 }
 
@@ -37,8 +35,7 @@ export fn Painter.paint(
 // edge and to a tear, and are negative where there's no dough.
 type Surface { home_x: Ramp, home_y: Ramp, opacity: Ramp, light: Ramp, inside: Ramp, untorn: Ramp }
 
-fn paint_ply(edit picture: Bitmap, mesh: Ply, print: Marks) {
-  lens = Camera { width: F64(picture.width), height: F64(picture.height) }
+fn paint_ply(edit picture: Bitmap, mesh: Ply, print: Marks, lens: Camera) {
   pixels = mesh.knots.map(knot => {
     (x, y) = lens.pixel_of(in_mm(knot.place.x), in_mm(knot.place.y))
     Pixel { x, y }

@@ -8,7 +8,13 @@ const two_notes = Phrase { beats: [Beat { pitches: [60] }, Beat { pitches: [67] 
 // Each pixel is two millimeters wide, and the table's middle is at (400, 155).
 fn picture_of(dough: Sheet) -> Bitmap {
   var artist = Painter()
-  artist.paint(dough.moves, two_notes, 800, 310)
+  artist.paint(Scene {
+    moves: dough.moves,
+    played: two_notes,
+    frame: Frame {},
+    width: 800,
+    height: 310,
+  })
 }
 
 fn Bitmap.is_bluish(self, x: Int, y: Int) -> Bool {
