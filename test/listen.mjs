@@ -76,6 +76,8 @@ await withPage(eavesdrop, async (tab) => {
   await expect("a new phrase is heard under a finger that's still down", "hear()", "70");
   await mouse("Released", -130, 0);
 
+  // A key's note is brief, so the last touch's echo has to end first, or it could hide all of it.
+  await expect("the echo dies away", "hear()", "silence");
   await tab("Input.dispatchKeyEvent", { type: "keyDown", key: "f", code: "KeyF" });
   await expect("a piano key plays its note", "hear()", "65");
 });
