@@ -37,6 +37,7 @@ pub fn Sheet.folds(self) -> Int { @moves.count(is_fold) }
 
 // Returns false if the sheet can't take the move.
 pub fn Sheet.make(edit self, move: Move) -> Bool {
+  claim result == (old @moves.size < most_moves and (move is :tug(_) or old @folds() < most_folds))
   claim @moves == if result { old @moves + [move] } else { old @moves }
 
   if @is_overworked() or (is_fold(move) and @folds() == most_folds) { return false }
@@ -96,6 +97,14 @@ pub fn squeezed(thickness: Int, squeeze: Int) -> Int {
 
 spec fn still_whole(layers: [Layer], squeeze: Int) -> [Layer] {
   layers.map(layer => layer.squeezed(squeeze)).filter(layer => layer.thickness >= tearing_limit)
+}
+
+// A fresh sheet is a single layer, whose moments run from left to right.
+pub proof fn starts_in_order(a: Point, b: Point) {
+  claim Sheet().layers_at(a).size <= 1
+  claim every first in Sheet().layers_at(a) {
+    every second in Sheet().layers_at(b) { (first.along < second.along) == (a.x < b.x) }
+  }
 }
 
 // A tug brings each layer along with the moment that it had, unless that leaves it thinner than the

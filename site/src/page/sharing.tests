@@ -1,4 +1,4 @@
-import test_tabs { open_tab }
+import test_tabs { css, open_tab }
 import ./hands { drag, notes_at }
 
 with test_tabs
@@ -22,4 +22,12 @@ test "a damaged link says so, and leaves the usual dough" {
   tab = open_tab("/#n700.60_p0")
   expect tab.is_visible("That link's dough couldn't be read. It may have been cut short.")
   expect notes_at(tab, 220, 0) == ["E4"]
+}
+
+test "the longest link still opens, and its dough says that it's overworked" {
+  set_time_limit(120s)
+  tab = open_tab("/#n700.60_p1000.0" + ".1.0.-1.0".repeat(1000))
+  expect tab.has_text(css("#hint"), "overworked")
+  drag(tab, "Pull", (200, 0), (400, 0))
+  expect notes_at(tab, 200, 0) == ["C4"] and notes_at(tab, 400, 0) == []
 }
