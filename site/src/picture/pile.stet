@@ -7,7 +7,8 @@ const finest_edge = 20.0
 // Past this many triangles the mesh is refined less and less, so that kneading can't stall a page.
 const triangle_budget = 16_000.0
 
-const moves_between_copies = 40
+// A copy can take megabytes, and this many moves can be made again in about a tenth of a second.
+const moves_between_copies = 100
 
 // A pile follows a sheet from one state to the next without starting over each time. It keeps its
 // meshes as they were before the latest move, since a drag changes that move at every frame, and

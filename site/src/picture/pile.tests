@@ -25,9 +25,12 @@ test "each knot is where the sheet has that moment, and is as thick" {
 }
 
 test "going back and forth gives the same meshes as starting over" {
-  moves = worked().moves
+  set_time_limit(120s)
+  var dough = worked()
+  for x in 0..60 { pull(edit dough, (x, 0), (x + 1, 0)) }
+  moves = dough.moves
   var reused = Pile()
-  for count in [moves.size, 42, 41, 40, 3, 0, moves.size] {
+  for count in [moves.size, 102, 101, 100, 3, 0, moves.size] {
     var unused = Pile()
     expect reused.after(moves[..count]) == unused.after(moves[..count])
   }
