@@ -113,8 +113,6 @@ pub proof fn tears_only_below_the_limit(before: Sheet, pull: Tug, after: Sheet, 
   require after.moves == before.moves + [Move.tug(pull)]
   claim after.layers_at(point)
     == still_whole(before.layers_at(pull.source(point)), pull.squeeze(point))
-
-  prove after.moves[..after.moves.size - 1] == before.moves
 }
 
 // Nobody loses dough by bunching it, or by one tug at dough that's still twice the limit.
@@ -134,6 +132,4 @@ pub proof fn folding_loses_nothing(before: Sheet, line: Crease, after: Sheet, po
     after.layers_at(point)
       == before.layers_at(point) + before.layers_at(line.mirror(point)).reversed()
   }
-
-  prove after.moves[..after.moves.size - 1] == before.moves
 }
