@@ -129,3 +129,21 @@ test "the dough can be worked with the keyboard alone" {
   tab.press(ending)
   expect count(tab) == layers and rings(tab).is_empty()
 }
+
+test "the readout gives a stretched moment's own time and thickness" {
+  tab = open_tab("/")
+
+  // Half a reach behind the hand, a tug of 20 mm moves the dough 10 mm, and thins it by a sixth.
+  drag(tab, "Pull", (110, 0), (130, 0))
+  point(tab, 10, 0)
+  expect tab.texts(css("#readout li")) == ["D5 at 2.00 s 1.67 mm slowed"]
+}
+
+test "a finger drifts along the row that was last touched" {
+  tab = open_tab("/")
+  drag(tab, "Fold", (0, 150), (0, 50))
+  drag(tab, "Touch", (0, 80), (0, 80))
+  tab.click("Let a finger drift")
+  wait(2s)
+  expect rings(tab) == ["2"]
+}

@@ -40,6 +40,8 @@ test "thin dough is translucent" {
 test "dough is drawn where a touch finds some, and nowhere else" {
   var dough = Sheet()
   pull(edit dough, (200, 0), (700, 40))
+  is_pushed_back = each(false, true)
+  if is_pushed_back { pull(edit dough, (700, 40), (400, 0)) }
   fold(edit dough, (-220, 120), (-60, -40))
   pull(edit dough, (-150, -60), (-420, -120))
   picture = picture_of(dough)

@@ -35,3 +35,14 @@ test "going back and forth gives the same meshes as starting over" {
     expect reused.after(moves[..count]) == unused.after(moves[..count])
   }
 }
+
+test "the plies are stacked as the sheet's layers are" {
+  var dough = Sheet()
+  fold(edit dough, (200, 0), (-200, 0))
+  fold(edit dough, (-220, 0), (-20, 0))
+  var meshes = Pile()
+  homes = meshes.after(dough.moves).filter_map(
+    it => it.knots.first_where(knot => (knot.place.x, knot.place.y) == (-40_000, -2000))?.home_x
+  )
+  expect homes == [-40.0, 40.0, 200.0, -200.0]
+}
