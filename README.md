@@ -25,7 +25,7 @@ Ctrl+Z or ⌘Z undoes. With the focus on the table, the arrow keys move a finger
 or lifts it, and Escape drops what it was doing.
 
 A sheet starts about 2 mm thick, and tears below 0.25 mm. Each layer tears by itself, and only Undo
-mends it. A sheet takes 12 notes or chords, 4 folds, and about 40 meters of pulling.
+mends it. A sheet takes 12 notes or chords, 4 folds, and up to 40 meters of pulling.
 
 ## The rules, and how they're checked
 
@@ -35,7 +35,7 @@ microns, and say nothing of a call that panics.
 
 **Stretching never reorders the moments within a layer.**
 - Proved: a fresh sheet's moments run from left to right. A tug never makes two bits of dough change
-  places on the axis along which they're further apart, anywhere within a kilometer of the table.
+  places on the axis along which they end up further apart, within a kilometer of the table.
   Each bit keeps the moment that it had. Many tugs can still bend or turn a layer, as with real dough.
 - Tested: after lengthwise pulls, each row still reads from left to right.
 
