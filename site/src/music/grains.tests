@@ -4,7 +4,8 @@ import ../dough/kneading { fold, pull }
 import ../dough/places { Spot }
 import ../dough/sheet { Sheet }
 import ./phrase { Beat, Phrase }
-import ./pitch { Pitch }
+import ./pitch { Pitch, hertz }
+import ./recipes { Recipe }
 
 const test_rate = 8000
 
@@ -20,10 +21,10 @@ fn touching(played: Phrase, dough: Sheet, x: Int) -> Granulator {
   player
 }
 
-// About a second of the left channel.
-fn listen(take player: Granulator) -> List<F64> {
+// The left channel, for about a second at the tests' usual rate.
+fn listen(take player: Granulator, samples: Int = 8192) -> List<F64> {
   var heard = List<F64>(), block = List.filled(256, F32(0.0))
-  for _ in 0..64 {
+  for _ in 0..samples / 128 {
     player.fill(edit block)
     for i in 0..256 by 2 { heard.push(F64(block[i])) }
   }
@@ -31,13 +32,13 @@ fn listen(take player: Granulator) -> List<F64> {
   heard
 }
 
-fn power_at(heard: [F64], frequency: F64) -> F64 {
+fn power_at(heard: [F64], frequency: F64, rate: Int = test_rate) -> F64 {
   var power = 0.0
   for part in heard.chunks(1024) {
     var real = 0.0, imaginary = 0.0
     for i, sample in part {
       faded = sample * (pi * F64(i) / 1024.0).sin().powi(2)
-      angle = tau * frequency * F64(i) / F64(test_rate)
+      angle = tau * frequency * F64(i) / F64(rate)
       real += faded * angle.cos()
       imaginary += faded * angle.sin()
     }
@@ -121,4 +122,42 @@ test "both ends of the shortest beat can be played, at any usual rate" {
   player.load(tape.record(played, rate))
   player.play([0, 249].map(moment => Voice { cue: played.cue(moment), thickness: 250_000 }))
   expect listen(player).any(sample => sample != 0.0)
+}
+
+// Four seconds of a finger that's held still.
+type Held { heard: List<F64>, rate: Int }
+
+fn Held.new(takes: [Take], voices: [Voice], rate: Int) -> Held {
+  var player = Granulator(rate)
+  player.load(takes)
+  player.play(voices)
+  Held { heard: listen(player, samples: 4 * rate), rate }
+}
+
+fn Held.decibels(self, frequency: F64) -> F64 {
+  10.0 * power_at(@heard, frequency, rate: @rate).log10()
+}
+
+fn held_at(recipe: Recipe, dough: Sheet, x: Int, rate: Int) -> Held {
+  played = recipe.phrase()
+  Held(tape.record(played, rate), voice.voices_at(played, dough, Spot { x, y: 0 }.point()), rate)
+}
+
+test "one ordinary pull doesn't hollow out the note behind it" {
+  (recipe, way, fresh_x, thin_x, note, rate) =
+    each((Recipe.apple, 1, 121, 170, 69, 48_000), (Recipe.cherry, -1, -113, -150, 62, 44_100))
+  var dough = Sheet()
+  pull(edit dough, (220 * way, 0), (420 * way, 0))
+  thin = held_at(recipe, dough, thin_x, rate)
+  level = thin.decibels(hertz(note))
+  expect level - thin.decibels(2.0 * hertz(note)) >= 3.0
+  expect held_at(recipe, Sheet(), fresh_x, rate).decibels(hertz(note)) - level <= 4.0
+}
+
+test "a thin layer holds its own in a chord with a thick one" {
+  var dough = Sheet()
+  pull(edit dough, (220, 0), (420, 0))
+  fold(edit dough, (170, 0), (-220, 0))
+  chord = held_at(:apple, dough, -220, 48_000)
+  expect (chord.decibels(hertz(69)) - chord.decibels(hertz(60))).abs() <= 5.0
 }

@@ -139,6 +139,20 @@ test "the readout gives a stretched moment's own time and thickness" {
   expect tab.texts(css("#readout li")) == ["D5 at 2.00 s 1.67 mm slowed"]
 }
 
+test "the readout follows a moment as it's pulled thin, and folded onto another" {
+  tab = open_tab("/")
+  drag(tab, "Pull", (220, 0), (420, 0))
+  point(tab, 170, 0)
+  expect tab.texts(css("#readout li")) == ["A4 at 2.90 s 0.69 mm airy"]
+  drag(tab, "Fold", (170, 0), (-220, 0))
+  expect notes_at(tab, -220, 0) == ["A4", "C4"]
+
+  tab.click("Sour cherry")
+  drag(tab, "Pull", (-220, 0), (-420, 0))
+  point(tab, -150, 0)
+  expect tab.texts(css("#readout li")) == ["D4 at 1.25 s 0.77 mm airy"]
+}
+
 test "a finger drifts along the row that was last touched" {
   tab = open_tab("/")
   drag(tab, "Fold", (0, 150), (0, 50))
