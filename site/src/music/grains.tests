@@ -1,9 +1,10 @@
 // These tests listen to the samples that a touch makes.
 import math { tau }
+import ../dough/fresh
 import ../dough/kneading { fold, pull }
 import ../dough/places { Spot }
 import ../dough/sheet { Sheet }
-import ./phrase { Beat, Phrase }
+import ./phrase { Beat, BeatLength, Phrase }
 import ./pitch { Pitch, hertz }
 import ./recipes { Recipe }
 
@@ -127,8 +128,9 @@ test "both ends of the shortest beat can be played, at any usual rate" {
 // Four seconds of a finger that's held still.
 type Held { heard: List<F64>, rate: Int }
 
-fn Held.new(takes: [Take], voices: [Voice], rate: Int) -> Held {
-  var player = Granulator(rate)
+// The seed stands for whatever was played before this touch.
+fn Held.new(takes: [Take], voices: [Voice], rate: Int, seed: Int = 1) -> Held {
+  var player = Granulator { ..Granulator(rate), chance: random.new(seed) }
   player.load(takes)
   player.play(voices)
   Held { heard: listen(player, samples: 4 * rate), rate }
@@ -160,4 +162,49 @@ test "a thin layer holds its own in a chord with a thick one" {
   fold(edit dough, (170, 0), (-220, 0))
   chord = held_at(:apple, dough, -220, 48_000)
   expect (chord.decibels(hertz(69)) - chord.decibels(hertz(60))).abs() <= 5.0
+}
+
+// Holds one moment of a note on fresh dough, and then at each of these thicknesses.
+fn expect_own_pitch(beat: Beat, moment: Int, thicknesses: [Int], rate: Int, seed: Int) {
+  played = Phrase { beats: [beat] }
+  (takes, cue, own) = (tape.record(played, rate), played.cue(moment), hertz(beat.pitches[0]))
+  plain = Voice { cue, thickness: fresh.usual_thickness }
+  fresh_level = Held(takes, [plain], rate, seed: seed).decibels(own)
+  for thickness in thicknesses {
+    touch = Held(takes, [Voice { cue, thickness }], rate, seed: seed)
+    level = touch.decibels(own)
+    for overtone in 2..=6 { expect level - touch.decibels(F64(overtone) * own) >= 3.0 }
+
+    // A note may soften by 2 dB each time that its dough is halved. Grains fall at random, so
+    // it has only sunk if it has lost half of its power besides.
+    halvings = max(0.0, (F64(fresh.usual_thickness) / F64(thickness)).log2())
+    expect fresh_level - level <= 2.0 * halvings + 3.0
+  }
+}
+
+test "every key keeps its own pitch the strongest, all the way down to the limit" {
+  set_time_limit(120s)
+  note = each(pitch.lowest..=pitch.highest)
+  thicknesses = [1_000_000, 700_000, 450_000, sheet.tearing_limit]
+  moment = 90 * (note - pitch.lowest)
+  expect_own_pitch(
+    Beat { pitches: [note], length: 1500 },
+    moment,
+    thicknesses,
+    each(44_100, 48_000),
+    1,
+  )
+}
+
+// Parameters lean toward the ends of their ranges, so these are drawn evenly from a seed.
+test "at any moment and thickness, a note is stronger than its overtones, and hasn't sunk" (
+  note: Pitch,
+  length: BeatLength,
+  seed: u32,
+) {
+  set_time_limit(120s)
+  var chance = random.new(seed)
+  thickness = (F64(sheet.tearing_limit) * 10.0.pow(chance.float())).to_int_clamped()
+  rate = [44_100, 48_000][chance.below(2)]
+  expect_own_pitch(Beat { pitches: [note], length }, chance.below(length), [thickness], rate, seed)
 }
