@@ -43,6 +43,11 @@ microns, and say nothing of a call that panics.
 - Only tested, by measuring the pitch of what fresh, thin and bunched dough play. Grains are played
   sample for sample, so the code has no speed to change.
 
+**However far a note is stretched, its own pitch stays the strongest in its sound.**
+- Only tested, by holding one layer for four seconds, before the echo, at 44.1 and 48 kHz. For every
+  key, at a sample of moments and of thicknesses down to the limit, the note is at least 3 dB stronger
+  than each overtone. It softens gradually as it thins, and doesn't sink in patches.
+
 **A touch sounds exactly the layers beneath it, and the displayed count agrees.**
 - Proved: a touch has one voice for each layer beneath it, with that layer's moment and thickness.
   Each round of grains has one for each voice, from that voice's own note.

@@ -14,8 +14,18 @@ const scatter_ms = 30
 // Past this many voices, each gets fewer grains, so that a phone can keep up.
 const crowd = 12
 
-// `age` is in samples, and is negative until the grain begins.
-type Grain { beat: Int, start: Int, age: Int, air: F64, left: F64, right: F64 }
+// A take's tone and breath have the same pitch, so wherever they're out of step on the tape, one
+// cancels the other. A grain cuts each from a start of its own, so that this evens out at every
+// moment. `age` is in samples, and is negative until the grain begins.
+type Grain {
+  beat: Int,
+  tone_start: Int,
+  breath_start: Int,
+  age: Int,
+  air: F64,
+  left: F64,
+  right: F64,
+}
 
 pub type Granulator {
   rate: Int,
@@ -70,11 +80,13 @@ fn Granulator.sow(edit self) {
     moment = (sounding.cue.offset - grain_ms / 2) * @rate / 1000
     last_start = @takes[sounding.cue.beat].tone.size - @swell.size
     scatter = scatter_ms * @rate / 1000
+    start = moment.clamp(scatter, last_start - scatter)
     air = sounding.air()
     pan = pi / 4.0 + (@chance.float() - 0.5) * (0.5 + air)
     @grains.push(Grain {
       beat: sounding.cue.beat,
-      start: moment.clamp(scatter, last_start - scatter) + @chance.between(-scatter, scatter),
+      tone_start: start + @chance.between(-scatter, scatter),
+      breath_start: start + @chance.between(-scatter, scatter),
       age: -@chance.below(@until_sowing),
       air,
       left: level * pan.cos(),
@@ -87,8 +99,10 @@ fn Grain.mix_into(edit self, edit block: [F32], source: Take, swell: [F64]) {
   frames = block.size / 2
   (tone, breath) = ((1.0 - @air).sqrt(), @air.sqrt())
   for frame in max(0, -@age)..min(frames, swell.size - @age) {
-    at = @start + @age + frame
-    sample = swell[@age + frame] * (tone * F64(source.tone[at]) + breath * F64(source.breath[at]))
+    at = @age + frame
+    rung = tone * F64(source.tone[@tone_start + at])
+    blown = breath * F64(source.breath[@breath_start + at])
+    sample = swell[at] * (rung + blown)
     block[2 * frame] += F32(sample * @left)
     block[2 * frame + 1] += F32(sample * @right)
   }
