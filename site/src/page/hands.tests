@@ -26,12 +26,14 @@ pub fn notes_at(tab: BrowserTab, x: Int, y: Int) -> List<Text> {
   tab.texts(css("#readout b"))
 }
 
+// The part of the table that the view is set to show.
+pub fn framing(tab: BrowserTab) -> Text { tab.attribute(css("#hands"), "viewBox") else panic("no view") }
+
 // How opaque the picture is at a place, from 0 to 255.
 pub fn opacity_at(tab: BrowserTab, x: Int, y: Int) -> Int {
   wait(1s)
   box = tab.bounding_box(css("#table"))
-  view_box = tab.attribute(css("#hands"), "viewBox") else ""
-  frame = view_box.split(' ').list().filter_map(word => word.to_float())
+  frame = framing(tab).split(' ').list().filter_map(word => word.to_float())
   scale = min(box.width / frame[2], box.height / frame[3])
   tab.color_at(css("canvas"), box.width / 2.0 + F64(x) * scale, box.height / 2.0 + F64(y) * scale).a
 }

@@ -1,0 +1,40 @@
+import test_tabs { BrowserTab, css, open_blank_tab, wait }
+import ./hands { count, drag, framing, hold, opacity_at }
+
+with test_tabs
+
+fn open_window(width: Int, height: Int, address: Str = "/") -> BrowserTab {
+  tab = open_blank_tab()
+  tab.resize(width, height)
+  tab.visit(address)
+  tab
+}
+
+// Once the view has settled, the middle of Apple's first note can be seen and touched here.
+fn expect_first_note(tab: BrowserTab, x: Int, y: Int) {
+  expect opacity_at(tab, x, y) > 230
+  hold(tab, x, y)
+  expect count(tab) == "1 layer" and tab.texts(css("#readout li"))[0].starts_with("C4 at 0.37 s")
+  tab.pointer_up()
+}
+
+test "the view follows a fold past the bottom, through Undo, Redo and a change of window" {
+  tab = open_window(1280, 800)
+  at_first = framing(tab)
+  drag(tab, "Fold", (120, 40), (220, 130))
+  expect_first_note(tab, 295, 464)
+  tab.click("Undo")
+  wait(1s)
+  expect framing(tab) == at_first
+  tab.click("Redo")
+  expect_first_note(tab, 295, 464)
+  tab.resize(800, 390)
+  expect_first_note(tab, 295, 464)
+}
+
+test "a phone's view follows a fold past the side, and so does a link's" {
+  tab = open_window(390, 800)
+  drag(tab, "Fold", (150, 0), (250, 0))
+  expect_first_note(tab, 620, 0)
+  expect_first_note(open_window(390, 800, address: tab.address()), 620, 0)
+}
