@@ -27,6 +27,9 @@ or lifts it, and Escape drops what it was doing.
 A sheet starts about 2 mm thick, and tears below 0.25 mm. Each layer tears by itself, and only Undo
 mends it. A sheet takes 12 notes or chords, 4 folds, and up to 40 meters of pulling.
 
+The table ends 2 meters from its middle, on each of its four sides. Dough that goes past that edge
+can't be touched, and the view doesn't follow it. Undo brings it back.
+
 ## The rules, and how they're checked
 
 A sheet is a list of moves: short tugs, and folds. To find what lies at a point, the code follows
@@ -64,6 +67,10 @@ microns, and say nothing of a call that panics.
 - Tested: thickness falls by just as much as area grows, thin dough sounds airier, and a tear is
   silent.
 
+**Once the view has settled, all the dough that's on the table can be seen and touched.**
+- Tested: the view takes in an outline of the dough, after random pulls and folds. On the page, it
+  follows a drag, Undo, Redo, a link and a change in the window's size.
+
 The picture is a mesh that follows the same moves, and is only tested. In those tests it shows dough
 where a touch finds some, to within 6 mm of an edge. Dough that has been kneaded into threads is
 drawn less exactly. Gestures, Undo, the piano and links are only tested too.
@@ -72,7 +79,7 @@ drawn less exactly. Gestures, Undo, the piano and links are only tested too.
 
 | Folder | What's in it |
 |-|-|
-| site/src/dough | The rules of the sheet: tugs, creases, tears, and how a drag becomes moves |
+| site/src/dough | The rules of the sheet: tugs, creases, tears, its outline, and how a drag becomes moves |
 | site/src/music | Phrases, the synthesizer, the grains, and links |
 | site/src/picture | The meshes and the painter, which runs as Wasm in a worker |
 | site/src/page | The state, the views and the speaker |

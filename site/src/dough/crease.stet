@@ -17,7 +17,7 @@ pub fn Crease.mirror(self, point: Point) -> Point {
 fn Crease.direction(self) -> (Int, Int) { (@to.x - @from.x, @to.y - @from.y) }
 
 // How far the point is on `to`'s side of the crease, times twice the length of `direction`.
-fn Crease.side(self, point: Point) -> Int {
+pub fn Crease.side(self, point: Point) -> Int {
   (dx, dy) = @direction()
   (start, end) = (@from.point(), @to.point())
   (2 * point.x - start.x - end.x) * dx + (2 * point.y - start.y - end.y) * dy

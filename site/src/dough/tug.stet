@@ -58,7 +58,7 @@ fn times(a: Int, b: Int) -> Int { a * b / whole }
 fn shift(distance: Int, grip: Int) -> Int { distance * grip / reach_mm }
 
 // A smooth hump made of parabolas, which is `whole` at 0 and nothing from `reach` on.
-fn bell(offset: Int) -> Int {
+pub fn bell(offset: Int) -> Int {
   claim 0 <= result <= whole
 
   away = offset.abs()

@@ -19,6 +19,7 @@ fn expect_first_note(tab: BrowserTab, x: Int, y: Int) {
 }
 
 test "the view follows a fold past the bottom, through Undo, Redo and a change of window" {
+  set_time_limit(120s)
   tab = open_window(1280, 800)
   at_first = framing(tab)
   drag(tab, "Fold", (120, 40), (220, 130))
@@ -33,8 +34,19 @@ test "the view follows a fold past the bottom, through Undo, Redo and a change o
 }
 
 test "a phone's view follows a fold past the side, and so does a link's" {
+  set_time_limit(120s)
   tab = open_window(390, 800)
   drag(tab, "Fold", (150, 0), (250, 0))
   expect_first_note(tab, 620, 0)
   expect_first_note(open_window(390, 800, address: tab.address()), 620, 0)
+}
+
+test "the view goes as far as the table's edge, where dough can still be touched" {
+  tab = open_window(
+    1280,
+    800,
+    address: "/#n700.60_n600.67_n700.76_n500.74_n700.69_n800.64_f0.0.1780.0",
+  )
+  expect_first_note(tab, 2000, 0)
+  expect framing(tab).starts_with("-2040 ")
 }

@@ -27,7 +27,9 @@ pub fn notes_at(tab: BrowserTab, x: Int, y: Int) -> List<Text> {
 }
 
 // The part of the table that the view is set to show.
-pub fn framing(tab: BrowserTab) -> Text { tab.attribute(css("#hands"), "viewBox") else panic("no view") }
+pub fn framing(tab: BrowserTab) -> Text {
+  tab.attribute(css("#hands"), "viewBox") else panic("no view")
+}
 
 // How opaque the picture is at a place, from 0 to 255.
 pub fn opacity_at(tab: BrowserTab, x: Int, y: Int) -> Int {

@@ -1,26 +1,26 @@
-import ../dough/places { Spot }
+import ../dough/outline
+import ../dough/places { Spot, in_mm, table_edge }
 import ../dough/sheet { Move }
 
 // The millimeters of table that have to show. A window of another shape sees more on one axis.
 pub data Frame { width: F64 = 800.0, height: F64 = 620.0 }
 
-const margin = 70.0
+// There's this much bare cloth around the dough, so that a small screen never runs out of table.
+const margin = 40.0
 
-// The frame that takes in everywhere that dough was put down, so that a small screen never runs out
-// of table, and can show a sheet that was pulled on a large one.
+// The frame that takes in all the dough that these moves leave on the table.
 pub fn Frame.around(moves: [Move]) -> Frame {
   var frame = Frame {}
-  for move in moves {
-    hand = match move {
-      :tug(pull) => pull.to
-      :fold(line) => line.to
-    }
-
-    frame.width = max(frame.width, 2.0 * (F64(hand.x.abs()) + margin))
-    frame.height = max(frame.height, 2.0 * (F64(hand.y.abs()) + margin))
+  for corner in outline.around(moves) {
+    frame.width = max(frame.width, span_to(corner.x))
+    frame.height = max(frame.height, span_to(corner.y))
   }
 
   frame
+}
+
+fn span_to(microns: Int) -> F64 {
+  2.0 * (min(in_mm(microns.abs()).round(), F64(table_edge)) + margin)
 }
 
 // One step of a glide to another frame.

@@ -54,3 +54,42 @@ test "after any pulls and folds, all the dough on the table is in view" (
     expect_all_in_view(dough)
   }
 }
+
+test "the view doesn't step back for dough that stays near the middle" {
+  var dough = Sheet()
+  expect Frame.around(dough.moves) == Frame {}
+  pull(edit dough, (-100, -30), (100, 30))
+  fold(edit dough, (200, 0), (-200, 0))
+  fold(edit dough, (-100, 100), (-100, -100))
+  expect Frame.around(dough.moves) == Frame {}
+}
+
+test "the view steps back just as far as the dough goes, and comes in again" {
+  var dough = Sheet()
+
+  // The right end goes to -270, the first crease to -400, and that crease back to -240.
+  fold(edit dough, (200, 0), (-200, 0))
+  fold(edit dough, (-100, 0), (-300, 0))
+  expect Frame.around(dough.moves) == Frame { width: 880.0 }
+  fold(edit dough, (-400, 0), (-240, 0))
+  expect Frame.around(dough.moves) == Frame {}
+
+  // The hand stays in the dough, and the rim was under 50 mm ahead of it.
+  dough = Sheet()
+  pull(edit dough, (220, 0), (420, 0))
+  expect 920.0 < Frame.around(dough.moves).width < 1020.0
+}
+
+test "a sheet that has had nearly all of its moves is still all in view" {
+  set_time_limit(120s)
+  var dough = Sheet(), chance = random.new(1), hand = (0, 0)
+  while dough.moves.size < sheet.most_moves - 50 {
+    next = (chance.between(-400, 400), chance.between(-300, 300))
+    is_due_a_fold = dough.moves.size > 470 * (dough.folds() + 1)
+    if is_due_a_fold { fold(edit dough, hand, next) } else { pull(edit dough, hand, next) }
+    hand = next
+  }
+
+  expect dough.folds() == 4
+  expect_all_in_view(dough)
+}
