@@ -68,8 +68,12 @@ microns, and say nothing of a call that panics.
   silent.
 
 **Once the view has settled, all the dough that's on the table can be seen and touched.**
-- Tested: the view takes in an outline of the dough, after random pulls and folds. On the page, it
-  follows a drag, Undo, Redo, a link and a change in the window's size.
+- The view takes in an outline, made of straight fences that give way as the dough moves. It errs on
+  the roomy side, and counts dough that has torn.
+- Proved: dough that's inside a fence is still inside it after any tug, within a kilometer of the table.
+- Tested: that the fences surround a fresh sheet and a folded one, and that the view takes them in,
+  by following specks of dough through random pulls and folds. On the page, the view follows a drag,
+  Undo, Redo, a link and a change in the window's size.
 
 The picture is a mesh that follows the same moves, and is only tested. In those tests it shows dough
 where a touch finds some, to within 6 mm of an edge. Dough that has been kneaded into threads is

@@ -90,3 +90,22 @@ fn partway(from: Int, to: Int, share: F64) -> Int {
 fn oblong(corner: Point) -> List<Point> {
   [(1, 1), (-1, 1), (-1, -1), (1, -1)].map(((x, y)) => Point { x: x * corner.x, y: y * corner.y })
 }
+
+// Dough that was inside a fence before a tug is still inside it, once the fence has given way.
+pub proof fn no_tug_gets_past(fence: Fence, pull: Tug, point: Point) {
+  require tug.is_within_a_kilometer(point)
+  require fence.outward(pull.source(point)) <= fence.limit
+  claim fence.outward(point) <= fence.limit + fence.give(pull)
+
+  if fence.outward(point) > fence.limit {
+    hand = pull.to.point()
+    gap = max(0, fence.limit - fence.outward(hand)) / steps
+    is_far_on_one_axis(fence.across, fence.down, point.x - hand.x, point.y - hand.y)
+    tug.moves_far_dough_less(pull, point, gap, fence.across, fence.down)
+  }
+}
+
+proof fn is_far_on_one_axis(across: Int, down: Int, x: Int, y: Int) {
+  require across.abs() + down.abs() == steps
+  claim across * x + down * y <= steps * max(x.abs(), y.abs())
+}

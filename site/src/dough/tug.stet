@@ -100,6 +100,41 @@ pub proof fn leaves_far_dough_alone(tug: Tug, point: Point) {
   claim tug.source(point) == point and tug.squeeze(point) == whole
 }
 
+// Along any direction, dough that ends up `gap` from the hand shares at most `bell(gap)` of its
+// push.
+pub proof fn moves_far_dough_less(tug: Tug, point: Point, gap: Int, across: Int, down: Int) {
+  spec hand = tug.to.point()
+  spec push = across * (tug.to.x - tug.from.x) + down * (tug.to.y - tug.from.y)
+
+  require is_within_a_kilometer(point)
+  require 0 <= gap <= max((point.x - hand.x).abs(), (point.y - hand.y).abs())
+
+  claim across * (point.x - tug.source(point).x) + down * (point.y - tug.source(point).y)
+    <= max(0, push) * bell(gap) / reach_mm + across.abs() + down.abs()
+
+  bell_falls(gap, point.x - hand.x)
+  bell_falls(gap, point.y - hand.y)
+  times_is_less(bell(point.x - hand.x), bell(point.y - hand.y))
+  prove 0 <= tug.grip(point) <= bell(gap)
+  shift_is_close(across, tug.to.x - tug.from.x, tug.grip(point))
+  shift_is_close(down, tug.to.y - tug.from.y, tug.grip(point))
+  prove push * tug.grip(point) <= max(0, push) * bell(gap)
+}
+
+proof fn bell_falls(near: Int, far: Int) {
+  claim if near.abs() <= far.abs() { bell(far) <= bell(near) }
+}
+
+proof fn times_is_less(a: Int, b: Int) {
+  require 0 <= a <= whole and 0 <= b <= whole
+  claim 0 <= times(a, b) <= min(a, b)
+}
+
+proof fn shift_is_close(weight: Int, distance: Int, grip: Int) {
+  claim reach_mm * weight * shift(distance, grip)
+    <= weight * distance * grip + reach_mm * weight.abs()
+}
+
 proof fn bell_is_gentle(a: Int, b: Int) {
   claim (bell(a) - bell(b)).abs() <= 2 * (a - b).abs()
 
@@ -123,6 +158,6 @@ proof fn shift_is_gentle(distance: Int, a: Int, b: Int) {
   claim (shift(distance, a) - shift(distance, b)).abs() <= ((a - b).abs() + 9) / 10
 }
 
-spec fn is_within_a_kilometer(point: Point) -> Bool {
+pub spec fn is_within_a_kilometer(point: Point) -> Bool {
   max(point.x.abs(), point.y.abs()) <= 1_000_000 * microns_per_mm
 }
