@@ -1,5 +1,5 @@
 import test_tabs { BrowserTab, css, open_blank_tab, wait }
-import ./hands { count, drag, framing, hold, opacity_at }
+import ./hands { count, drag, framing, hold, opacity_at, point }
 
 with test_tabs
 
@@ -49,4 +49,25 @@ test "the view goes as far as the table's edge, where dough can still be touched
   )
   expect_first_note(tab, 2000, 0)
   expect framing(tab).starts_with("-2040 ")
+}
+
+test "the view holds steady during a drag, even one that begins while it's moving" {
+  set_time_limit(120s)
+  tab = open_window(390, 800)
+  drag(tab, "Fold", (150, 0), (250, 0))
+  is_coming_in = each(false, true)
+  if is_coming_in {
+    wait(1s)
+    tab.click("Undo")
+  }
+
+  tab.click(each("Pull", "Fold"))
+  hold(tab, 240, 0)
+  at_press = framing(tab)
+  point(tab, 240, 290)
+  wait(1s)
+  expect framing(tab) == at_press
+  tab.pointer_up()
+  wait(1s)
+  expect framing(tab) != at_press
 }
