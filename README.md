@@ -27,8 +27,9 @@ or lifts it, and Escape drops what it was doing.
 A sheet starts about 2 mm thick, and tears below 0.25 mm. Each layer tears by itself, and only Undo
 mends it. A sheet takes 12 notes or chords, 4 folds, and up to 40 meters of pulling.
 
-The table ends 2 meters from its middle, on each of its four sides. Dough that goes past that edge
-can't be touched, and the view doesn't follow it. Undo brings it back.
+The view holds steady while you pull or fold, and then steps back or comes in to fit the dough. The
+table ends 2 meters from its middle, on each of its four sides. Dough that goes past that edge can't
+be touched, and the view doesn't follow it. Undo brings it back.
 
 ## The rules, and how they're checked
 

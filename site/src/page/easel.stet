@@ -34,7 +34,7 @@ fn scene_within(most_pixels: F64) -> Scene {
 }
 
 task glide {
-  run while @frame != @needed_frame
+  run while @frame != @needed_frame and not kitchen.is_dragging
 
   loop {
     await sleep(16ms)

@@ -51,6 +51,7 @@ pub live is_listening = @last_note_time is not none
 
 pub live played = @finished.played
 pub live dough = @hold?.grip.outcome() else @finished.dough
+pub live is_dragging = @hold is not none
 
 // Everything that's sounding. The speaker, the rings and the readout all go by this.
 pub live touches =
