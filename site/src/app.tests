@@ -1,5 +1,7 @@
 import test_tabs { css, open_tab }
-import ./page/hands { count, drag, hold, notes_at, opacity_at, point, rings }
+import ./page/hands {
+  count, drag, hold, notes_at, on_screen, opacity_at, open_window, point, rings,
+}
 
 with test_tabs
 
@@ -41,6 +43,15 @@ test "the page fits a phone, and steps back to make room as the dough grows" {
   drag(tab, "Pull", (230, 0), (390, 0))
   expect opacity_at(tab, 415, 0) > 200 and opacity_at(tab, 450, 0) == 0
   expect notes_at(tab, 415, 0) == ["E4"] and notes_at(tab, 450, 0) == []
+}
+
+test "on a phone that's on its side, the heading is clear of the first sheet" {
+  tab = open_window(800, 390)
+  sheet = on_screen(tab, (540.0, 320.0))
+  expect tab.is_visible(css("h1")) and tab.is_visible("Copy link")
+  for words in tab.bounding_boxes(css("h1, hgroup p, .actions button")) {
+    expect not words.overlaps(sheet)
+  }
 }
 
 test "random use breaks nothing" {

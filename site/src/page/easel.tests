@@ -1,14 +1,7 @@
-import test_tabs { BrowserTab, css, open_blank_tab, wait }
-import ./hands { count, drag, framing, hold, opacity_at, point }
+import test_tabs { BrowserTab, css, wait }
+import ./hands { count, drag, framing, hold, opacity_at, open_window, point }
 
 with test_tabs
-
-fn open_window(width: Int, height: Int, address: Str = "/") -> BrowserTab {
-  tab = open_blank_tab()
-  tab.resize(width, height)
-  tab.visit(address)
-  tab
-}
 
 // Once the view has settled, the middle of Apple's first note can be seen and touched here.
 fn expect_first_note(tab: BrowserTab, x: Int, y: Int) {

@@ -1,5 +1,12 @@
 // Steps and questions that the page's tests share. Places are millimeters from the table's middle.
-import test_tabs { BrowserTab, css, wait }
+import test_tabs { BoundingBox, BrowserTab, css, open_blank_tab, wait }
+
+pub fn open_window(width: Int, height: Int, address: Str = "/") -> BrowserTab {
+  tab = open_blank_tab()
+  tab.resize(width, height)
+  tab.visit(address)
+  tab
+}
 
 pub fn point(tab: BrowserTab, x: Int, y: Int) { tab.point_at(css("#hands"), F64(x), F64(y)) }
 
@@ -31,11 +38,32 @@ pub fn framing(tab: BrowserTab) -> Text {
   tab.attribute(css("#hands"), "viewBox") else panic("no view")
 }
 
+fn frame_size(tab: BrowserTab) -> (F64, F64) {
+  numbers = framing(tab).split(' ').list().filter_map(word => word.to_float())
+  (numbers[2], numbers[3])
+}
+
+fn pixels_per_mm(tab: BrowserTab) -> F64 {
+  box = tab.bounding_box(css("#table"))
+  (width, height) = frame_size(tab)
+  min(box.width / width, box.height / height)
+}
+
+// Where an oblong of this size, in the middle of the table, is in the window.
+pub fn on_screen(tab: BrowserTab, size: (F64, F64)) -> BoundingBox {
+  (box, scale) = (tab.bounding_box(css("#table")), pixels_per_mm(tab))
+  (width, height) = (size.0 * scale, size.1 * scale)
+  BoundingBox {
+    x: box.x + (box.width - width) / 2.0,
+    y: box.y + (box.height - height) / 2.0,
+    width,
+    height,
+  }
+}
+
 // How opaque the picture is at a place, from 0 to 255.
 pub fn opacity_at(tab: BrowserTab, x: Int, y: Int) -> Int {
   wait(1s)
-  box = tab.bounding_box(css("#table"))
-  frame = framing(tab).split(' ').list().filter_map(word => word.to_float())
-  scale = min(box.width / frame[2], box.height / frame[3])
+  (box, scale) = (tab.bounding_box(css("#table")), pixels_per_mm(tab))
   tab.color_at(css("canvas"), box.width / 2.0 + F64(x) * scale, box.height / 2.0 + F64(y) * scale).a
 }
