@@ -1,6 +1,6 @@
 import test_tabs { css, open_tab }
 import ./page/hands {
-  count, drag, hold, notes_at, on_screen, opacity_at, open_window, point, rings,
+  count, drag, frame_size, hold, notes_at, on_screen, opacity_at, open_window, point, rings,
 }
 
 with test_tabs
@@ -51,6 +51,23 @@ test "on a phone that's on its side, the heading is clear of the first sheet" {
   expect tab.is_visible(css("h1")) and tab.is_visible("Copy link")
   for words in tab.bounding_boxes(css("h1, hgroup p, .actions button")) {
     expect not words.overlaps(sheet)
+  }
+}
+
+// Dough can lie anywhere in the frame. The focus is on the table, so that its help shows too.
+test "in any window, the whole frame is on the first screen, with no words or buttons over it" {
+  set_time_limit(120s)
+  tab = open_tab(each("/", "/#n700.60_f0.-100.0.-900"))
+  tab.press_in("The dough", "left")
+  expect tab.is_visible(css("#key-help"))
+  for width in [320, 390, 720, 800, 1000, 1280, 2200] {
+    for height in [280, 390, 560, 800, 1300] {
+      tab.resize(width, height)
+      frame = on_screen(tab, frame_size(tab))
+      expect tab.bounding_boxes(css("h1, h2, p, button")).filter(it => it.overlaps(frame)) == []
+      expect frame.x.round() >= 0.0 and (frame.x + frame.width).round() <= F64(width)
+      expect frame.y.round() >= 0.0 and (frame.y + frame.height).round() <= F64(height)
+    }
   }
 }
 

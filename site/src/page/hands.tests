@@ -38,7 +38,7 @@ pub fn framing(tab: BrowserTab) -> Text {
   tab.attribute(css("#hands"), "viewBox") else panic("no view")
 }
 
-fn frame_size(tab: BrowserTab) -> (F64, F64) {
+pub fn frame_size(tab: BrowserTab) -> (F64, F64) {
   numbers = framing(tab).split(' ').list().filter_map(word => word.to_float())
   (numbers[2], numbers[3])
 }
