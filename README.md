@@ -75,6 +75,8 @@ microns, and say nothing of a call that panics.
 - Tested: that the fences surround a fresh sheet and a folded one, and that the view takes them in,
   by following specks of dough through random pulls and folds. On the page, the view follows a drag,
   Undo, Redo, a link and a change in the window's size.
+- Tested: in windows of 35 sizes, neither the heading, a button nor the keyboard's help lies where
+  dough can. The line under the title is left out of a narrow or a short window.
 
 The picture is a mesh that follows the same moves, and is only tested. In those tests it shows dough
 where a touch finds some, to within 6 mm of an edge. Dough that has been kneaded into threads is

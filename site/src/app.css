@@ -1,25 +1,21 @@
 main {
   display: grid;
-  grid-template: minmax(19rem, 1fr) auto / minmax(0, 1fr);
+  grid-template: auto minmax(min(14rem, 70dvh), 1fr) auto / minmax(0, 1fr);
   min-height: 100dvh;
   background: var(--night);
   color: var(--dough);
 }
 
-/* The heading lies on the table, and a hand passes through it. */
+/* The heading has a row of its own, since dough can lie anywhere on the table. */
 header {
-  position: absolute;
-  inset: 0 0 auto;
-  z-index: 1;
-  display: flex;
-  align-items: start;
-  justify-content: space-between;
-  padding: 1.1rem 1.5rem 2rem;
-  background: linear-gradient(rgb(16 24 42 / 0.85), transparent);
-  pointer-events: none;
+  display: grid;
+  grid-template-columns: 1fr auto;
+  align-items: center;
+  padding: 0.5rem 1.5rem;
+  border-bottom: 1px solid var(--seam);
 }
 
-.actions { display: flex; pointer-events: auto; }
+.actions { display: flex; }
 
 h1 {
   margin: 0;
@@ -40,7 +36,7 @@ hgroup p {
   color: var(--faint);
 }
 
-.alert { position: absolute; inset: 5.5rem 1rem auto; z-index: 1; width: fit-content; margin: auto; }
+.alert { grid-column: 1 / -1; margin: 0.5rem auto 0; }
 
 .dock {
   display: grid;
@@ -52,13 +48,17 @@ hgroup p {
 }
 
 @media (max-width: 62rem) {
-  main { grid-template-rows: minmax(52dvh, 1fr) auto; }
+  main { grid-template-rows: auto minmax(52dvh, 1fr) auto; }
   .dock { grid-template-columns: repeat(auto-fit, minmax(min(19rem, 100%), 1fr)); }
 }
 
-@media (max-width: 44rem) {
-  header { align-items: center; padding: 0.5rem 0.4rem 1.5rem 1rem; }
+@media (max-width: 44rem), (max-height: 32rem) {
+  header { padding-block: 0.25rem; }
   h1 { font-size: 1.2rem; }
   hgroup p { display: none; }
+}
+
+@media (max-width: 44rem) {
+  header { padding-inline: 1rem 0.4rem; }
   .dock { padding-inline: 1rem; }
 }

@@ -28,12 +28,12 @@ view Page() {
         <p>"Pull a phrase out like strudel dough, and run your fingers through it."</p>
       </hgroup>
       <Actions/>
+      if speaker.is_broken {
+        <p class="alert warning" role="alert">
+          "This browser wouldn't start the sound. The page needs Web Audio, and an https address."
+        </p>
+      }
     </header>
-    if speaker.is_broken {
-      <p class="alert warning" role="alert">
-        "This browser wouldn't start the sound. The page needs Web Audio, and an https address."
-      </p>
-    }
     <Tabletop/>
     <div class="dock">
       <Piano/>

@@ -1,7 +1,6 @@
 /* A checked linen cloth under a lamp. */
 #table {
   position: relative;
-  overflow: hidden;
   touch-action: none;
   -webkit-user-select: none;
   user-select: none;
@@ -41,15 +40,20 @@ text { text-anchor: middle; }
 #table:not(:focus-visible) :is(.aim, #key-help) { display: none; }
 .aim { fill: var(--night); stroke: white; stroke-width: 3; }
 
+/* A hint hangs below the table, where it covers no dough. */
 p {
   position: absolute;
-  inset: auto 1rem 0.6rem;
+  inset: calc(100% + 0.3rem) 1rem auto;
+  z-index: 2;
   width: fit-content;
   margin: 0 auto;
   padding: 0.2rem 0.8rem;
   border-radius: var(--radius);
-  background: var(--night);
+  background: var(--cloth);
+  pointer-events: none;
 }
+
+#key-help { max-width: 28rem; font-size: 0.8rem; line-height: 1.15; text-align: center; }
 
 .fingertip {
   fill: rgb(16 24 42 / 0.2);
