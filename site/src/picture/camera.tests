@@ -1,4 +1,5 @@
 import random { Rng }
+import ../dough/crease { Crease }
 import ../dough/kneading { fold, pull }
 import ../dough/places { Point, in_mm, table_edge }
 import ../dough/sheet { Sheet }
@@ -92,4 +93,14 @@ test "a sheet that has had nearly all of its moves is still all in view" {
 
   expect dough.folds() == 4
   expect_all_in_view(dough)
+}
+
+test "a link's dough is in view, even if its creases miss the sheet or throw it off the table" (
+  lines: [Crease; 4],
+) {
+  var dough = Sheet()
+  for line in lines {
+    expect dough.make(:fold(line))
+    expect_all_in_view(dough)
+  }
 }
