@@ -114,20 +114,13 @@ pub proof fn moves_far_dough_less(tug: Tug, point: Point, gap: Int, across: Int,
 
   bell_falls(gap, point.x - hand.x)
   bell_falls(gap, point.y - hand.y)
-  times_is_less(bell(point.x - hand.x), bell(point.y - hand.y))
   prove 0 <= tug.grip(point) <= bell(gap)
   shift_is_close(across, tug.to.x - tug.from.x, tug.grip(point))
   shift_is_close(down, tug.to.y - tug.from.y, tug.grip(point))
-  prove push * tug.grip(point) <= max(0, push) * bell(gap)
 }
 
 proof fn bell_falls(near: Int, far: Int) {
   claim if near.abs() <= far.abs() { bell(far) <= bell(near) }
-}
-
-proof fn times_is_less(a: Int, b: Int) {
-  require 0 <= a <= whole and 0 <= b <= whole
-  claim 0 <= times(a, b) <= min(a, b)
 }
 
 proof fn shift_is_close(weight: Int, distance: Int, grip: Int) {
