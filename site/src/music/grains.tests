@@ -208,3 +208,81 @@ test "at any moment and thickness, a note is stronger than its overtones, and ha
   rate = [44_100, 48_000][chance.below(2)]
   expect_own_pitch(Beat { pitches: [note], length }, chance.below(length), [thickness], rate, seed)
 }
+
+// How many cents the sound near `frequency` is above it. A sharp note's phase gains on a true
+// one's, so this adds up the gain from each short window to the next, which is far finer than their
+// bands.
+fn cents_above(heard: [F64], frequency: F64, rate: Int) -> F64 {
+  (size, hop, turn) = (rate / 40, rate / 80, tau * frequency / F64(rate))
+  fade = List.filled_by(size, i => (pi * F64(i) / F64(size)).sin().powi(2))
+  fork =
+    List.filled_by(size, i => (fade[i] * (turn * F64(i)).cos(), -fade[i] * (turn * F64(i)).sin()))
+  var last = (0.0, 0.0), in_step = 0.0, ahead = 0.0
+  for start in 0..heard.size - size by hop {
+    var real = 0.0, imaginary = 0.0
+    for i, (cosine, sine) in fork {
+      real += heard[start + i] * cosine
+      imaginary += heard[start + i] * sine
+    }
+
+    in_step += real * last.0 + imaginary * last.1
+    ahead += imaginary * last.0 - real * last.1
+    last = (real, imaginary)
+  }
+
+  due = turn * F64(hop)
+  gain = (ahead * due.cos() - in_step * due.sin()).atan2(in_step * due.cos() + ahead * due.sin())
+  1200.0 * (1.0 + gain / due).log2()
+}
+
+test "the tuner reads a note that's slightly off, even beside a loud octave" {
+  (cents, rate) = (each(-100.0, -4.0, 0.0, 4.0, 30.0), each(44_100, 48_000))
+  turn = tau * 261.63 * (cents / 1200.0).exp2() / F64(rate)
+  wave = List.filled_by(rate / 5, i => (turn * F64(i)).sin() + (2.0 * turn * F64(i)).sin())
+  expect cents_above(wave, 261.63, rate).is_near(cents, 0.1)
+}
+
+// The keys' frequencies, as a piano tuner's table gives them.
+const concert_pitch: List<F64> = [
+  261.63, 277.18, 293.66, 311.13, 329.63, 349.23, 369.99, 392.0, 415.3, 440.0, 466.16, 493.88,
+  523.25, 554.37, 587.33, 622.25, 659.26,
+]
+
+// Grains fall at random, so it takes half a minute of them to measure a pitch to about a cent.
+fn expect_in_tune(note: Pitch, moment: Int, thicknesses: [Int], rate: Int) {
+  played = Phrase { beats: [Beat { pitches: [note], length: 1500 }] }
+  var player = Granulator(rate)
+  player.load(tape.record(played, rate))
+  for thickness in thicknesses {
+    player.play([Voice { cue: played.cue(moment), thickness }])
+    heard = listen(player, samples: 30 * rate)
+    expect cents_above(heard, concert_pitch[note - 60], rate).abs() <= 3.0
+  }
+}
+
+test "every key is within 3 cents of its pitch, from bunched dough down to the limit" {
+  set_time_limit(120s)
+  note = each(pitch.lowest..=pitch.highest)
+  thicknesses = [sheet.thickest, fresh.usual_thickness, 700_000, sheet.tearing_limit]
+  expect_in_tune(note, 93 * (note - pitch.lowest), thicknesses, each(44_100, 48_000))
+}
+
+test "moments that once went a fifth of a semitone off as they thinned are in tune" {
+  set_time_limit(120s)
+  (note, moment, rate) = each((62, 800, 44_100), (60, 600, 48_000), (60, 400, 48_000))
+  expect_in_tune(note, moment, [sheet.tearing_limit], rate)
+}
+
+// A finger can rest on any moment, so it isn't enough for a take to be in tune on the whole.
+test "every stretch of tape that a grain could be cut from is within 3 cents" {
+  set_time_limit(120s)
+  (note, rate) = (each(pitch.lowest..=pitch.highest), each(44_100, 48_000))
+  recorded = tape.record(Phrase { beats: [Beat { pitches: [note], length: 1500 }] }, rate)[0]
+  size = grain_ms * rate / 1000
+  for track in [recorded.tone, recorded.breath] {
+    samples = track.map(sample => F64(sample))
+    for start in 0..=samples.size - size by rate / 100 {
+      expect cents_above(samples[start..start + size], concert_pitch[note - 60], rate).abs() <= 3.0
+    }
+  }
+}
