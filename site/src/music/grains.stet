@@ -2,6 +2,7 @@
 // for sample, so a moment can be held for as long as anyone likes and keep its pitch.
 import math { pi }
 import random { Rng }
+import ./phrase { Cue }
 import ./tape { Take }
 import ./voice { Voice }
 
@@ -36,6 +37,9 @@ pub type Granulator {
   grains: List<Grain> = [],
   until_sowing: Int = 0,
 }
+  claim @swell.size == grain_ms * @rate / 1000
+  // The next round is never more than half a grain away.
+  claim @until_sowing <= @swell.size / 2
 
 pub fn Granulator.new(rate: Int) -> Granulator {
   size = grain_ms * rate / 1000
@@ -45,18 +49,27 @@ pub fn Granulator.new(rate: Int) -> Granulator {
 
 // Changes the tape, and stops whatever was being played from the old one.
 pub fn Granulator.load(edit self, take takes: List<Take>) {
+  claim identical(@takes, old takes) and @voices.is_empty() and @grains.is_empty()
+
   @takes = takes
   @voices.clear()
   @grains.clear()
 }
 
 pub fn Granulator.play(edit self, take voices: List<Voice>) {
+  claim @voices == old voices
+
   if @voices.is_empty() { @until_sowing = 0 }
   @voices = voices
 }
 
 // Fills a block of stereo samples, which are left and right by turns.
 pub fn Granulator.fill(edit self, edit block: [F32]) {
+  // However many voices there are, none is dropped, and no grain is passed over.
+  spec sown = if old @until_sowing <= 0 { old @voices.size } else { 0 }
+  claim @voices == old @voices
+  claim Grain.mix_into.calls.size == old @grains.size + sown
+
   if @until_sowing <= 0 { @sow() }
   @until_sowing -= block.size / 2
   block.fill(0.0)
@@ -65,11 +78,19 @@ pub fn Granulator.fill(edit self, edit block: [F32]) {
   @grains.retain(grain => grain.age < size)
 }
 
-// Starts one grain for each voice, from that voice's own beat.
+// Starts one grain for each voice, from that voice's own beat and from near its moment.
 fn Granulator.sow(edit self) {
   spec before = old @grains.size
   claim @grains.size == before + @voices.size
   claim every i in 0..@voices.size { @grains[before + i].beat == @voices[i].cue.beat }
+  claim every i in 0..@voices.size {
+    @is_cut_near(@grains[before + i].tone_start, @voices[i].cue)
+      and @is_cut_near(@grains[before + i].breath_start, @voices[i].cue)
+  }
+
+  // Each new grain has all of its sound still to come, and no earlier grain is cut short.
+  claim every grain in @grains[before..] { -@swell.size < grain.age <= 0 }
+  claim identical(@grains[..before], old @grains[..])
 
   overlap = if @voices.size > crowd { 2 } else { 6 }
   @until_sowing = @swell.size / overlap
@@ -95,7 +116,24 @@ fn Granulator.sow(edit self) {
   }
 }
 
+// A grain that begins at `start` is all inside its beat, and its middle is within 30 ms of the cue,
+// give or take rounding. To leave room for that, a cue counts as at least 115 ms from either end.
+spec fn Granulator.is_cut_near(self, start: Int, cue: Cue) -> Bool {
+  source = @takes.get(cue.beat) else return false
+  room = 115 * @rate / 1000
+  aim = max(room, min(cue.offset * @rate / 1000, source.tone.size - room))
+  0 <= start <= source.tone.size - @swell.size
+    and (start + @swell.size / 2 - aim).abs() <= 30 * @rate / 1000 + 3
+}
+
+// Each frame moves one sample along the tape, however thin the dough is, so there's no speed to
+// change a pitch.
 fn Grain.mix_into(edit self, edit block: [F32], source: Take, swell: [F64]) {
+  claim identical(self, Grain { ..old self, age: old @age + block.size / 2 })
+  claim every i in 0..block.size / 2 * 2 {
+    identical(block[i], (old self).added_to(old block[i], i, source, swell))
+  }
+
   frames = block.size / 2
   (tone, breath) = ((1.0 - @air).sqrt(), @air.sqrt())
   for frame in max(0, -@age)..min(frames, swell.size - @age) {
@@ -108,4 +146,14 @@ fn Grain.mix_into(edit self, edit block: [F32], source: Take, swell: [F64]) {
   }
 
   @age += frames
+}
+
+// What sample `i` of a stereo block comes to, once this grain is mixed in.
+spec fn Grain.added_to(self, mix: F32, i: Int, source: Take, swell: [F64]) -> F32 {
+  at = @age + i / 2
+  fade = swell.get(at) else return mix
+  tone = source.tone.get(@tone_start + at) else return mix
+  breath = source.breath.get(@breath_start + at) else return mix
+  side = if i % 2 == 0 { @left } else { @right }
+  mix + F32(fade * ((1.0 - @air).sqrt() * F64(tone) + @air.sqrt() * F64(breath)) * side)
 }
