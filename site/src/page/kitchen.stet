@@ -8,7 +8,8 @@ import ../music/batch { Batch }
 import ../music/phrase { Phrase }
 import ../music/pitch { Pitch }
 import ../music/recipes { Recipe }
-import ../music/voice { Voice }
+import ../music/touch { Finger, listed_voices, touches_on }
+import ../music/voice { voices_at }
 
 // After this long with no note, the next one begins a new phrase.
 const pause_between_phrases = 2500ms
@@ -24,9 +25,6 @@ const drifting_finger = -2
 pub const keyboard_finger = -3
 
 const drift_per_mm = 30ms
-
-type Finger { id: Int, spot: Spot }
-pub data Touch { key id: Int, spot: Spot, voices: List<Voice> }
 
 // Only one finger works the dough at a time. Any others just touch it.
 type Hold { finger: Int, grip: Grip }
@@ -54,19 +52,16 @@ pub live dough = @hold?.grip.outcome() else @finished.dough
 pub live is_dragging = @hold is not none
 
 // Everything that's sounding. The speaker, the rings and the readout all go by this.
-pub live touches =
-  @fingers.map(it => Touch { id: it.id, spot: it.spot, voices: voices_at(it.spot) })
+pub live touches = touches_on(@played, @dough, @fingers)
 
 // The layers of the newest touch, or with none, those that a touch at the pointer would play.
-pub live beneath = @touches.last()?.voices else voices_at(@pointer)
+pub live beneath = listed_voices(@touches) else voices_at(@played, @dough, @pointer.point())
 
 pub live sounding_notes = if @is_listening {
   @played.beats[@played.beats.size - 1].pitches
 } else {
   @touches.flat_map(it => it.voices).flat_map(it => @played.beats[it.cue.beat].pitches)
 }
-
-fn voices_at(spot: Spot) -> List<Voice> { voice.voices_at(@played, @dough, spot.point()) }
 
 pub fn choose(chosen: Tool) { @tool = chosen }
 

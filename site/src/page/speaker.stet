@@ -7,6 +7,7 @@ import ../music/grains { Granulator }
 import ../music/phrase { Phrase }
 import ../music/pitch { Pitch }
 import ../music/tape
+import ../music/touch { heard_voices }
 import ./kitchen
 
 const echo_seconds = 2.4
@@ -16,7 +17,15 @@ var audio: AudioContext? = none
 pub var is_broken = false
 pub live is_awake = @audio is not none
 
-live voices = kitchen.touches.flat_map(touch => touch.voices)
+live voices = heard_voices(kitchen.touches)
+
+// A proof can't follow live values, so the page's tests check these after every event.
+tested claim @voices.size
+  == kitchen.touches.sum(it => kitchen.dough.layers_at(it.spot.point()).size)
+
+tested claim if not kitchen.touches.is_empty() {
+  @voices[@voices.size - kitchen.beneath.size..] == kitchen.beneath
+}
 
 pub action wake() {
   overlap if running

@@ -1,8 +1,9 @@
 // The table: its cloth, the dough on that, and the hands on the dough.
 import ../dough/places { Spot }
+import ../music/touch { Touch }
 import ../picture/camera { Camera }
 import ./easel { Easel }
-import ./kitchen { Touch, keyboard_finger }
+import ./kitchen { keyboard_finger }
 import ./speaker
 
 live frame = easel.frame
