@@ -1,6 +1,6 @@
 #!/usr/bin/env node
-// Page tests have no ears, so this works the built page with a mouse, and checks which notes reach
-// the loudspeaker.
+// Page tests have no ears, so this works the built page with a mouse and with fingers, and checks
+// which notes reach the loudspeaker.
 import { setTimeout as sleep } from "node:timers/promises";
 import { withPage } from "./support/chromium.mjs";
 
@@ -16,16 +16,17 @@ function eavesdrop() {
     return connect.call(this, target, ...rest);
   };
 
-  window.hear = () => {
+  // It listens for this many notes from middle C up, and for those within `spread` dB of the loudest.
+  window.hear = (count = 17, spread = 6) => {
     if (!ear) return "nothing yet";
     const decibels = new Float32Array(ear.frequencyBinCount);
     ear.getFloatFrequencyData(decibels);
     const hertz = (note) => 440 * 2 ** ((note - 69) / 12);
     const level = (note) => decibels[Math.round((hertz(note) * ear.fftSize) / ear.context.sampleRate)];
-    const notes = Array.from({ length: 17 }, (_, i) => 60 + i);
+    const notes = Array.from({ length: count }, (_, i) => 60 + i);
     const loudest = Math.max(...notes.map(level));
     if (loudest < -100) return "silence";
-    return loudest < -50 ? "a murmur" : notes.filter((note) => level(note) > loudest - 6).join(" ");
+    return loudest < -50 ? "a murmur" : notes.filter((note) => level(note) > loudest - spread).join(" ");
   };
 }
 
@@ -47,9 +48,21 @@ await withPage(eavesdrop, async (tab) => {
     ask(`[...document.querySelectorAll("button")].find((it) => it.innerText === "${label}").click()`);
 
   // Places are in millimeters from the table's middle.
+  const onScreen = (x, y) => ask(`new DOMPoint(${x}, ${y}).matrixTransform(hands.getScreenCTM()).toJSON()`);
+
   async function mouse(action, x, y) {
-    const at = await ask(`new DOMPoint(${x}, ${y}).matrixTransform(hands.getScreenCTM()).toJSON()`);
+    const at = await onScreen(x, y);
     await tab("Input.dispatchMouseEvent", { type: `mouse${action}`, x: at.x, y: at.y, button: "left" });
+  }
+
+  // Each finger is known by its column.
+  async function fingers(action, columns, y) {
+    const touchPoints = [];
+    for (const x of columns) {
+      const at = await onScreen(x, y);
+      touchPoints.push({ id: Math.abs(x), x: at.x, y: at.y });
+    }
+    await tab("Input.dispatchTouchEvent", { type: `touch${action}`, touchPoints });
   }
 
   await expect("the page loads", `"hands" in window`, true);
@@ -80,4 +93,26 @@ await withPage(eavesdrop, async (tab) => {
   await expect("the echo dies away", "hear()", "silence");
   await tab("Input.dispatchKeyEvent", { type: "keyDown", key: "f", code: "KeyF" });
   await expect("a piano key plays its note", "hear()", "65");
+
+  // These sheets have the twelve semitones from middle C up, and each has 45 mm.
+  const scale = Array.from({ length: 12 }, (_, i) => `n250.${60 + i}`).join("_");
+  const rings = `[...document.querySelectorAll(".touch text")].map((it) => it.textContent).join(" ")`;
+  const inScale = "hear(12, 10)";
+
+  await ask(`location.hash = "${scale}_f200.0.-200.0_f-270.0.0.0_f-135.0.0.0_f-68.0.0.0"`);
+  await expect("a link with four folds opens", `hint.innerText.includes("as many folds")`, true);
+  await mouse("Pressed", -15, 0);
+  await expect("sixteen layers are counted", rings, "16");
+  await expect("all of their notes are heard", inScale, "60 61 62 63 64 65 66 67 68 69 70 71");
+  await mouse("Released", -15, 0);
+
+  await ask(`location.hash = "${scale}_f200.0.-200.0_f0.100.0.-100_f0.-150.0.0"`);
+  await expect("a link with three folds opens", `hint.innerText.includes("1 fold left")`, true);
+  await click("Touch");
+  await fingers("Start", [-245, -155, -65], -40);
+  await expect("three fingers count eight layers each", rings, "8 8 8");
+  await expect("all three are heard", inScale, "60 62 64 67 69 71");
+  await fingers("End", [-155], -40);
+  await expect("lifting one leaves the other two", inScale, "60 64 67 71");
+  await expect("and their rings", rings, "8 8");
 });

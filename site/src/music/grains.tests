@@ -1,12 +1,13 @@
 // These tests listen to the samples that a touch makes.
 import math { tau }
 import ../dough/fresh
-import ../dough/kneading { fold, pull }
+import ../dough/kneading { at, fold, pull }
 import ../dough/places { Spot }
 import ../dough/sheet { Sheet }
 import ./phrase { Beat, BeatLength, Phrase }
 import ./pitch { Pitch, hertz }
 import ./recipes { Recipe }
+import ./touch { Finger, heard_voices, touches_on }
 
 const test_rate = 8000
 
@@ -33,12 +34,12 @@ fn listen(take player: Granulator, samples: Int = 8192) -> List<F64> {
   heard
 }
 
-fn power_at(heard: [F64], frequency: F64, rate: Int = test_rate) -> F64 {
+fn power_at(heard: [F64], frequency: F64, rate: Int = test_rate, window: Int = 1024) -> F64 {
   var power = 0.0
-  for part in heard.chunks(1024) {
+  for part in heard.chunks(window) {
     var real = 0.0, imaginary = 0.0
     for i, sample in part {
-      faded = sample * (pi * F64(i) / 1024.0).sin().powi(2)
+      faded = sample * (pi * F64(i) / F64(window)).sin().powi(2)
       angle = tau * frequency * F64(i) / F64(rate)
       real += faded * angle.cos()
       imaginary += faded * angle.sin()
@@ -75,6 +76,74 @@ test "a fold plays a chord of just the layers under the finger" {
   fold(edit dough, (200, 0), (0, 0))
   expect notes_in(listen(touching(three_notes(65), dough, 0))) == [65, 74]
   expect notes_in(listen(touching(three_notes(65), dough, -150))) == [60]
+}
+
+test "in a crowd of voices, each one is heard at its fair share" {
+  set_time_limit(120s)
+  count = each(2, crowd, crowd + 1, 16, 33, 160)
+  takes = tape.record(three_notes(65), test_rate)
+  usual = Voice { cue: Cue { beat: 0, offset: 400 }, thickness: fresh.usual_thickness }
+  for odd_one in 0..count {
+    var voices = List.filled(count, usual)
+    voices[odd_one].cue.beat = 1
+    held = Held(takes, voices, test_rate)
+    share = held.decibels(hertz(65)) - held.decibels(hertz(60))
+    expect share.is_near(-10.0 * F64(count - 1).log10(), 4.0)
+  }
+}
+
+// Each note has a twelfth of the sheet, which is 45 mm.
+fn notes_under(dough: Sheet, spots: [(Int, Int)]) -> List<Int> {
+  scale = Phrase { beats: List.filled_by(12, i => Beat { pitches: [60 + i], length: 250 }) }
+  fingers = spots.map(((x, y)) => Finger { id: x, spot: Spot { x, y } })
+  voices = heard_voices(touches_on(scale, dough, fingers))
+  held = Held(tape.record(scale, test_rate), voices, test_rate)
+
+  // Semitones take long windows to tell apart. Above these twelve, there are their octaves.
+  powers = List.filled_by(12, i => (60 + i, power_at(held.heard, hertz(60 + i), window: 4000)))
+  strongest = powers.map(it => it.1).max() else 0.0
+  powers.filter(it => it.1 > strongest / 6.0).map(it => it.0)
+}
+
+test "sixteen layers play all twelve of the notes that lie in them" {
+  var dough = Sheet()
+  for (from, to) in [(200, -200), (-270, 0), (-135, 0), (-68, 0)] {
+    fold(edit dough, (from, 0), (to, 0))
+  }
+
+  expect at(dough, -15, 0).size == 16
+  expect notes_under(dough, [(-15, 0)]) == List.filled_by(12, i => 60 + i)
+}
+
+test "several fingers play all of their layers at once, and no others" {
+  var dough = Sheet()
+  fold(edit dough, (200, 0), (-200, 0))
+  fold(edit dough, (0, 100), (0, -100))
+  fold(edit dough, (0, -150), (0, 0))
+  spots = [(-245, -40), (300, 0), (-155, -40), (-65, -40)]
+  expect spots.map(((x, y)) => at(dough, x, y).size) == [8, 0, 8, 8]
+  expect notes_under(dough, spots) == [60, 62, 64, 67, 69, 71]
+}
+
+test "a second finger gets grains within 100 ms, and they've ended 300 ms after it leaves" {
+  var player = touching(three_notes(65), Sheet(), -150)
+  staying = List.filled(each(1, 16), player.voices[0])
+  player.play(staying)
+  pass_time(edit player, 500)
+  player.play(staying + touching(three_notes(65), Sheet(), 0).voices)
+  pass_time(edit player, 100)
+  expect player.grains.any(grain => grain.beat == 1)
+  player.play(staying)
+  pass_time(edit player, 300)
+  expect not player.grains.any(grain => grain.beat == 1) and notes_in(listen(player)) == [60]
+  player.play([])
+  pass_time(edit player, 300)
+  expect listen(player).all(sample => sample == 0.0)
+}
+
+fn pass_time(edit player: Granulator, milliseconds: Int) {
+  var block = List.filled(2 * test_rate / 1000, F32(0.0))
+  for _ in 0..milliseconds { player.fill(edit block) }
 }
 
 test "right beside another note, a touch still plays only its own" {
