@@ -37,7 +37,8 @@ pub proof fn lands_on_its_target(crease: Crease) {
 
 // A fold lifts just the dough that's nearer to where the drag began than to where it ended.
 pub proof fn lifts_the_nearer_half(crease: Crease, point: Point) {
-  spec lead = squared_distance(point, crease.from.point()) - squared_distance(point, crease.to.point())
+  spec lead =
+    squared_distance(point, crease.from.point()) - squared_distance(point, crease.to.point())
   claim crease.side(point) * microns_per_mm == lead
   claim crease.lifts(point) == (lead < 0)
 }
@@ -76,6 +77,7 @@ pub spec fn Crease.rounding(self) -> Int { (@to.x - @from.x).abs() + (@to.y - @f
 
 proof fn steps_straight_across(dx: Int, dy: Int, span: Int, past: Int) {
   require span == dx * dx + dy * dy and span > 0
+
   spec x = past * dx / span
   spec y = past * dy / span
   claim (x * dy - y * dx).abs() <= dx.abs() + dy.abs()

@@ -78,17 +78,29 @@ fn bell_slope(offset: Int) -> Int {
 // Stretching never reorders the dough. Take any two points, and the axis on which they're further
 // apart. They were in the same order along it before the tug, and at least half as far apart.
 pub proof fn keeps_order(tug: Tug, a: Point, b: Point) {
-  require is_within_a_kilometer(a) and is_within_a_kilometer(b)
   claim if b.x - a.x >= (b.y - a.y).abs() { tug.source(b).x - tug.source(a).x >= (b.x - a.x) / 2 }
   claim if b.y - a.y >= (b.x - a.x).abs() { tug.source(b).y - tug.source(a).y >= (b.y - a.y) / 2 }
 
-  hand = tug.to.point()
-  bell_is_gentle(a.x - hand.x, b.x - hand.x)
-  bell_is_gentle(a.y - hand.y, b.y - hand.y)
-  times_is_gentle(bell(a.x - hand.x), bell(b.x - hand.x), bell(a.y - hand.y))
-  times_is_gentle(bell(a.y - hand.y), bell(b.y - hand.y), bell(b.x - hand.x))
-  shift_is_gentle(tug.to.x - tug.from.x, tug.grip(a), tug.grip(b))
-  shift_is_gentle(tug.to.y - tug.from.y, tug.grip(a), tug.grip(b))
+  moves_neighbors_alike(tug, a, b)
+}
+
+// Two bits of dough can't pass each other on the line that joins them, whichever way it runs. So a
+// tug turns that line by less than a right angle.
+pub proof fn never_overtakes(tug: Tug, a: Point, b: Point) {
+  claim if tug.source(a) returns from_a and tug.source(b) returns from_b {
+    are_in_the_same_order(from_a, from_b, a, b)
+  }
+
+  moves_neighbors_alike(tug, a, b)
+  if tug.source(a) returns from_a and tug.source(b) returns from_b {
+    points_the_same_way(b.x - a.x, b.y - a.y, from_b.x - from_a.x, from_b.y - from_a.y)
+  }
+}
+
+// Bits that are within three microns may be rounded to one place, but not past each other.
+pub spec fn are_in_the_same_order(from_a: Point, from_b: Point, a: Point, b: Point) -> Bool {
+  lead = (from_b.x - from_a.x) * (b.x - a.x) + (from_b.y - from_a.y) * (b.y - a.y)
+  lead > 0 or (lead == 0 and (b.x - a.x).abs() + (b.y - a.y).abs() <= 3)
 }
 
 // The dough in the hand never slips out of it.
@@ -117,6 +129,36 @@ pub proof fn moves_far_dough_less(tug: Tug, point: Point, gap: Int, across: Int,
   prove 0 <= tug.grip(point) <= bell(gap)
   shift_is_close(across, tug.to.x - tug.from.x, tug.grip(point))
   shift_is_close(down, tug.to.y - tug.from.y, tug.grip(point))
+}
+
+proof fn moves_neighbors_alike(tug: Tug, a: Point, b: Point) {
+  spec slip = (2 * (b.x - a.x).abs() + 2 * (b.y - a.y).abs() + 9) / 10
+  claim if tug.source(a) returns from_a and tug.source(b) returns from_b {
+    (from_b.x - from_a.x - (b.x - a.x)).abs() <= slip
+      and (from_b.y - from_a.y - (b.y - a.y)).abs() <= slip
+  }
+
+  if not (tug.can_measure(a) and tug.can_measure(b)) { return }
+  hand = tug.to.point()
+  bell_is_gentle(a.x - hand.x, b.x - hand.x)
+  bell_is_gentle(a.y - hand.y, b.y - hand.y)
+  times_is_gentle(bell(a.x - hand.x), bell(b.x - hand.x), bell(a.y - hand.y))
+  times_is_gentle(bell(a.y - hand.y), bell(b.y - hand.y), bell(b.x - hand.x))
+  shift_is_gentle(tug.to.x - tug.from.x, tug.grip(a), tug.grip(b))
+  shift_is_gentle(tug.to.y - tug.from.y, tug.grip(a), tug.grip(b))
+}
+
+proof fn points_the_same_way(x: Int, y: Int, old_x: Int, old_y: Int) {
+  spec apart = x.abs() + y.abs()
+  spec slip = (2 * apart + 9) / 10
+
+  require (old_x - x).abs() <= slip and (old_y - y).abs() <= slip
+
+  claim old_x * x + old_y * y >= if apart > 3 { 1 } else { 0 }
+
+  prove old_x * x >= x * x - slip * x.abs()
+  prove old_y * y >= y * y - slip * y.abs()
+  prove 2 * (x * x + y * y) >= apart * apart
 }
 
 proof fn bell_falls(near: Int, far: Int) {
@@ -153,4 +195,10 @@ proof fn shift_is_gentle(distance: Int, a: Int, b: Int) {
 
 pub spec fn is_within_a_kilometer(point: Point) -> Bool {
   max(point.x.abs(), point.y.abs()) <= 1_000_000 * microns_per_mm
+}
+
+// Only a point that's billions of kilometers away overflows, which panics.
+pub spec fn Tug.can_measure(self, point: Point) -> Bool {
+  Int.min_value() <= point.x - @to.x * microns_per_mm <= Int.max_value()
+    and Int.min_value() <= point.y - @to.y * microns_per_mm <= Int.max_value()
 }

@@ -47,6 +47,11 @@ pub fn Phrase.duration(self) -> Int { @start_of(@beats.size) }
 
 // The moment that's `along` microns from the left end of a fresh sheet.
 pub fn Phrase.moment_at(self, along: Int) -> Int {
+  // The phrase is spread evenly over the sheet's 540 mm.
+  claim if 0 <= along < 540_000 {
+    result * 540_000 <= along * @duration() < (result + 1) * 540_000
+  }
+
   (along * @duration() / (fresh.length * microns_per_mm)).clamp(0, @duration() - 1)
 }
 
@@ -62,4 +67,11 @@ pub fn Phrase.cue(self, moment: Int) -> Cue {
   }
 
   panic("every moment is in a beat")
+}
+
+// Further along the fresh sheet is never earlier in the phrase, and its two ends are the phrase's.
+pub proof fn runs_from_left_to_right(played: Phrase, left: Int, right: Int) {
+  require left <= right
+  claim played.moment_at(left) <= played.moment_at(right)
+  claim played.moment_at(0) == 0 and played.moment_at(540_000) == played.duration() - 1
 }
