@@ -1,6 +1,7 @@
 // Short ways for tests to work a sheet and to touch it, in millimeters.
+import random { Rng }
 import ./crease { Crease }
-import ./places { Spot }
+import ./places { Point, Spot, in_mm }
 import ./sheet { Layer, Sheet }
 import ./tug { Tug }
 
@@ -19,4 +20,35 @@ pub fn pull(edit dough: Sheet, from: (Int, Int), to: (Int, Int)) {
 pub fn fold(edit dough: Sheet, from: (Int, Int), to: (Int, Int)) {
   line = Crease { from: Spot { x: from.0, y: from.1 }, to: Spot { x: to.0, y: to.1 } }
   expect dough.make(:fold(line))
+}
+
+// Where a grid of specks on the fresh sheet has got to. Those in torn dough are kept too.
+pub fn specks(dough: Sheet) -> List<Point> {
+  grid = List.filled_by(27 * 16, i => Spot { x: i % 27 * 20 - 260, y: i / 27 * 20 - 150 })
+  var points = grid.filter(spot => Sheet().covers(spot)).map(spot => spot.point())
+  for move in dough.moves {
+    for edit point in points {
+      match move {
+        :tug(step) => point = step.carry(point)
+        :fold(line) => if line.lifts(point) { point = line.mirror(point) }
+      }
+    }
+  }
+
+  points
+}
+
+pub type Drag = pull | fold
+
+// The drag begins on the dough, and goes in any direction.
+pub fn drag_at_random(edit dough: Sheet, kind: Drag, edit chance: Rng) {
+  points = specks(dough)
+  held = points[chance.below(points.size)]
+  from = Spot.nearest(in_mm(held.x), in_mm(held.y))
+  to = from.moved(F64(chance.between(-400, 400)), F64(chance.between(-400, 400)))
+  if kind == :fold and from != to and dough.folds() < sheet.most_folds {
+    fold(edit dough, (from.x, from.y), (to.x, to.y))
+  } else {
+    pull(edit dough, (from.x, from.y), (to.x, to.y))
+  }
 }
