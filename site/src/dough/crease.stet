@@ -14,7 +14,7 @@ pub fn Crease.mirror(self, point: Point) -> Point {
   Point { x: point.x - past * dx / span, y: point.y - past * dy / span }
 }
 
-fn Crease.direction(self) -> (Int, Int) { (@to.x - @from.x, @to.y - @from.y) }
+pub fn Crease.direction(self) -> (Int, Int) { (@to.x - @from.x, @to.y - @from.y) }
 
 // How far the point is on `to`'s side of the crease, times twice the length of `direction`.
 pub fn Crease.side(self, point: Point) -> Int {

@@ -26,3 +26,13 @@ pub fn thickness(x: F64, y: F64) -> Int {
   lumps = (x / 8.0 + 1.5 * (y / 19.0).sin()).sin() * (y / 9.0 + 1.5 * (x / 23.0).sin()).sin()
   usual_thickness + (lumps * F64(unevenness)).to_int_clamped(-unevenness, unevenness)
 }
+
+test "the rim never wanders out of its oblong" {
+  (right, bottom) = (F64(length / 2), F64(width / 2))
+  for step in -2 * length..=2 * length {
+    at = F64(step) / 4.0
+    for (x, y) in [(at, bottom), (at, -bottom), (right, at), (-right, at)] {
+      expect depth_inside(x, y) <= 0.0
+    }
+  }
+}

@@ -5,7 +5,7 @@
 part of sheet
 
 // Where the bit of this ply that's at `point` was before the move.
-spec fn step_back(move: Move, ply: Int, point: Point) -> Point? {
+pub spec fn step_back(move: Move, ply: Int, point: Point) -> Point? {
   match move {
     :tug(pull) => if pull.source(point) returns _ { pull.source(point) } else { none }
     :fold(line) if line.crosswise(point) < 0 => none
@@ -120,4 +120,32 @@ proof fn carries_over(moves: [Move], digit: Int, source: Point, point: Point) {
       prove is_from(moves, if latest is :fold(_) { 2 * ply + digit } else { ply }, point, along)
     }
   }
+}
+
+// Whether these moves bring any of the fresh sheet's oblong to a point, whole or torn.
+pub spec fn spreads_to(moves: [Move], point: Point) -> Bool {
+  latest = moves.last() else return point.x.abs() <= 270_000 and point.y.abs() <= 160_000
+  earlier = moves[..moves.size - 1]
+  (step_back(latest, 0, point) is some(source) and spreads_to(earlier, source))
+    or (step_back(latest, 1, point) is some(source) and spreads_to(earlier, source))
+}
+
+// A touch finds no dough anywhere else.
+pub proof fn lies_only_where_it_spread(dough: Sheet, point: Point) {
+  claim if dough.layers_at(point) returns layers {
+    layers.is_empty() or spreads_to(dough.moves, point)
+  }
+
+  came_from_the_oblong(dough.moves, point)
+}
+
+proof fn came_from_the_oblong(moves: [Move], point: Point) {
+  claim if layers_after(moves, point) returns layers {
+    layers.is_empty() or spreads_to(moves, point)
+  }
+
+  latest = moves.last() else return
+  earlier = moves[..moves.size - 1]
+  if step_back(latest, 0, point) is some(source) { came_from_the_oblong(earlier, source) }
+  if step_back(latest, 1, point) is some(source) { came_from_the_oblong(earlier, source) }
 }

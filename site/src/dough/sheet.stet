@@ -70,6 +70,10 @@ fn layers_after(moves: [Move], point: Point) -> List<Layer> {
 }
 
 fn fresh_layers(point: Point) -> List<Layer> {
+  // The rim is inside this oblong anyway, but a proof can't follow its sines.
+  corner = Spot { x: fresh.length / 2, y: fresh.width / 2 }.point()
+  if point.x.abs() > corner.x or point.y.abs() > corner.y { return [] }
+
   (x, y) = (in_mm(point.x), in_mm(point.y))
   if fresh.depth_inside(x, y) < 0.0 { return [] }
   [Layer { along: point.x + fresh.length * microns_per_mm / 2, thickness: fresh.thickness(x, y) }]

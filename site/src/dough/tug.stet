@@ -118,7 +118,7 @@ pub proof fn moves_far_dough_less(tug: Tug, point: Point, gap: Int, across: Int,
   spec hand = tug.to.point()
   spec push = across * (tug.to.x - tug.from.x) + down * (tug.to.y - tug.from.y)
 
-  require is_within_a_kilometer(point)
+  require tug.can_measure(point)
   require 0 <= gap <= max((point.x - hand.x).abs(), (point.y - hand.y).abs())
 
   claim across * (point.x - tug.source(point).x) + down * (point.y - tug.source(point).y)
@@ -191,10 +191,6 @@ proof fn times_is_gentle(a: Int, b: Int, factor: Int) {
 proof fn shift_is_gentle(distance: Int, a: Int, b: Int) {
   require distance.abs() <= longest_tug and 0 <= a <= whole and 0 <= b <= whole
   claim (shift(distance, a) - shift(distance, b)).abs() <= ((a - b).abs() + 9) / 10
-}
-
-pub spec fn is_within_a_kilometer(point: Point) -> Bool {
-  max(point.x.abs(), point.y.abs()) <= 1_000_000 * microns_per_mm
 }
 
 // Only a point that's billions of kilometers away overflows, which panics.

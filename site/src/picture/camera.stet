@@ -1,26 +1,31 @@
 import ../dough/outline
-import ../dough/places { Spot, in_mm, table_edge }
-import ../dough/sheet { Move }
+import ../dough/places { Spot, microns_per_mm, table_edge }
+import ../dough/sheet { Move, Sheet }
 
 // The millimeters of table that have to show. A window of another shape sees more on one axis.
 pub data Frame { width: F64 = 800.0, height: F64 = 620.0 }
 
 // There's this much bare cloth around the dough, so that a small screen never runs out of table.
-const margin = 40.0
+const margin = 40
 
 // The frame that takes in all the dough that these moves leave on the table.
 pub fn Frame.around(moves: [Move]) -> Frame {
-  var frame = Frame {}
-  for corner in outline.around(moves) {
-    frame.width = max(frame.width, span_to(corner.x))
-    frame.height = max(frame.height, span_to(corner.y))
-  }
-
-  frame
+  (least, reach) = (Frame {}, outline.extent(moves))
+  Frame { width: max(least.width, span_to(reach.x)), height: max(least.height, span_to(reach.y)) }
 }
 
 fn span_to(microns: Int) -> F64 {
-  2.0 * (min(in_mm(microns.abs()).round(), F64(table_edge)) + margin)
+  F64(2 * (((microns + microns_per_mm / 2) / microns_per_mm).clamp(0, table_edge) + margin))
+}
+
+// After any pulls and folds, each spot where a touch finds dough is in the frame, with 40 mm to
+// spare.
+pub proof fn all_the_dough_is_framed(dough: Sheet, spot: Spot) {
+  claim if dough.covers(spot) and Frame.around(dough.moves) returns frame {
+    F64(2 * (spot.x.abs() + 40)) <= frame.width and F64(2 * (spot.y.abs() + 40)) <= frame.height
+  }
+
+  sheet.lies_only_where_it_spread(dough, spot.point())
 }
 
 // One step of a glide to another frame.
