@@ -73,3 +73,32 @@ test "a link's dough is in view, even if its creases miss the sheet or throw it 
     expect_all_in_view(dough)
   }
 }
+
+type Span = Int where 620 <= it <= 2 * (table_edge + margin)
+type Pixels = Int where 100 <= it <= 8000
+
+test "a glide arrives within a second, from any frame to any other" (
+  from: [Span; 2],
+  to: [Span; 2],
+) {
+  goal = Frame { width: F64(to[0]), height: F64(to[1]) }
+  var frame = Frame { width: F64(from[0]), height: F64(from[1]) }
+  for _ in 0..60 { frame = frame.nearer(goal) }
+  expect frame == goal
+}
+
+test "each spot in the frame is in the window, and is touched where it's drawn" (
+  spot: Spot,
+  width: Pixels,
+  height: Pixels,
+) {
+  frame = Frame {
+    width: F64(2 * (spot.x.abs() + margin)),
+    height: F64(2 * (spot.y.abs() + margin)),
+  }
+
+  lens = Camera { width: F64(width), height: F64(height), frame }
+  (x, y) = lens.pixel_of(F64(spot.x), F64(spot.y))
+  expect 0.0 < x < lens.width and 0.0 < y < lens.height
+  expect lens.spot_at(x, y) == spot
+}
