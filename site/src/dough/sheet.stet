@@ -92,17 +92,24 @@ fn survivors(layers: [Layer], squeeze: Int) -> List<Layer> {
 }
 
 fn Layer.squeezed(self, squeeze: Int) -> Layer {
-  claim result.along == @along
+  claim result.along == @along and result.thickness == squeezed(@thickness, squeeze)
 
   Layer { along: @along, thickness: squeezed(@thickness, squeeze) }
 }
 
 pub fn squeezed(thickness: Int, squeeze: Int) -> Int {
+  // No dough is made, and rounding loses less than a nanometer of it, until it's a meter thick.
+  claim if thickness >= 0 and squeeze >= 0 {
+    result * tug.whole <= thickness * squeeze
+      and (thickness * squeeze < (result + 1) * tug.whole or result == 1_000_000_000)
+  }
+
   min(thickness * squeeze / tug.whole, thickest)
 }
 
+// The limit is written out, so that a slip in the code's constant can't change it too.
 spec fn still_whole(layers: [Layer], squeeze: Int) -> [Layer] {
-  layers.map(layer => layer.squeezed(squeeze)).filter(layer => layer.thickness >= tearing_limit)
+  layers.map(layer => layer.squeezed(squeeze)).filter(layer => layer.thickness >= 250_000)
 }
 
 // A fresh sheet is a single layer, whose moments run from left to right.
