@@ -12,6 +12,7 @@ function eavesdrop() {
     if (target instanceof AudioDestinationNode) {
       ear ??= new AnalyserNode(this.context, { fftSize: 16384 });
       connect.call(this, ear);
+      window.sampleRate = this.context.sampleRate;
     }
     return connect.call(this, target, ...rest);
   };
@@ -115,4 +116,12 @@ await withPage(eavesdrop, async (tab) => {
   await fingers("End", [-155], -40);
   await expect("lifting one leaves the other two", inScale, "60 64 67 71");
   await expect("and their rings", rings, "8 8");
+
+  // A tape that was recorded for one rate and played at another would be transposed.
+  await ask(`window.isStale = true; location.hash = "n800.67"; location.reload()`);
+  await expect("the page loads again", `!window.isStale && "hands" in window`, true);
+  await ask(`AudioContext = AudioContext.bind(null, { sampleRate: 32000 })`);
+  await mouse("Pressed", 0, 0);
+  await expect("a device with an unusual rate plays the same note", "hear()", "67");
+  await expect("it had that rate", "sampleRate", 32000);
 });
