@@ -80,8 +80,6 @@ proof fn is_behind_the_corner(first: Bound, second: Bound, way: Bound, point: Po
 
   prove after * (first.across * point.x + first.down * point.y) <= after * first.limit
   prove before * (second.across * point.x + second.down * point.y) <= before * second.limit
-  prove spread * (way.across * point.x + way.down * point.y)
-    <= after * first.limit + before * second.limit
 }
 
 // The part of a shape that's behind one more bound, or none if that leaves nothing.

@@ -92,9 +92,6 @@ proof fn remainders_are_small(error: Int, span: Int, first: Int, a: Int, second:
   require first.abs() < span and second.abs() < span
   require error * span == first * a + second * b
   claim error.abs() <= a.abs() + b.abs()
-
-  prove (first * a).abs() <= span * a.abs()
-  prove (second * b).abs() <= span * b.abs()
 }
 
 proof fn cancels(number: Int, factor: Int) {

@@ -121,6 +121,7 @@ fn staying_side(line: Crease) -> Bound {
   Bound { across: -2 * dx, down: -2 * dy, limit: line.side(Point { x: 0, y: 0 }) }
 }
 
+// It takes in a sliver past the crease, where rounding may put the flap's edge.
 fn lifted_side(line: Crease) -> Bound {
   claim every point: Point {
     result.holds(point) == (line.crosswise(point) <= 2 * line.rounding())

@@ -78,10 +78,7 @@ proof fn is_a_small_error(across: Int, down: Int, dx: Int, dy: Int, error: Int) 
   claim (across * dx + down * dy) * error <= 2 * steps * (dx * dx + dy * dy)
 
   longer = max(dx.abs(), dy.abs())
-  is_far_on_one_axis(across, down, dx, dy)
-  is_far_on_one_axis(across, down, -dx, -dy)
   product_is_within(across * dx + down * dy, steps * longer, error, 2 * longer)
-  prove longer * longer <= dx * dx + dy * dy
 }
 
 proof fn product_is_within(a: Int, most_a: Int, b: Int, most_b: Int) {

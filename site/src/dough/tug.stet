@@ -39,6 +39,8 @@ pub fn Tug.carry(self, point: Point) -> Point {
 // What this tug multiplies the thickness at `point` by. No dough is made or lost, so it's the area
 // that the dough there used to cover, over the area that it covers now.
 pub fn Tug.squeeze(self, point: Point) -> Int {
+  claim result >= whole / 2
+
   hand = @to.point()
   (x, y) = (point.x - hand.x, point.y - hand.y)
   across = (@to.x - @from.x) * (bell_slope(x) * bell(y) / reach)
@@ -69,6 +71,8 @@ pub fn bell(offset: Int) -> Int {
 fn parabola(x: Int) -> Int { 2 * x * x / reach }
 
 fn bell_slope(offset: Int) -> Int {
+  claim result.abs() <= 2 * reach
+
   away = offset.abs()
   if away >= reach { return 0 }
   steepness = 4 * min(away, reach - away)
@@ -156,8 +160,8 @@ proof fn points_the_same_way(x: Int, y: Int, old_x: Int, old_y: Int) {
 
   claim old_x * x + old_y * y >= if apart > 3 { 1 } else { 0 }
 
-  prove old_x * x >= x * x - slip * x.abs()
-  prove old_y * y >= y * y - slip * y.abs()
+  // Slipping takes a little from each axis's square, and the two squares outweigh that.
+  prove old_x * x >= x * x - slip * x.abs() and old_y * y >= y * y - slip * y.abs()
   prove 2 * (x * x + y * y) >= apart * apart
 }
 

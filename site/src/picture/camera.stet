@@ -15,6 +15,10 @@ pub fn Frame.around(moves: [Move]) -> Frame {
 }
 
 fn span_to(microns: Int) -> F64 {
+  claim every away in 0..=table_edge {
+    if away * microns_per_mm <= microns { F64(2 * (away + 40)) <= result }
+  }
+
   F64(2 * (((microns + microns_per_mm / 2) / microns_per_mm).clamp(0, table_edge) + margin))
 }
 
@@ -26,6 +30,9 @@ pub proof fn all_the_dough_is_framed(dough: Sheet, spot: Spot) {
   }
 
   sheet.lies_only_where_it_spread(dough, spot.point())
+  if dough.covers(spot) and outline.extent(dough.moves) returns reach {
+    prove spot.x.abs() * microns_per_mm <= reach.x and spot.y.abs() * microns_per_mm <= reach.y
+  }
 }
 
 // One step of a glide to another frame.
