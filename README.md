@@ -35,17 +35,24 @@ be touched, and the view doesn't follow it. Undo brings it back.
 
 A sheet is a list of moves: short tugs, and folds. To find what lies at a point, the code follows
 that point back through each move to the fresh sheet. The proofs are about those steps, in whole
-microns, and say nothing of a call that panics.
+microns, and say nothing of a call that panics. That none does is only tested. Each move rounds to a
+micron, which hard kneading can magnify to a few millimeters of the fresh sheet.
 
 **Stretching never reorders the moments within a layer.**
-- Proved: a fresh sheet's moments run from left to right. A tug never makes two bits of dough change
-  places on the axis along which they end up further apart, within a kilometer of the table.
-  Each bit keeps the moment that it had. Many tugs can still bend or turn a layer, as with real dough.
-- Tested: after lengthwise pulls, each row still reads from left to right.
+- Proved: the phrase is spread evenly over a fresh sheet, from left to right. After any pulls and
+  folds, each layer under a touch has the moment of the place on the fresh sheet that it came from.
+- Proved: through any pulls and folds, no bit of a layer overtakes another. Each tug leaves any two
+  in the same order along the line that joins them, and each fold mirrors both or neither. Bits that
+  are within three microns may be rounded to one place.
+- Many tugs can still bend or turn a layer, as with real dough, so a straight row may run backward
+  across it. It's tested that after lengthwise pulls, each row still reads from left to right.
 
 **Stretching never transposes a note.**
-- Only tested, by measuring the pitch of what fresh, thin and bunched dough play. Grains are played
-  sample for sample, so the code has no speed to change.
+- Proved: a grain plays its note's recording sample for sample, however thin the dough is.
+- Only tested: that the recording is in tune, and so is the sum of its grains. For all 17 keys, at
+  44.1 and 48 kHz, the longest recording is within 3 cents all along. So is a held touch, before the
+  echo, at a sample of moments and of thicknesses from a meter down to the limit. The built page's
+  notes are checked to the nearest semitone, once at 32 kHz too.
 
 **However far a note is stretched, its own pitch stays the strongest in its sound.**
 - Only tested, by holding one layer for four seconds, before the echo, at 44.1 and 48 kHz. For every
@@ -53,28 +60,39 @@ microns, and say nothing of a call that panics.
   than each overtone. It softens gradually as it thins, and doesn't sink in patches.
 
 **A touch sounds exactly the layers beneath it, and the displayed count agrees.**
-- Proved: a touch has one voice for each layer beneath it, with that layer's moment and thickness.
-  Each round of grains has one for each voice, from that voice's own note.
-- Proved: a fold lays every lifted layer upside down on those that stay, and loses none. The place
-  that was picked up lands where it was put down. Where the rest of the flap lands is only tested.
-- Tested: which moment lies where on a fresh sheet; that the readout, the count at each finger and
-  the lit keys show those voices; and that just their notes reach the loudspeaker. An echo lingers
+- Proved: each finger has one voice for each layer beneath it, with that layer's moment and
+  thickness. The voices for the speaker are just those of all the fingers, and the voices for the
+  readout are just the newest finger's.
+- Proved: each round of grains has one for each voice, however many there are. It's cut from that
+  voice's own note, and its middle is within 30 ms of that voice's moment, give or take three
+  samples. To leave room for the grain, a moment counts as at least 115 ms from its note's ends.
+- Proved: a fold lifts the dough that's nearer to the drag's start than to its end, and mirrors every
+  point of it, to within two microns. It lays each lifted layer upside down on those that stay, and
+  loses none. The place that was picked up lands exactly where it was put down.
+- Only tested: that the page hands those voices on, and that the readout, the count at each finger
+  and the lit keys show them. The page's tests compare the speaker's voices with the layers and the
+  readout after every event.
+- Only tested: that each voice can be heard, in crowds of up to 160. On the built page, the right
+  notes reach the loudspeaker from 16 layers, and from three fingers on 8 layers each. An echo lingers
   for about two seconds after a finger leaves.
 
 **The sheet tears only where its thickness falls below the limit.**
 - Proved: at each point, a tug keeps just those layers that it leaves at or above the limit. So
   nothing thinner ever sounds, and folding tears nothing. Bunching never tears, and nor does one tug
   at dough that's twice the limit.
-- Tested: thickness falls by just as much as area grows, thin dough sounds airier, and a tear is
-  silent.
+- Tested: thickness falls by just as much as area grows. After random pulls and folds, a touch finds
+  just the layers that were never under the limit in a plain model of that, each within 0.4% of the
+  model's thickness. Bunched dough stops getting thicker at a meter.
+- Tested: thin dough sounds airier, and a tear is silent.
 
 **Once the view has settled, all the dough that's on the table can be seen and touched.**
 - The view takes in an outline, made of straight fences that give way as the dough moves. It errs on
   the roomy side, and counts dough that has torn.
-- Proved: dough that's inside a fence is still inside it after any tug, within a kilometer of the table.
-- Tested: that the fences surround a fresh sheet and a folded one, and that the view takes them in,
-  by following specks of dough through random pulls and folds. On the page, the view follows a drag,
-  Undo, Redo, a link and a change in the window's size.
+- Proved: after any pulls and folds, each spot on the table where a touch finds dough is inside the
+  frame that the view aims for, with 40 mm to spare.
+- Only tested: that the frame isn't far too large, that the view glides all the way to it, and that
+  each spot in it is touched where it's drawn. On the page, the view follows a drag, Undo, Redo, a
+  link and a change in the window's size.
 - Tested: in windows of 35 sizes, neither the heading, a button nor the keyboard's help lies where
   dough can. The line under the title is left out of a narrow or a short window.
 
@@ -86,8 +104,8 @@ drawn less exactly. Gestures, Undo, the piano and links are only tested too.
 
 | Folder | What's in it |
 |-|-|
-| site/src/dough | The rules of the sheet: tugs, creases, tears, its outline, and how a drag becomes moves |
-| site/src/music | Phrases, the synthesizer, the grains, and links |
+| site/src/dough | The rules of the sheet: tugs, creases, tears, its outline, and how a drag becomes moves. history.stet has the proofs about many moves |
+| site/src/music | Phrases, touches, the synthesizer, the grains, and links |
 | site/src/picture | The meshes and the painter, which runs as Wasm in a worker |
 | site/src/page | The state, the views and the speaker |
 | test | A script that listens to the built page |
