@@ -118,8 +118,8 @@ await withPage(eavesdrop, async (tab) => {
   await expect("and their rings", rings, "8 8");
 
   // A tape that was recorded for one rate and played at another would be transposed.
-  await ask(`window.isStale = true; location.hash = "n800.67"; location.reload()`);
-  await expect("the page loads again", `!window.isStale && "hands" in window`, true);
+  await tab("Page.navigate", { url: `${await ask("location.origin")}/?again#n800.67` });
+  await expect("the page loads again", `!window.sampleRate && "hands" in window`, true);
   await ask(`AudioContext = AudioContext.bind(null, { sampleRate: 32000 })`);
   await mouse("Pressed", 0, 0);
   await expect("a device with an unusual rate plays the same note", "hear()", "67");
