@@ -57,3 +57,15 @@ test "the keys light up with the notes of a fold" {
   hold(tab, 200, 0)
   expect tab.texts(css(".lit")) == ["G", "H"]
 }
+
+test "a chord that's too late for a full sheet doesn't join its last note" {
+  tab = open_tab("/")
+  for _ in 0..12 {
+    tab.press("a")
+    wait(500ms)
+  }
+
+  tab.key_down("d")
+  tab.key_down("g")
+  expect notes_at(tab, 250, 0) == ["C4"]
+}
