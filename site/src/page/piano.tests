@@ -1,4 +1,6 @@
-import test_tabs { css, open_tab, role, wait }
+import random
+import test_tabs { BrowserTab, css, open_tab, role, wait }
+import ../music/link
 import ./hands { drag, hold, notes_at }
 
 with test_tabs
@@ -68,4 +70,31 @@ test "a chord that's too late for a full sheet doesn't join its last note" {
   tab.key_down("d")
   tab.key_down("g")
   expect notes_at(tab, 250, 0) == ["C4"]
+}
+
+fn chords_on_the_sheet(tab: BrowserTab) -> List<List<Pitch>> {
+  made = link.parse(tab.address().cut('#').1 else "") else panic("the address has no dough")
+  made.played.beats.map(beat => beat.pitches)
+}
+
+test "in any playing, a key joins a chord just if it came within 60 ms of a key that's in it" {
+  set_time_limit(120s)
+  var chance = random.new(each(1, 2, 3)), expected: List<List<Pitch>> = [[60]], since_kept = 0ms
+  tab = open_tab("/")
+  tab.press("a")
+  for turn in 1..70 {
+    gap = [0ms, 25ms, 45ms, 45ms, 400ms][chance.below(5)]
+    wait(gap)
+    tab.press(letters[turn % 16].lower_ascii())
+    since_kept += gap
+    if since_kept >= 60ms and expected.size < 12 {
+      expected.push([60 + turn % 16])
+      since_kept = 0ms
+    } else if since_kept < 60ms and expected[expected.size - 1].size < 4 {
+      expected[expected.size - 1].push(60 + turn % 16)
+      since_kept = 0ms
+    }
+
+    expect chords_on_the_sheet(tab) == expected
+  }
 }
