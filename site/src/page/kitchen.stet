@@ -43,7 +43,7 @@ pub var is_drifting = false
 var last_touched_row: Millimeters = 0
 var drift_row: Millimeters = 0
 
-// When the latest note was played, in milliseconds. It's none once its phrase is over.
+// When the sheet's latest note was played, in milliseconds. It's none once its phrase is over.
 var last_note_time: F64? = none
 pub live is_listening = @last_note_time is not none
 
@@ -105,13 +105,13 @@ pub action add_note(note: Pitch, time: F64) {
   restart if running
 
   if @last_note_time is some(last) {
-    _ = @finished.played.add(note, (time - last).to_int_clamped())
+    if @finished.played.add(note, (time - last).to_int_clamped()) { @last_note_time = time }
   } else {
     @hold = none
     @history.record(replace(edit @finished, Batch { played: Phrase(note) }))
+    @last_note_time = time
   }
 
-  @last_note_time = time
   await sleep(pause_between_phrases)
   end_phrase()
 }
