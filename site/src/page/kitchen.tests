@@ -161,3 +161,13 @@ test "a finger drifts along the row that was last touched" {
   wait(2s)
   expect rings(tab) == ["2"]
 }
+
+test "a pull that a stray piano key interrupts comes back with Undo" {
+  tab = open_tab("/")
+  hold(tab, 230, 0)
+  point(tab, 400, 0)
+  tab.press("w")
+  tab.pointer_up()
+  tab.click("Undo")
+  expect notes_at(tab, 400, 0) == ["E4"]
+}
