@@ -1,7 +1,7 @@
 import random
 import test_tabs { BrowserTab, css, open_tab, role, wait }
 import ../music/link
-import ./hands { drag, hold, notes_at }
+import ./hands { drag, hold, notes_at, open_window }
 
 with test_tabs
 
@@ -40,8 +40,15 @@ test "a pause ends a phrase, and so does touching the dough" {
   expect notes_at(tab, -200, 0) == ["E4"]
 }
 
+// Each note repaints the sheet, which is quicker in a small window.
+fn open_small_tab() -> BrowserTab {
+  tab = open_window(320, 280)
+  tab.set_frame_rate(4)
+  tab
+}
+
 test "a sheet is full at twelve notes" {
-  tab = open_tab("/")
+  tab = open_small_tab()
   for _ in 0..12 {
     tab.press("a")
     wait(100ms)
@@ -61,7 +68,7 @@ test "the keys light up with the notes of a fold" {
 }
 
 test "a chord that's too late for a full sheet doesn't join its last note" {
-  tab = open_tab("/")
+  tab = open_small_tab()
   for _ in 0..12 {
     tab.press("a")
     wait(500ms)
@@ -80,7 +87,7 @@ fn chords_on_the_sheet(tab: BrowserTab) -> List<List<Pitch>> {
 test "in any playing, a key joins a chord just if it came within 60 ms of a key that's in it" {
   set_time_limit(120s)
   var chance = random.new(each(1, 2, 3)), expected: List<List<Pitch>> = [[60]], since_kept = 0ms
-  tab = open_tab("/")
+  tab = open_small_tab()
   tab.press("a")
   for turn in 1..70 {
     gap = [0ms, 25ms, 45ms, 45ms, 400ms][chance.below(5)]
