@@ -171,3 +171,32 @@ test "a pull that a stray piano key interrupts comes back with Undo" {
   tab.click("Undo")
   expect notes_at(tab, 400, 0) == ["E4"]
 }
+
+type Interruption = note | recipe | fresh_sheet | link | redo
+
+test "whatever would replace the dough in the middle of a drag, that drag isn't lost" {
+  set_time_limit(120s)
+  tab = open_tab("/")
+  tab.click("Poppy seed")
+  tab.click("Undo")
+  (chosen, from, carried) = each(("Pull", 230, "E4"), ("Fold", -230, "C4"))
+  tab.click(chosen)
+  hold(tab, from, 0)
+  point(tab, 350, 0)
+  interruption = Interruption.all[each(0..Interruption.all.size)]
+  match interruption {
+    :note => tab.press("w")
+    :recipe => tab.press_in("Sour cherry", "enter")
+    :fresh_sheet => tab.press_in("Fresh sheet", "enter")
+    :link => tab.visit("/#n700.61")
+    :redo => tab.press("ctrl+shift+z")
+  }
+
+  tab.pointer_up()
+  if interruption != :redo {
+    expect notes_at(tab, 350, 0) == []
+    tab.click("Undo")
+  }
+
+  expect notes_at(tab, 350, 0) == [carried]
+}
