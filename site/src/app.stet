@@ -57,7 +57,7 @@ view Actions() {
     <button
       class="ghost"
       aria-label="Redo"
-      disabled={not kitchen.history.can_redo()}
+      disabled={not kitchen.can_redo}
       on.click={kitchen.redo_change()}
     >
       <Icon name={icons.redo_2}/><span class="wide-only">"Redo"</span>

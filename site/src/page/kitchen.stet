@@ -82,7 +82,7 @@ pub fn slide(id: Int, spot: Spot) {
 }
 
 pub fn lift(id: Int) {
-  if @hold?.finger == id { change_to(Batch { played: @played, dough: @dough }) }
+  if @hold?.finger == id { finish_drag() }
   if @fingers.first_where(it => it.id == id) is some(finger) { @last_touched_row = finger.spot.y }
   abandon(id)
 }
@@ -97,6 +97,7 @@ pub fn roll_out(notes: Phrase) { serve(Batch { played: notes }) }
 
 pub fn serve(made: Batch) {
   end_phrase()
+  finish_drag()
   change_to(made)
 }
 
@@ -107,7 +108,7 @@ pub action add_note(note: Pitch, time: F64) {
   if @last_note_time is some(last) {
     if @finished.played.add(note, (time - last).to_int_clamped()) { @last_note_time = time }
   } else {
-    @hold = none
+    finish_drag()
     @history.record(replace(edit @finished, Batch { played: Phrase(note) }))
     @last_note_time = time
   }
@@ -118,8 +119,13 @@ pub action add_note(note: Pitch, time: F64) {
 
 fn end_phrase() { @last_note_time = none }
 
-fn change_to(take next: Batch) {
+// Makes any drag that's under way a step of its own, which Undo can come back to.
+fn finish_drag() {
+  change_to(Batch { played: @played, dough: @dough })
   @hold = none
+}
+
+fn change_to(take next: Batch) {
   if next != @finished { @history.record(replace(edit @finished, next)) }
 }
 
@@ -129,8 +135,11 @@ pub fn undo_change() {
   if @hold.take() is none { @history.undo(edit @finished) }
 }
 
+// Like any other change, a drag that has moved the dough leaves nothing to redo.
+pub live can_redo = @history.can_redo() and @dough == @finished.dough
+
 pub fn redo_change() {
-  if @history.redo(edit @finished) { @hold = none }
+  if @can_redo and @history.redo(edit @finished) { @hold = none }
 }
 
 // A pointer that's let go in another window is never reported, and would sound forever.
