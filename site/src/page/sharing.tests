@@ -31,3 +31,12 @@ test "the longest link still opens, and its dough says that it's overworked" {
   drag(tab, "Pull", (200, 0), (400, 0))
   expect notes_at(tab, 200, 0) == ["C4"] and notes_at(tab, 400, 0) == []
 }
+
+test "the dough outlasts a damaged link that's pasted over it, and then a reload" {
+  tab = open_tab("/")
+  drag(tab, "Pull", (230, 0), (400, 0))
+  tab.visit("/#n700.60_p0")
+  expect notes_at(tab, 400, 0) == ["E4"]
+  tab.reload()
+  expect notes_at(tab, 400, 0) == ["E4"]
+}
