@@ -1,4 +1,6 @@
+import random
 import test_tabs { css, open_tab }
+import ../music/pitch
 import ./hands { drag, notes_at }
 
 with test_tabs
@@ -39,4 +41,17 @@ test "the dough outlasts a damaged link that's pasted over it, and then a reload
   expect notes_at(tab, 400, 0) == ["E4"]
   tab.reload()
   expect notes_at(tab, 400, 0) == ["E4"]
+}
+
+test "wherever the address is taken, it ends up holding the dough that's on the table" {
+  set_time_limit(120s)
+  var chance = random.new(each(1, 2))
+  tab = open_tab("/")
+  tab.visit("/#n700.61")
+  for turn in 0..12 {
+    tab.visit(["/#", "/#n700.{62 + turn}", "/#n700.60_p{turn}", "/#top"][chance.below(4)])
+    if chance.below(3) == 0 { tab.back() }
+    kept = link.parse(tab.address().cut('#').1 else "")
+    expect kept.map(it => pitch.name(it.played.beats[0].pitches[0])) == notes_at(tab, 0, 0)[0]
+  }
 }
