@@ -9,17 +9,12 @@ live written = link.write(kitchen.finished)
 
 // One task does both directions, so that the first batch can't overwrite a link before it's read.
 task keep_address_in_step {
-  var fragment = "", text = @written
+  open(router.fragment())
   loop {
-    if router.fragment() != fragment {
-      open(router.fragment())
-    } else if @written != text {
-      router.replace("#{@written}")
-    }
-
-    fragment = router.fragment()
-    text = @written
+    (fragment, text) = (router.fragment(), @written)
     await until router.fragment() != fragment or @written != text
+    if router.fragment() != fragment { open(router.fragment()) }
+    if router.fragment() != @written { router.replace("#{@written}") }
   }
 }
 
