@@ -31,6 +31,14 @@ function eavesdrop() {
   };
 }
 
+// This runs in the page, and says how fast the machine is. The largest phrase needs this many sines.
+function timeSines() {
+  const start = performance.now();
+  let sum = 0;
+  for (let i = 0; i < 32e6; i++) sum += Math.sin((i % 66000) / 20);
+  return { sum, time: performance.now() - start };
+}
+
 await withPage(eavesdrop, async (tab) => {
   const ask = async (expression) =>
     (await tab("Runtime.evaluate", { expression, returnByValue: true })).result.value;
@@ -94,6 +102,15 @@ await withPage(eavesdrop, async (tab) => {
   await expect("the echo dies away", "hear()", "silence");
   await tab("Input.dispatchKeyEvent", { type: "keyDown", key: "f", code: "KeyF" });
   await expect("a piano key plays its note", "hear()", "65");
+
+  const patience = 1000 + 3 * (await ask(`(${timeSines})()`)).time;
+  const opened = performance.now();
+  await ask(`location.hash = "${Array(12).fill("n1500.61.63.66.68").join("_")}"`);
+  await mouse("Pressed", -15, 0);
+  await expect("the largest phrase is heard", "hear(12)", "61 63 66 68");
+  const waited = performance.now() - opened;
+  if (waited > patience) throw new Error(`it took ${waited} ms, and not under ${patience}`);
+  await mouse("Released", -15, 0);
 
   // These sheets have the twelve semitones from middle C up, and each has 45 mm.
   const scale = Array.from({ length: 12 }, (_, i) => `n250.${60 + i}`).join("_");
