@@ -39,6 +39,20 @@ function timeSines() {
   return { sum, time: performance.now() - start };
 }
 
+// This runs in the page. No worker is given a job until `freeWorkers` is called.
+function stallWorkers() {
+  const post = Worker.prototype.postMessage;
+  const jobs = [];
+  Worker.prototype.postMessage = function (...message) {
+    jobs.push(() => post.apply(this, message));
+  };
+
+  window.freeWorkers = () => {
+    Worker.prototype.postMessage = post;
+    for (const job of jobs) job();
+  };
+}
+
 await withPage(eavesdrop, async (tab) => {
   const ask = async (expression) =>
     (await tab("Runtime.evaluate", { expression, returnByValue: true })).result.value;
@@ -96,6 +110,21 @@ await withPage(eavesdrop, async (tab) => {
 
   await click("Poppy seed");
   await expect("a new phrase is heard under a finger that's still down", "hear()", "70");
+
+  for (const [name, change, note] of [
+    ["a recipe", () => click("Sour cherry"), "62"],
+    ["Undo", () => click("Undo"), "70"],
+    ["Redo", () => click("Redo"), "62"],
+    ["a link", () => ask(`location.hash = "n800.66"`), "66"],
+    ["a key", () => tab("Input.dispatchKeyEvent", { type: "keyDown", key: "d", code: "KeyD" }), "64"],
+  ]) {
+    await ask(`(${stallWorkers})()`);
+    await change();
+    await expect(`${name} stops the old phrase, however slow the new one is`, "hear()", "silence");
+    await ask("freeWorkers()");
+    await expect("and then the new one is heard", "hear()", note);
+  }
+
   await mouse("Released", -130, 0);
 
   // A key's note is brief, so the last touch's echo has to end first, or it could hide all of it.
