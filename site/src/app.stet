@@ -10,7 +10,7 @@ import ./page/tools { Tools }
 import ./page/readout { Readout }
 import ./page/tabletop { Tabletop }
 
-const config = site.Config { wasm: ["site/src/picture/painter"] }
+const config = site.Config { wasm: ["site/src/picture/painter", "site/src/music/tape"] }
 
 view Page() {
   <main

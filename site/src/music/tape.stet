@@ -1,4 +1,4 @@
-// Synthesizes the sound that grains are cut from.
+// Synthesizes the sound that grains are cut from. The page runs this as Wasm, in a worker.
 import math { tau }
 import random
 import ./phrase { Beat, Phrase }
@@ -14,7 +14,7 @@ const recovery_ms = 4.0
 // same pitch, which is what thin dough plays.
 pub data Take { tone: List<F32>, breath: List<F32> } where tone.size == breath.size
 
-pub fn record(played: Phrase, rate: Int) -> List<Take> {
+export fn record(played: Phrase, rate: Int) -> List<Take> {
   played.beats.map(beat => record_beat(beat, rate))
 }
 

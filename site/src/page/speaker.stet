@@ -80,6 +80,8 @@ fn keep_playing(context: AudioContext) {
     played = kitchen.played
     sounding = @voices
     if loaded != played {
+      // Recording takes a while, and the old phrase's dough has already gone.
+      await player.run((edit it) => it.play([]))
       takes = await worker.run(() => tape.record(played, rate)) else return
       await player.run((edit it) => it.load(takes))
       loaded = played
