@@ -88,6 +88,12 @@ await withPage(eavesdrop, async (tab) => {
     await tab("Input.dispatchTouchEvent", { type: `touch${action}`, touchPoints });
   }
 
+  let loads = 0;
+  async function loadAgain(link) {
+    await tab("Page.navigate", { url: `${await ask("location.origin")}/?${++loads}#${link}` });
+    await expect("the page loads again", `location.search === "?${loads}" && "hands" in window`, true);
+  }
+
   await expect("the page loads", `"hands" in window`, true);
 
   await mouse("Pressed", 140, 0);
@@ -162,10 +168,23 @@ await withPage(eavesdrop, async (tab) => {
   await fingers("End", [-155], -40);
   await expect("lifting one leaves the other two", inScale, "60 64 67 71");
   await expect("and their rings", rings, "8 8");
+  await fingers("End", [], 0);
+
+  const pianoKey = `document.querySelector("[aria-label='F♯4']")`;
+  const box = await ask(`${pianoKey}.getBoundingClientRect().toJSON()`);
+  const onKey = { x: box.x + box.width / 2, y: box.y + box.height / 2 };
+
+  async function tapKey() {
+    await tab("Input.dispatchTouchEvent", { type: "touchStart", touchPoints: [onKey] });
+    await tab("Input.dispatchTouchEvent", { type: "touchEnd", touchPoints: [] });
+  }
+
+  await loadAgain("");
+  await tapKey();
+  await expect("the first note is heard from a finger", "hear()", "66");
 
   // A tape that was recorded for one rate and played at another would be transposed.
-  await tab("Page.navigate", { url: `${await ask("location.origin")}/?again#n800.67` });
-  await expect("the page loads again", `!window.sampleRate && "hands" in window`, true);
+  await loadAgain("n800.67");
   await ask(`AudioContext = AudioContext.bind(null, { sampleRate: 32000 })`);
   await mouse("Pressed", 0, 0);
   await expect("a device with an unusual rate plays the same note", "hear()", "67");
