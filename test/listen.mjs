@@ -179,9 +179,23 @@ await withPage(eavesdrop, async (tab) => {
     await tab("Input.dispatchTouchEvent", { type: "touchEnd", touchPoints: [] });
   }
 
-  await loadAgain("");
-  await tapKey();
-  await expect("the first note is heard from a finger", "hear()", "66");
+  async function clickKey(pointerType) {
+    for (const type of ["mousePressed", "mouseReleased"]) {
+      await tab("Input.dispatchMouseEvent", { type, ...onKey, button: "left", clickCount: 1, pointerType });
+    }
+  }
+
+  for (const [name, play] of [
+    ["a screen reader", () => tab("Runtime.evaluate", { expression: `${pianoKey}.click()`, userGesture: true })],
+    ["a finger", tapKey],
+    ["a mouse", () => clickKey("mouse")],
+    ["a pen", () => clickKey("pen")],
+    ["the keyboard", () => tab("Input.dispatchKeyEvent", { type: "keyDown", key: "t", code: "KeyT" })],
+  ]) {
+    await loadAgain("");
+    await play();
+    await expect(`the first note is heard from ${name}`, "hear()", "66");
+  }
 
   // A tape that was recorded for one rate and played at another would be transposed.
   await loadAgain("n800.67");
