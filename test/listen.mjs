@@ -88,10 +88,11 @@ await withPage(eavesdrop, async (tab) => {
     await tab("Input.dispatchTouchEvent", { type: `touch${action}`, touchPoints });
   }
 
-  let loads = 0;
+  // After several fingers and a Page.navigate, Chromium gives a tap no pointer events, so this reloads.
   async function loadAgain(link) {
-    await tab("Page.navigate", { url: `${await ask("location.origin")}/?${++loads}#${link}` });
-    await expect("the page loads again", `location.search === "?${loads}" && "hands" in window`, true);
+    await ask(`location.hash = "${link}"; window.isOld = true`);
+    await tab("Page.reload");
+    await expect("the page loads again", `!window.isOld && "hands" in window`, true);
   }
 
   await expect("the page loads", `"hands" in window`, true);
@@ -192,7 +193,7 @@ await withPage(eavesdrop, async (tab) => {
     ["a pen", () => clickKey("pen")],
     ["the keyboard", () => tab("Input.dispatchKeyEvent", { type: "keyDown", key: "t", code: "KeyT" })],
   ]) {
-    await loadAgain("");
+    await loadAgain("n800.60");
     await play();
     await expect(`the first note is heard from ${name}`, "hear()", "66");
   }
