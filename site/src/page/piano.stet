@@ -62,10 +62,7 @@ view PianoKey(note: Pitch) {
     class.lit={kitchen.sounding_notes.has(note)}
     style.--ink="rgb({ink.red} {ink.green} {ink.blue})"
     aria-label={pitch.name(note)}
-    on.pointerdown={
-      speaker.wake_at_press(event)
-      if event.button == 0 { play(note, event.time_stamp) }
-    }
+    on.pointerdown={if event.button == 0 { play(note, event.time_stamp) }}
     on.click={if event.click_count == 0 { play(note, event.time_stamp) }}
   >
     {letters[note - pitch.lowest]}

@@ -45,8 +45,10 @@ pub fn wake_at_press(event: PointerEvent) {
   if not event.touch { wake() }
 }
 
-// Plays a piano key's own sound, which is the tape's bell.
+// Plays a piano key's own sound, which is the tape's bell. If the browser doesn't allow sound yet,
+// the note waits until it does.
 pub fn strike(note: Pitch) {
+  wake()
   context = @audio else return
   now = context.current_time
   bell = PeriodicWave(context, imag: Float32Array([F32(0.0)] + tape.harmonics.map(it => F32(it))))
