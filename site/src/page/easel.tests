@@ -64,3 +64,10 @@ test "the view holds steady during a drag, even one that begins while it's movin
   wait(1s)
   expect framing(tab) != at_press
 }
+
+test "bare cloth past the table's edge doesn't sound the dough that's at the edge" {
+  tab = open_window(1280, 800, address: "/#n700.60_f0.0.1900.0_f1900.0.1900.1800")
+  expect opacity_at(tab, 3000, 1800) == 0
+  hold(tab, 3000, 1800)
+  expect count(tab) == "0 layers"
+}
