@@ -1,5 +1,6 @@
 import test_tabs { BrowserTab, css, wait }
-import ./hands { count, drag, framing, hold, opacity_at, open_window, point }
+import ../dough/places { Point }
+import ./hands { batch_in, count, drag, framing, hold, opacity_at, open_window, point, rings }
 
 with test_tabs
 
@@ -70,4 +71,22 @@ test "bare cloth past the table's edge doesn't sound the dough that's at the edg
   expect opacity_at(tab, 3000, 1800) == 0
   hold(tab, 3000, 1800)
   expect count(tab) == "0 layers"
+}
+
+test "on both sides of each of the table's edges, a touch counts just the layers beneath it" {
+  set_time_limit(120s)
+  (across, down) = each((1, 0), (0, 1), (-1, 0), (0, -1))
+  tab = open_window(800, 1000, address: "/#n700.60_f0.0.{1760 * across}.{1865 * down}")
+  dough = batch_in(tab).dough
+  wait(1s)
+  var counts = Set<Int>()
+  for away in 1990..2040 by 6 {
+    hold(tab, away * across, away * down)
+    layers = dough.layers_at(Point { x: 1000 * away * across, y: 1000 * away * down })
+    expect rings(tab) == ["{layers.size}"]
+    tab.pointer_up()
+    counts.add(layers.size)
+  }
+
+  expect counts.size == 2
 }

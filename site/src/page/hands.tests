@@ -1,5 +1,7 @@
 // Steps and questions that the page's tests share. Places are millimeters from the table's middle.
 import test_tabs { BoundingBox, BrowserTab, css, open_blank_tab, wait }
+import ../music/batch { Batch }
+import ../music/link
 
 pub fn open_window(width: Int, height: Int, address: Str = "/") -> BrowserTab {
   tab = open_blank_tab()
@@ -31,6 +33,11 @@ pub fn rings(tab: BrowserTab) -> List<Text> { tab.texts(css(".touch text")) }
 pub fn notes_at(tab: BrowserTab, x: Int, y: Int) -> List<Text> {
   point(tab, x, y)
   tab.texts(css("#readout b"))
+}
+
+// The batch that the address holds.
+pub fn batch_in(tab: BrowserTab) -> Batch {
+  link.parse(tab.address().cut('#').1 else "") else panic("the address has no dough")
 }
 
 // The part of the table that the view is set to show.

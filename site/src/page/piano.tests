@@ -1,7 +1,6 @@
 import random
 import test_tabs { BrowserTab, css, open_tab, role, wait }
-import ../music/link
-import ./hands { drag, hold, notes_at, open_window }
+import ./hands { batch_in, drag, hold, notes_at, open_window }
 
 with test_tabs
 
@@ -79,11 +78,6 @@ test "a chord that's too late for a full sheet doesn't join its last note" {
   expect notes_at(tab, 250, 0) == ["C4"]
 }
 
-fn chords_on_the_sheet(tab: BrowserTab) -> List<List<Pitch>> {
-  made = link.parse(tab.address().cut('#').1 else "") else panic("the address has no dough")
-  made.played.beats.map(beat => beat.pitches)
-}
-
 test "in any playing, a key joins a chord just if it came within 60 ms of a key that's in it" {
   set_time_limit(120s)
   var chance = random.new(each(1, 2, 3)), expected: List<List<Pitch>> = [[60]], since_kept = 0ms
@@ -102,6 +96,6 @@ test "in any playing, a key joins a chord just if it came within 60 ms of a key 
       since_kept = 0ms
     }
 
-    expect chords_on_the_sheet(tab) == expected
+    expect batch_in(tab).played.beats.map(beat => beat.pitches) == expected
   }
 }
