@@ -60,7 +60,8 @@ await withPage(eavesdrop, async (tab) => {
   async function expect(what, expression, wanted) {
     let found;
     for (let tries = 0; tries < 600; tries++) {
-      found = await ask(expression);
+      // A question fails if a reload overtakes it.
+      found = await ask(expression).catch((error) => error);
       if (found === wanted) return console.log(`ok: ${what}`);
       await sleep(50);
     }
