@@ -29,7 +29,7 @@ mends it. A sheet takes 12 notes or chords, 4 folds, and up to 40 meters of pull
 
 The view holds steady while you pull or fold, and then steps back or comes in to fit the dough. The
 table ends 2 meters from its middle, on each of its four sides. Dough that goes past that edge can't
-be touched, and the view doesn't follow it. Undo brings it back.
+be picked up, and the view doesn't follow it. Any that shows can be heard, and Undo brings it back.
 
 ## The rules, and how they're checked
 

@@ -5,7 +5,7 @@ pub const table_edge = 2000
 
 pub type Millimeters = Int where -table_edge <= it <= table_edge
 
-// Where a hand is, in whole millimeters.
+// Where a hand works the dough, in whole millimeters.
 pub data Spot { x: Millimeters, y: Millimeters }
 
 // Where a bit of dough is, in microns. Whole numbers keep the rules provable, and these are fine
@@ -20,6 +20,18 @@ pub fn Spot.nearest(x: F64, y: F64) -> Spot {
 }
 
 pub fn Spot.point(self) -> Point { Point { x: @x * microns_per_mm, y: @y * microns_per_mm } }
+
+// It's in whole millimeters, as a spot is, but may be past the table's edge.
+pub fn Point.nearest(x: F64, y: F64) -> Point {
+  Point {
+    x: x.round().to_int_clamped() * microns_per_mm,
+    y: y.round().to_int_clamped() * microns_per_mm,
+  }
+}
+
+pub fn Point.nearest_spot(self) -> Spot { Spot.nearest(in_mm(@x), in_mm(@y)) }
+
+pub fn Point.is_on_table(self) -> Bool { max(@x.abs(), @y.abs()) <= table_edge * microns_per_mm }
 
 pub fn Spot.distance_to(self, other: Spot) -> F64 { F64(other.x - @x).hypot(F64(other.y - @y)) }
 

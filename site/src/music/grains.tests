@@ -95,7 +95,7 @@ test "in a crowd of voices, each one is heard at its fair share" {
 // Each note has a twelfth of the sheet, which is 45 mm.
 fn notes_under(dough: Sheet, spots: [(Int, Int)]) -> List<Int> {
   scale = Phrase { beats: List.filled_by(12, i => Beat { pitches: [60 + i], length: 250 }) }
-  fingers = spots.map(((x, y)) => Finger { id: x, spot: Spot { x, y } })
+  fingers = spots.map(((x, y)) => Finger { id: x, point: Spot { x, y }.point() })
   voices = heard_voices(touches_on(scale, dough, fingers))
   held = Held(tape.record(scale, test_rate), voices, test_rate)
 

@@ -1,28 +1,28 @@
 // What the fingers on the dough play and show. The rings, the readout and the speaker each get
 // their voices from here.
-import ../dough/places { Spot }
+import ../dough/places { Point }
 import ../dough/sheet { Sheet }
 import ./phrase { Phrase }
 import ./voice { Voice, voices_at }
 
-pub data Finger { id: Int, spot: Spot }
+pub data Finger { id: Int, point: Point }
 
 // A finger's ring counts its voices.
-pub data Touch { key id: Int, spot: Spot, voices: List<Voice> }
+pub data Touch { key id: Int, point: Point, voices: List<Voice> }
 
 pub fn touches_on(played: Phrase, dough: Sheet, fingers: [Finger]) -> List<Touch> {
   claim result.size == fingers.size
   claim every i, finger in fingers {
     result[i].id == finger.id
-      and result[i].spot == finger.spot
-      and result[i].voices == voices_at(played, dough, finger.spot.point())
-      and result[i].voices.size == dough.layers_at(finger.spot.point()).size
+      and result[i].point == finger.point
+      and result[i].voices == voices_at(played, dough, finger.point)
+      and result[i].voices.size == dough.layers_at(finger.point).size
   }
 
   fingers.map(it => Touch {
     id: it.id,
-    spot: it.spot,
-    voices: voices_at(played, dough, it.spot.point()),
+    point: it.point,
+    voices: voices_at(played, dough, it.point),
   })
 }
 

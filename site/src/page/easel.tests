@@ -80,7 +80,7 @@ test "on both sides of each of the table's edges, a touch counts just the layers
   dough = batch_in(tab).dough
   wait(1s)
   var counts = Set<Int>()
-  for away in 1990..2040 by 6 {
+  for away in 1984..=2032 by 6 {
     hold(tab, away * across, away * down)
     layers = dough.layers_at(Point { x: 1000 * away * across, y: 1000 * away * down })
     expect rings(tab) == ["{layers.size}"]

@@ -2,7 +2,7 @@
 import extra/undo
 import ../dough/course { Course }
 import ../dough/grip { Grip, Intent }
-import ../dough/places { Millimeters, Spot }
+import ../dough/places { Millimeters, Point }
 import ../dough/sheet { Sheet }
 import ../music/batch { Batch }
 import ../music/phrase { Phrase }
@@ -37,7 +37,7 @@ pub var history = undo.History<Batch>.new(max_steps: 200)
 pub var tool = Tool.pull
 
 // Where the pointer last was, whether or not it was pressed.
-pub var pointer = Spot { x: 0, y: 0 }
+pub var pointer = Point { x: 0, y: 0 }
 
 pub var is_drifting = false
 var last_touched_row: Millimeters = 0
@@ -55,7 +55,7 @@ pub live is_dragging = @hold is not none
 pub live touches = touches_on(@played, @dough, @fingers)
 
 // The layers of the newest touch, or with none, those that a touch at the pointer would play.
-pub live beneath = listed_voices(@touches) else voices_at(@played, @dough, @pointer.point())
+pub live beneath = listed_voices(@touches) else voices_at(@played, @dough, @pointer)
 
 pub live sounding_notes = if @is_listening {
   @played.beats[@played.beats.size - 1].pitches
@@ -65,25 +65,25 @@ pub live sounding_notes = if @is_listening {
 
 pub fn choose(chosen: Tool) { @tool = chosen }
 
-pub fn press(id: Int, spot: Spot) {
+pub fn press(id: Int, point: Point) {
   lift(id)
   end_phrase()
-  @pointer = spot
-  @fingers.push(Finger { id, spot })
-  if @hold is none and @tool.intent is some(intent) {
-    @hold = Hold { finger: id, grip: Grip(intent, @finished.dough, spot) }
+  @pointer = point
+  @fingers.push(Finger { id, point })
+  if @hold is none and point.is_on_table() and @tool.intent is some(intent) {
+    @hold = Hold { finger: id, grip: Grip(intent, @finished.dough, point.nearest_spot()) }
   }
 }
 
-pub fn slide(id: Int, spot: Spot) {
-  @pointer = spot
-  if edit @fingers.first_where(it => it.id == id) is some(finger) { finger.spot = spot }
-  if edit @hold is some(held) and held.finger == id { held.grip.move_to(spot) }
+pub fn slide(id: Int, point: Point) {
+  @pointer = point
+  if edit @fingers.first_where(it => it.id == id) is some(finger) { finger.point = point }
+  if edit @hold is some(held) and held.finger == id { held.grip.move_to(point.nearest_spot()) }
 }
 
 pub fn lift(id: Int) {
   if @hold?.finger == id { finish_drag() }
-  if @fingers.first_where(it => it.id == id) is some(finger) { @last_touched_row = finger.spot.y }
+  if @fingers.first_where(it => it.id == id) is some(finger) { @last_touched_row = finger.point.nearest_spot().y }
   abandon(id)
 }
 
@@ -163,11 +163,11 @@ task drift {
 
   way = Course.across(@finished.dough, @drift_row) else return
   loop {
-    spot = way.after(@fingers.first_where(it => it.id == drifting_finger)?.spot)
+    spot = way.after(@fingers.first_where(it => it.id == drifting_finger)?.point.nearest_spot())
     abandon(drifting_finger)
 
     // It goes first, so that the readout prefers a real finger.
-    @fingers.insert(0, Finger { id: drifting_finger, spot })
+    @fingers.insert(0, Finger { id: drifting_finger, point: spot.point() })
     await sleep(drift_per_mm)
   }
 }

@@ -21,7 +21,7 @@ live voices = heard_voices(kitchen.touches)
 
 // A proof can't follow live values, so the page's tests check these after every event.
 tested claim @voices.size
-  == kitchen.touches.sum(it => kitchen.dough.layers_at(it.spot.point()).size)
+  == kitchen.touches.sum(it => kitchen.dough.layers_at(it.point).size)
 
 tested claim if not kitchen.touches.is_empty() {
   @voices[@voices.size - kitchen.beneath.size..] == kitchen.beneath

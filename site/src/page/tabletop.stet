@@ -1,5 +1,5 @@
 // The table: its cloth, the dough on that, and the hands on the dough.
-import ../dough/places { Spot }
+import ../dough/places { Point, in_mm }
 import ../music/touch { Touch }
 import ../picture/camera { Camera }
 import ./easel { Easel }
@@ -17,9 +17,9 @@ const letter: List<Text> = [
   "asking this one moment to stay.",
 ]
 
-// A drag stops at the table's edge, so that dough isn't pulled out of reach.
-fn spot_of(event: PointerEvent) -> Spot {
-  Camera { width: event.width, height: event.height, frame: @frame }.spot_at(
+// A drag stops at the edge of the view, so that dough isn't pulled out of reach.
+fn point_of(event: PointerEvent) -> Point {
+  Camera { width: event.width, height: event.height, frame: @frame }.point_at(
     event.x.clamp(0.0, event.width),
     event.y.clamp(0.0, event.height),
   )
@@ -42,14 +42,14 @@ fn steer(event: KeyEvent) {
   event.prevent_default()
 }
 
-live keyboard_spot = kitchen.touches.first_where(touch => touch.id == keyboard_finger)?.spot
+live keyboard_point = kitchen.touches.first_where(touch => touch.id == keyboard_finger)?.point
 
 fn nudge(dx: F64, dy: F64) {
-  kitchen.slide(keyboard_finger, (@keyboard_spot else kitchen.pointer).moved(dx, dy))
+  kitchen.slide(keyboard_finger, (@keyboard_point else kitchen.pointer).nearest_spot().moved(dx, dy).point())
 }
 
 fn press_or_lift() {
-  if @keyboard_spot is none {
+  if @keyboard_point is none {
     kitchen.press(keyboard_finger, kitchen.pointer)
   } else {
     kitchen.lift(keyboard_finger)
@@ -68,8 +68,8 @@ pub view Tabletop() {
     tabindex="0"
     on.keydown={steer(event)}
     on.blur={kitchen.lift(keyboard_finger)}
-    on.pointerdown={if event.button == 0 { kitchen.press(event.id, spot_of(event)) }}
-    on.pointermove={kitchen.slide(event.id, spot_of(event))}
+    on.pointerdown={if event.button == 0 { kitchen.press(event.id, point_of(event)) }}
+    on.pointermove={kitchen.slide(event.id, point_of(event))}
     on.pointerup={kitchen.lift(event.id)}
     on.pointercancel={kitchen.abandon(event.id)}
   >
@@ -79,7 +79,7 @@ pub view Tabletop() {
     <Easel/>
     <svg id="hands" viewBox={@view_box} aria-hidden="true">
       if @is_inviting { <Invitation/> }
-      <circle class="aim" cx={kitchen.pointer.x} cy={kitchen.pointer.y} r="7"/>
+      <circle class="aim" cx={in_mm(kitchen.pointer.x)} cy={in_mm(kitchen.pointer.y)} r="7"/>
       for touch in kitchen.touches { <Ring touch={touch}/> }
     </svg>
     if not speaker.is_awake and not kitchen.touches.is_empty() {
@@ -105,7 +105,7 @@ view Ring(touch: Touch) {
   <g
     class="touch"
     class.silent={touch.voices.is_empty()}
-    transform="translate({touch.spot.x} {touch.spot.y})"
+    transform="translate({in_mm(touch.point.x)} {in_mm(touch.point.y)})"
   >
     for i in 0..min(touch.voices.size, 6) {
       <circle class="ripple" r="18" style.animation-delay="{-270 * i}ms"/>

@@ -1,5 +1,5 @@
 import ../dough/outline
-import ../dough/places { Spot, microns_per_mm, table_edge }
+import ../dough/places { Point, Spot, microns_per_mm, table_edge }
 import ../dough/sheet { Move, Sheet }
 
 // The millimeters of table that have to show. A window of another shape sees more on one axis.
@@ -49,13 +49,15 @@ pub data Camera { width: F64, height: F64, frame: Frame = Frame {} }
 
 pub fn Camera.pixels_per_mm(self) -> F64 { min(@width / @frame.width, @height / @frame.height) }
 
-pub fn Camera.spot_at(self, x: F64, y: F64) -> Spot {
-  Spot.nearest((x - @width / 2.0) / @pixels_per_mm(), (y - @height / 2.0) / @pixels_per_mm())
+pub fn Camera.point_at(self, x: F64, y: F64) -> Point {
+  Point.nearest((x - @width / 2.0) / @pixels_per_mm(), (y - @height / 2.0) / @pixels_per_mm())
 }
 
 pub fn Camera.pixel_of(self, x: F64, y: F64) -> (F64, F64) {
   (@width / 2.0 + x * @pixels_per_mm(), @height / 2.0 + y * @pixels_per_mm())
 }
 
-expect Camera { width: 400.0, height: 900.0 }.spot_at(0.0, 500.0) == Spot { x: -400, y: 100 }
+expect Camera { width: 400.0, height: 900.0 }.point_at(0.0, 500.0)
+  == Spot { x: -400, y: 100 }.point()
+
 expect Camera { width: 2000.0, height: 1240.0 }.pixel_of(10.0, -310.0) == (1020.0, 0.0)

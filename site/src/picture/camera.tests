@@ -100,5 +100,5 @@ test "each spot in the frame is in the window, and is touched where it's drawn" 
   lens = Camera { width: F64(width), height: F64(height), frame }
   (x, y) = lens.pixel_of(F64(spot.x), F64(spot.y))
   expect 0.0 < x < lens.width and 0.0 < y < lens.height
-  expect lens.spot_at(x, y) == spot
+  expect lens.point_at(x, y) == spot.point()
 }
