@@ -90,3 +90,16 @@ test "on both sides of each of the table's edges, a touch counts just the layers
 
   expect counts.size == 2
 }
+
+test "a still finger falls silent when the view takes the dough out from under it" {
+  tab = open_window(1280, 800)
+  tab.finger_down(css("#hands"), 0.0, 140.0, finger: 1)
+  tab.finger_down(css("#hands"), -250.0, 0.0, finger: 2)
+  tab.finger_move(css("#hands"), 0.0, 305.0, finger: 1)
+  expect count(tab) == "1 layer"
+  tab.finger_up(finger: 1)
+
+  // The view steps back by a sixth, which leaves the second finger at about -294.
+  wait(1s)
+  expect framing(tab) == "-400 -365 800 730" and count(tab) == "0 layers"
+}
