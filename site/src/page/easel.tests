@@ -103,3 +103,27 @@ test "a still finger falls silent when the view takes the dough out from under i
   wait(1s)
   expect framing(tab) == "-400 -365 800 730" and count(tab) == "0 layers"
 }
+
+// The pointer goes to a pixel of the table, whatever dough is there.
+fn rest_at(tab: BrowserTab, column: F64) { tab.point_at(css("#table"), column, 200.0) }
+
+test "after any glide, a pointer that kept still has the same dough as one that has just arrived" {
+  set_time_limit(120s)
+  tab = open_window(390, 800)
+  drag(tab, "Fold", (150, 0), (250, 0))
+  wait(1s)
+  tab.click("Touch")
+  (is_pressed, column) = (each(false, true), each(260.0, 340.0))
+  rest_at(tab, column)
+  if is_pressed { tab.pointer_down() }
+  for key in ["ctrl+z", "ctrl+shift+z", "a"] {
+    before = framing(tab)
+    tab.press(key)
+    wait(1s)
+    expect framing(tab) != before
+    kept = tab.texts(css("#readout"))
+    rest_at(tab, column + 1.0)
+    rest_at(tab, column)
+    expect kept == tab.texts(css("#readout"))
+  }
+}
