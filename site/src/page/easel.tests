@@ -127,3 +127,12 @@ test "after any glide, a pointer that kept still has the same dough as one that 
     expect kept == tab.texts(css("#readout"))
   }
 }
+
+test "a resting mouse doesn't take the keyboard's place when the view glides" {
+  tab = open_window(390, 800)
+  drag(tab, "Fold", (150, 0), (250, 0))
+  tab.press_in("The dough", "right")
+  aimed_at = tab.texts(css("#readout"))
+  wait(1s)
+  expect tab.texts(css("#readout")) == aimed_at
+}

@@ -83,7 +83,10 @@ pub fn slide(id: Int, point: Point) {
 
 pub fn lift(id: Int) {
   if @hold?.finger == id { finish_drag() }
-  if @fingers.first_where(it => it.id == id) is some(finger) { @last_touched_row = finger.point.nearest_spot().y }
+  if @fingers.first_where(it => it.id == id) is some(finger) {
+    @last_touched_row = finger.point.nearest_spot().y
+  }
+
   abandon(id)
 }
 

@@ -17,12 +17,35 @@ const letter: List<Text> = [
   "asking this one moment to stay.",
 ]
 
+// Where a mouse, a pen or a finger is in the view, and that view's size, in pixels.
+type Contact { id: Int, x: F64, y: F64, width: F64, height: F64 }
+
+// Those that are over the table or holding it. The one that moved last is at the end.
+var contacts: List<Contact> = []
+
 // A drag stops at the edge of the view, so that dough isn't pulled out of reach.
-fn point_of(event: PointerEvent) -> Point {
-  Camera { width: event.width, height: event.height, frame: @frame }.point_at(
-    event.x.clamp(0.0, event.width),
-    event.y.clamp(0.0, event.height),
+fn point_under(contact: Contact) -> Point {
+  Camera { width: contact.width, height: contact.height, frame: @frame }.point_at(
+    contact.x.clamp(0.0, contact.width),
+    contact.y.clamp(0.0, contact.height),
   )
+}
+
+fn track(event: PointerEvent) -> Point {
+  PointerEvent { id, x, y, width, height, .. } = event
+  contact = Contact { id, x, y, width, height }
+  forget(id)
+  @contacts.push(contact)
+  point_under(contact)
+}
+
+fn forget(id: Int) { @contacts.retain(it => it.id != id) }
+
+// As the view glides, other dough comes under a pointer that's still, and no event says so.
+task follow_the_view {
+  restart on @frame
+
+  for contact in @contacts { kitchen.slide(contact.id, point_under(contact)) }
 }
 
 const arrow_step = 15.0
@@ -39,6 +62,8 @@ fn steer(event: KeyEvent) {
     else => return
   }
 
+  // The keyboard takes over from a mouse that's only resting on the table.
+  @contacts.retain(it => kitchen.touches.any(touch => touch.id == it.id))
   event.prevent_default()
 }
 
@@ -68,10 +93,11 @@ pub view Tabletop() {
     tabindex="0"
     on.keydown={steer(event)}
     on.blur={kitchen.lift(keyboard_finger)}
-    on.pointerdown={if event.button == 0 { kitchen.press(event.id, point_of(event)) }}
-    on.pointermove={kitchen.slide(event.id, point_of(event))}
+    on.pointerdown={if event.button == 0 { kitchen.press(event.id, track(event)) }}
+    on.pointermove={kitchen.slide(event.id, track(event))}
     on.pointerup={kitchen.lift(event.id)}
     on.pointercancel={kitchen.abandon(event.id)}
+    on.pointerleave={forget(event.id)}
   >
     <svg class="letter" viewBox={@view_box} aria-hidden="true">
       for i, line in letter key i { <text y={-54 + 42 * i}>{line}</text> }
