@@ -70,7 +70,10 @@ fn steer(event: KeyEvent) {
 live keyboard_point = kitchen.touches.first_where(touch => touch.id == keyboard_finger)?.point
 
 fn nudge(dx: F64, dy: F64) {
-  kitchen.slide(keyboard_finger, (@keyboard_point else kitchen.pointer).nearest_spot().moved(dx, dy).point())
+  kitchen.slide(
+    keyboard_finger,
+    (@keyboard_point else kitchen.pointer).nearest_spot().moved(dx, dy).point(),
+  )
 }
 
 fn press_or_lift() {
