@@ -22,7 +22,8 @@ It's written in Stet, whose pages are experimental, and it has been tried only i
 - **Copy link** shares the dough. It's kept in the address, so it also outlasts a reload.
 
 Ctrl+Z or ⌘Z undoes. With the focus on the table, the arrow keys move a finger, Space puts it down
-or lifts it, and Escape drops what it was doing.
+or lifts it, and Escape drops what it was doing. An arrow goes 15 mm, or 1 mm with Shift, and stops
+at the edge of the view.
 
 A sheet starts about 2 mm thick, and tears below 0.25 mm. Each layer tears by itself, and only Undo
 mends it. A sheet takes 12 notes or chords, 4 folds, and up to 40 meters of pulling.

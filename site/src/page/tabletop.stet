@@ -48,15 +48,14 @@ task follow_the_view {
   for contact in @contacts { kitchen.slide(contact.id, point_under(contact)) }
 }
 
-const arrow_step = 15.0
-
 fn steer(event: KeyEvent) {
   if event.ctrl or event.meta or event.alt { return }
+  step = if event.shift { 1.0 } else { 15.0 }
   match event.key {
-    "ArrowLeft" => nudge(-arrow_step, 0.0)
-    "ArrowRight" => nudge(arrow_step, 0.0)
-    "ArrowUp" => nudge(0.0, -arrow_step)
-    "ArrowDown" => nudge(0.0, arrow_step)
+    "ArrowLeft" => nudge(-step, 0.0)
+    "ArrowRight" => nudge(step, 0.0)
+    "ArrowUp" => nudge(0.0, -step)
+    "ArrowDown" => nudge(0.0, step)
     " " | "Enter" => if not event.repeat { press_or_lift() }
     "Escape" => kitchen.abandon(keyboard_finger)
     else => return
@@ -69,16 +68,18 @@ fn steer(event: KeyEvent) {
 
 live keyboard_point = kitchen.touches.first_where(touch => touch.id == keyboard_finger)?.point
 
+live aim = @frame.confine(@keyboard_point else kitchen.pointer)
+
 fn nudge(dx: F64, dy: F64) {
   kitchen.slide(
     keyboard_finger,
-    (@keyboard_point else kitchen.pointer).nearest_spot().moved(dx, dy).point(),
+    @frame.confine(Point.nearest(in_mm(@aim.x) + dx, in_mm(@aim.y) + dy)),
   )
 }
 
 fn press_or_lift() {
   if @keyboard_point is none {
-    kitchen.press(keyboard_finger, kitchen.pointer)
+    kitchen.press(keyboard_finger, @aim)
   } else {
     kitchen.lift(keyboard_finger)
   }
@@ -108,14 +109,14 @@ pub view Tabletop() {
     <Easel/>
     <svg id="hands" viewBox={@view_box} aria-hidden="true">
       if @is_inviting { <Invitation/> }
-      <circle class="aim" cx={in_mm(kitchen.pointer.x)} cy={in_mm(kitchen.pointer.y)} r="7"/>
+      <circle class="aim" cx={in_mm(@aim.x)} cy={in_mm(@aim.y)} r="7"/>
       for touch in kitchen.touches { <Ring touch={touch}/> }
     </svg>
     if not speaker.is_awake and not kitchen.touches.is_empty() {
       <p>"Lift your finger once, and the sound will start."</p>
     }
     <p id="key-help">
-      "The arrow keys move a finger. Space puts it down or lifts it, and 1, 2 and 3 choose what it does."
+      "Arrows move a finger, finely with Shift. Space puts it down or lifts it, and 1, 2 and 3 choose what it does."
     </p>
   </div>
 }

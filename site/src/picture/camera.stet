@@ -1,5 +1,5 @@
 import ../dough/outline
-import ../dough/places { Point, Spot, microns_per_mm, table_edge }
+import ../dough/places { Point, Spot, in_mm, microns_per_mm, table_edge }
 import ../dough/sheet { Move, Sheet }
 
 // The millimeters of table that have to show. A window of another shape sees more on one axis.
@@ -33,6 +33,14 @@ pub proof fn all_the_dough_is_framed(dough: Sheet, spot: Spot) {
   if dough.covers(spot) and outline.extent(dough.moves) returns reach {
     prove spot.x.abs() * microns_per_mm <= reach.x and spot.y.abs() * microns_per_mm <= reach.y
   }
+}
+
+// The point in the frame that's nearest to this one.
+pub fn Frame.confine(self, point: Point) -> Point {
+  Point.nearest(
+    in_mm(point.x).clamp(-@width / 2.0, @width / 2.0),
+    in_mm(point.y).clamp(-@height / 2.0, @height / 2.0),
+  )
 }
 
 // One step of a glide to another frame.
