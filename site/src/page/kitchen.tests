@@ -200,3 +200,10 @@ test "whatever would replace the dough in the middle of a drag, that drag isn't 
 
   expect notes_at(tab, 350, 0) == [carried]
 }
+
+test "a finger drifts on dough that's folded far away, or into a narrow strip" {
+  tab = open_tab(each("/#n700.60_f0.0.0.1000", "/#n700.60_f0.-100.0.100_f0.0.0.160_f0.160.0.70"))
+  tab.click("Let a finger drift")
+  wait(100ms)
+  expect rings(tab).size == 1 and count(tab) != "0 layers"
+}
