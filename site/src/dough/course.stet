@@ -6,6 +6,12 @@ pub data Course { y: Millimeters, left: Millimeters, right: Millimeters }
 
 // The course along the row `y`, or if that has no dough, along a row near it that has.
 pub fn Course.across(dough: Sheet, y: Millimeters) -> Course? {
+  claim every x: Millimeters {
+    if dough.covers(Spot { x, y }) {
+      result is some(way) and way.y == y and way.left <= x <= way.right
+    }
+  }
+
   for away in 0..=720 by 60 {
     for row in [y - away, y + away] {
       if along(dough, Millimeters.of(row) else continue) is some(found) { return found }
