@@ -19,6 +19,7 @@ It's written in Stet, whose pages are experimental, and it has been tried only i
 - **Fold** (2) lays the place where your drag began on the place where it ends.
 - **Touch** (3) listens without moving anything. Several fingers can touch at once.
 - **Let a finger drift** plays slowly along the row that you last touched, while you go on working.
+  If that row is bare, it goes through the middle of the dough.
 - **Copy link** shares the dough. It's kept in the address, so it also outlasts a reload.
 
 Ctrl+Z or ⌘Z undoes. With the focus on the table, the arrow keys move a finger, Space puts it down

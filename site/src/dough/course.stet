@@ -1,10 +1,12 @@
 // The way that a finger drifts across the dough by itself: along one row, from left to right.
-import ./places { Millimeters, Spot, table_edge }
+import ./outline
+import ./places { Millimeters, Spot, microns_per_mm, table_edge }
 import ./sheet { Sheet }
+import ./flour { specks }
 
 pub data Course { y: Millimeters, left: Millimeters, right: Millimeters }
 
-// The course along the row `y`, or if that has no dough, along a row near it that has.
+// The course along the row `y`, or if that has no dough, through the middle of the dough.
 pub fn Course.across(dough: Sheet, y: Millimeters) -> Course? {
   claim every x: Millimeters {
     if dough.covers(Spot { x, y }) {
@@ -12,20 +14,32 @@ pub fn Course.across(dough: Sheet, y: Millimeters) -> Course? {
     }
   }
 
-  for away in 0..=720 by 60 {
-    for row in [y - away, y + away] {
-      if along(dough, Millimeters.of(row) else continue) is some(found) { return found }
-    }
-  }
-
-  none
+  along(dough, y) else through_the_middle(dough)
 }
 
 fn along(dough: Sheet, y: Millimeters) -> Course? {
-  columns = List.filled_by(table_edge / 10 + 1, i => i * 20 - table_edge)
-  left = try columns.first_where(x => dough.covers(Spot { x, y }))
-  right = try columns.last_where(x => dough.covers(Spot { x, y }))
-  Course { y, left, right }
+  claim every x: Millimeters {
+    if dough.covers(Spot { x, y }) {
+      result is some(way) and way.y == y and way.left <= x <= way.right
+    }
+  } by {
+    sheet.lies_only_where_it_spread(dough, Spot { x, y }.point())
+  }
+
+  (first, last) = outline.corners(dough.moves)
+  var left = max(first.x / microns_per_mm, -table_edge)
+  var right = min(last.x / microns_per_mm, table_edge)
+  while left <= right and not dough.covers(Spot { x: left, y }) { left += 1 }
+  while left < right and not dough.covers(Spot { x: right, y }) { right -= 1 }
+  if left <= right { Course { y, left, right } } else { none }
+}
+
+fn through_the_middle(dough: Sheet) -> Course? {
+  spots = specks(dough).filter(it => it.is_on_table()).map(it => it.nearest_spot())
+  if spots.is_empty() { return none }
+  middle = spots.sum(it => it.y) / spots.size
+  whole = try spots.sorted_by(it => (it.y - middle).abs()).first_where(it => dough.covers(it))
+  along(dough, whole.y)
 }
 
 // A millimeter on from `spot`, or back at the start. A tear is crossed like any dough, as a rest.
@@ -35,12 +49,3 @@ pub fn Course.after(self, spot: Spot?) -> Spot {
     y: @y,
   }
 }
-
-test "a course spans the dough, and then starts over" {
-  way = Course { y: 0, left: -260, right: 260 }
-  expect Course.across(Sheet(), 0) == way
-  expect way.after(none).x == -260 and way.after(Spot { x: 5, y: 0 }).x == 6
-  expect way.after(Spot { x: 260, y: 0 }).x == -260
-}
-
-expect Course.across(Sheet(), 300)?.y == 120

@@ -18,3 +18,12 @@ test "on any dough, a course keeps to its row if it can, and takes in all of its
   expect row.first() == found.left and row.last() == found.right
   expect found.y == y or dough_in_row(dough, y).is_empty()
 }
+
+test "a course spans the dough, and then starts over" {
+  way = Course { y: 0, left: -261, right: 264 }
+  expect Course.across(Sheet(), 0) == way
+  expect way.after(none).x == -261 and way.after(Spot { x: 5, y: 0 }).x == 6
+  expect way.after(Spot { x: 264, y: 0 }).x == -261
+}
+
+expect Course.across(Sheet(), 300)?.y == 10

@@ -1,8 +1,9 @@
 // Short ways for tests to work a sheet and to touch it, in millimeters.
 import random { Rng }
 import ./crease { Crease }
-import ./places { Point, Spot, in_mm }
+import ./places { Spot, in_mm }
 import ./sheet { Layer, Sheet }
+import ./flour { specks }
 import ./tug { Tug }
 
 pub fn at(dough: Sheet, x: Int, y: Int) -> List<Layer> { dough.layers_at(Spot { x, y }.point()) }
@@ -20,22 +21,6 @@ pub fn pull(edit dough: Sheet, from: (Int, Int), to: (Int, Int)) {
 pub fn fold(edit dough: Sheet, from: (Int, Int), to: (Int, Int)) {
   line = Crease { from: Spot { x: from.0, y: from.1 }, to: Spot { x: to.0, y: to.1 } }
   expect dough.make(:fold(line))
-}
-
-// Where a grid of specks on the fresh sheet has got to. Those in torn dough are kept too.
-pub fn specks(dough: Sheet) -> List<Point> {
-  grid = List.filled_by(27 * 16, i => Spot { x: i % 27 * 20 - 260, y: i / 27 * 20 - 150 })
-  var points = grid.filter(spot => Sheet().covers(spot)).map(spot => spot.point())
-  for move in dough.moves {
-    for edit point in points {
-      match move {
-        :tug(step) => point = step.carry(point)
-        :fold(line) => if line.lifts(point) { point = line.mirror(point) }
-      }
-    }
-  }
-
-  points
 }
 
 pub type Drag = pull | fold

@@ -5,9 +5,10 @@
 // the path that the sheet gives for a bit of dough, and checks it a move at a time.
 import random
 import ./fresh
-import ./kneading { Drag, drag_at_random, fold, pull, specks }
+import ./kneading { Drag, drag_at_random, fold, pull }
 import ./places { Point, Spot, in_mm }
 import ./sheet { Move, Sheet }
+import ./flour { specks }
 
 // Lengths here are in millimeters.
 type Place { x: F64, y: F64 }

@@ -23,11 +23,23 @@ pub fn extent(moves: [Move]) -> Point {
     if spreads_to(moves, point) { point.x.abs() <= result.x and point.y.abs() <= result.y }
   }
 
-  fences = around(moves)
-  Point {
-    x: max(farthest(fences, 1, 0), farthest(fences, -1, 0)),
-    y: max(farthest(fences, 0, 1), farthest(fences, 0, -1)),
+  (first, last) = corners(moves)
+  Point { x: max(last.x, -first.x), y: max(last.y, -first.y) }
+}
+
+// The top left and the bottom right of an oblong that has all the dough in it.
+pub fn corners(moves: [Move]) -> (Point, Point) {
+  claim every point: Point {
+    if spreads_to(moves, point) {
+      result.0.x <= point.x <= result.1.x and result.0.y <= point.y <= result.1.y
+    }
   }
+
+  fences = around(moves)
+  (
+    Point { x: -farthest(fences, -1, 0), y: -farthest(fences, 0, -1) },
+    Point { x: farthest(fences, 1, 0), y: farthest(fences, 0, 1) },
+  )
 }
 
 fn around(moves: [Move]) -> List<Fence> {

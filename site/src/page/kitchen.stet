@@ -164,7 +164,11 @@ task drift {
   run while @is_drifting
   restart on @finished.dough
 
-  way = Course.across(@finished.dough, @drift_row) else return
+  way = Course.across(@finished.dough, @drift_row) else {
+    abandon(drifting_finger)
+    return
+  }
+
   loop {
     spot = way.after(@fingers.first_where(it => it.id == drifting_finger)?.point.nearest_spot())
     abandon(drifting_finger)

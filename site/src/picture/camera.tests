@@ -1,8 +1,9 @@
 import random
 import ../dough/crease { Crease }
-import ../dough/kneading { Drag, drag_at_random, fold, pull, specks }
+import ../dough/kneading { Drag, drag_at_random, fold, pull }
 import ../dough/places { in_mm, table_edge }
 import ../dough/sheet { Sheet }
+import ../dough/flour { specks }
 
 fn expect_all_in_view(dough: Sheet) {
   frame = Frame.around(dough.moves)
