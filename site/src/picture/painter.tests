@@ -1,3 +1,4 @@
+import random { Rng }
 import ../dough/kneading { at, fold, pull }
 import ../dough/sheet { Sheet }
 import ../music/phrase { Beat }
@@ -55,4 +56,42 @@ test "dough is drawn where a touch finds some, and nowhere else" {
       if around.all(count => count == 0) { expect picture.opacity(column, row) < 0.05 }
     }
   }
+}
+
+// A hand wanders over the first view, until the sheet has at least this many moves.
+fn knead(edit dough: Sheet, moves: Int, edit chance: Rng) {
+  var hand = (0, 0)
+  while dough.moves.size < moves {
+    next = (chance.between(-390, 390), chance.between(-300, 300))
+    pull(edit dough, hand, next)
+    hand = next
+  }
+}
+
+// The share of places where the picture shows dough or cloth, and no touch within 6 mm agrees.
+fn share_misdrawn(dough: Sheet) -> F64 {
+  picture = picture_of(dough)
+  offsets = List.filled_by(13, i => i - 6)
+  var judged = 0, wrong = 0
+  for row in 0..310 by 10 {
+    for column in 200..600 by 10 {
+      (x, y) = (2 * column - 799, 2 * row - 309)
+      looks_bare = picture.opacity(column, row) <= 0.25
+      judged += 1
+      if not offsets.any(
+        dx => offsets.any(dy => at(dough, x + dx, y + dy).is_empty() == looks_bare)
+      ) {
+        wrong += 1
+      }
+    }
+  }
+
+  F64(wrong) / F64(judged)
+}
+
+test "after a thousand tugs, the tears aren't painted over" {
+  set_time_limit(180s)
+  var dough = Sheet(), chance = random.new(1)
+  knead(edit dough, 1000, edit chance)
+  expect share_misdrawn(dough) < 0.01
 }
