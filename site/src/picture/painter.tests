@@ -1,5 +1,5 @@
 import random { Rng }
-import ../dough/kneading { at, fold, pull }
+import ../dough/kneading { at, drag_at_random, fold, pull }
 import ../dough/sheet { Sheet }
 import ../music/phrase { Beat }
 
@@ -93,5 +93,21 @@ test "after a thousand tugs, the tears aren't painted over" {
   set_time_limit(180s)
   var dough = Sheet(), chance = random.new(1)
   knead(edit dough, 1000, edit chance)
+  expect share_misdrawn(dough) < 0.01
+}
+
+test "however long it's kneaded and folded, the picture agrees with a touch at 99% of places" {
+  set_time_limit(180s)
+  folds = each(0..=4)
+  var dough = Sheet(), chance = random.new(folds + 2)
+
+  // Each fold doubles the work of a touch, so the more folds, the fewer tugs.
+  moves = 1900 / (folds + 1) - chance.below(100)
+  for stage in 1..=folds {
+    knead(edit dough, moves * stage / (folds + 1), edit chance)
+    drag_at_random(edit dough, :fold, edit chance)
+  }
+
+  knead(edit dough, moves, edit chance)
   expect share_misdrawn(dough) < 0.01
 }
