@@ -98,9 +98,10 @@ micron, which hard kneading can magnify to a few millimeters of the fresh sheet.
 - Tested: in windows of 35 sizes, neither the heading, a button nor the keyboard's help lies where
   dough can. The line under the title is left out of a narrow or a short window.
 
-The picture is a mesh that follows the same moves, and is only tested. In those tests it shows dough
-where a touch finds some, to within 6 mm of an edge. Dough that has been kneaded into threads is
-drawn less exactly. Gestures, Undo, the piano and links are only tested too.
+The picture is a mesh that follows the same moves, and is only tested. After a few drags it shows
+dough where a touch finds some, to within 6 mm, and after up to 1,900 tugs it still does at 99% of
+places. The mesh is made afresh every 200 moves, which holds up the picture but not the sound.
+Gestures, Undo, the piano and links are only tested too.
 
 ## The code
 

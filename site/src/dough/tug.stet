@@ -48,6 +48,12 @@ pub fn Tug.squeeze(self, point: Point) -> Int {
   whole - (across + down) / reach_mm
 }
 
+pub fn Tug.reaches(self, point: Point) -> Bool {
+  claim result or (@source(point) == point and @squeeze(point) == whole)
+
+  (point.x - @to.point().x).abs() < reach and (point.y - @to.point().y).abs() < reach
+}
+
 // How much of the hand's movement the dough that ends up at `point` shares.
 fn Tug.grip(self, point: Point) -> Int {
   hand = @to.point()

@@ -1,7 +1,7 @@
 import random
 import test_tabs { css, open_tab }
 import ../music/pitch
-import ./hands { drag, notes_at }
+import ./hands { drag, notes_at, opacity_at }
 
 with test_tabs
 
@@ -32,6 +32,7 @@ test "the longest link still opens, and its dough says that it's overworked" {
   expect tab.has_text(css("#hint"), "overworked")
   drag(tab, "Pull", (200, 0), (400, 0))
   expect notes_at(tab, 200, 0) == ["C4"] and notes_at(tab, 400, 0) == []
+  expect opacity_at(tab, 200, 0) > 230
 }
 
 test "the dough outlasts a damaged link that's pasted over it, and then a reload" {

@@ -20,8 +20,7 @@ pub live is_awake = @audio is not none
 live voices = heard_voices(kitchen.touches)
 
 // A proof can't follow live values, so the page's tests check these after every event.
-tested claim @voices.size
-  == kitchen.touches.sum(it => kitchen.dough.layers_at(it.point).size)
+tested claim @voices.size == kitchen.touches.sum(it => kitchen.dough.layers_at(it.point).size)
 
 tested claim if not kitchen.touches.is_empty() {
   @voices[@voices.size - kitchen.beneath.size..] == kitchen.beneath

@@ -1,23 +1,23 @@
 // The meshes of all of a sheet's layers.
 import ../dough/sheet { Move }
 import ./ply { Ply }
+import ./survey
 
 const finest_edge = 20.0
 
 // Past this many triangles the mesh is refined less and less, so that kneading can't stall a page.
 const triangle_budget = 16_000.0
 
-// A copy can take megabytes, and this many moves can be made again in about a tenth of a second.
-const moves_between_copies = 100
+// Knots that are added by blending are slightly off, and kneading magnifies that. So the meshes are
+// made afresh after this many moves, before it shows.
+const moves_between_surveys = 200
 
 // A pile follows a sheet from one state to the next without starting over each time. It keeps its
 // meshes as they were before the latest move, since a drag changes that move at every frame, and
-// it keeps older copies for Undo to go back to.
-pub type Pile { moves: List<Move> = [], settled: List<Ply>, copies: List<List<Ply>> }
+// it keeps its surveys, by their counts of moves, for Undo to go back to.
+pub type Pile { moves: List<Move> = [], settled: List<Ply>, surveys: Map<Int, List<Ply>> = Map() }
 
-pub fn Pile.new() -> Pile {
-  Pile { settled: [Ply.rolled_out()], copies: [[Ply.rolled_out()]] }
-}
+pub fn Pile.new() -> Pile { Pile { settled: [Ply.rolled_out()] } }
 
 // The plies that these moves make, from the table upward.
 pub fn Pile.after(edit self, moves: [Move]) -> List<Ply> {
@@ -29,17 +29,17 @@ pub fn Pile.after(edit self, moves: [Move]) -> List<Ply> {
 
 fn Pile.settle(edit self, moves: [Move]) {
   shared = @moves.common_prefix(moves).size
-  if shared < @moves.size {
-    latest = shared / moves_between_copies
-    @copies.truncate(latest + 1)
-    @moves.truncate(latest * moves_between_copies)
-    @settled = @copies[latest]
+  start = moves.size - moves.size % moves_between_surveys
+  if shared < @moves.size or @moves.size < start {
+    @surveys.retain((count, _) => count <= shared)
+    if not @surveys.has(start) { @surveys[start] = survey.plies_after(moves[..start]) }
+    @moves = moves[..start]
+    @settled = @surveys[start]
   }
 
   for move in moves[@moves.size..] {
     make(edit @settled, move)
     @moves.push(move)
-    if @moves.size % moves_between_copies == 0 { @copies.push(@settled) }
   }
 }
 

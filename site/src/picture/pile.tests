@@ -10,10 +10,14 @@ fn worked() -> Sheet {
   dough
 }
 
+fn followed_or_surveyed(dough: Sheet, is_surveyed: Bool) -> List<Ply> {
+  var meshes = Pile()
+  if is_surveyed { survey.plies_after(dough.moves) } else { meshes.after(dough.moves) }
+}
+
 test "each knot is where the sheet has that moment, and is as thick" {
   dough = worked()
-  var meshes = Pile()
-  plies = meshes.after(dough.moves)
+  plies = followed_or_surveyed(dough, each(false, true))
   expect plies.size == 2
   for knot in plies.flat_map(it => it.knots) {
     if knot.depth < 3.0 or knot.thinnest < 280_000 { continue }
@@ -27,12 +31,22 @@ test "each knot is where the sheet has that moment, and is as thick" {
 test "going back and forth gives the same meshes as starting over" {
   set_time_limit(120s)
   var dough = worked()
-  for x in 0..60 { pull(edit dough, (x, 0), (x + 1, 0)) }
+  for x in 0..160 { pull(edit dough, (x, 0), (x + 1, 0)) }
   moves = dough.moves
   var reused = Pile()
-  for count in [moves.size, 102, 101, 100, 3, 0, moves.size] {
+  for count in [moves.size, 202, 201, 200, 3, 0, moves.size] {
     var unused = Pile()
     expect reused.after(moves[..count]) == unused.after(moves[..count])
+  }
+}
+
+test "a survey isn't used again for another sheet with as many moves" {
+  set_time_limit(120s)
+  var reused = Pile()
+  for y in [0, 50] {
+    var dough = Sheet(), unused = Pile()
+    for x in 0..205 { pull(edit dough, (x, y), (x + 1, y)) }
+    expect reused.after(dough.moves) == unused.after(dough.moves)
   }
 }
 
@@ -45,4 +59,9 @@ test "the plies are stacked as the sheet's layers are" {
     it => it.knots.first_where(knot => (knot.place.x, knot.place.y) == (-40_000, -2000))?.home_x
   )
   expect homes == [-40.0, 40.0, 200.0, -200.0]
+
+  for level, mesh in survey.plies_after(dough.moves) {
+    knot = mesh.knots.min_by(it => (it.place.x + 40_000).abs() + it.place.y.abs())
+    expect knot is some(nearest) and nearest.home_x.is_near(homes[level], 2.0)
+  }
 }

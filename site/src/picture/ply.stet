@@ -25,33 +25,42 @@ pub data Ply { knots: List<Knot> = [], triangles: List<Triangle> = [] }
 pub fn Ply.rolled_out() -> Ply {
   (left, top) = (-fresh.length / 2 - apron, -fresh.width / 2 - apron)
   (columns, rows) = ((-2 * left).ceil_div(spacing) + 1, (-2 * top).ceil_div(spacing) + 1)
-  var mesh = Ply {}
-  for row in 0..rows {
-    for column in 0..columns {
-      here = mesh.knots.size
-      mesh.knots.push(fresh_knot(Spot { x: left + column * spacing, y: top + row * spacing }))
-      if row == 0 or column == 0 { continue }
-      above = here - columns
-      mesh.triangles.push(Triangle { a: above - 1, b: above, c: here })
-      mesh.triangles.push(Triangle { a: above - 1, b: here, c: here - 1 })
-    }
-  }
+  knots = List.filled_by(columns * rows, i => {
+    fresh_knot(Spot { x: left + i % columns * spacing, y: top + i / columns * spacing }.point())
+  })
 
-  mesh
+  Ply.grid(knots, columns)
 }
 
-fn fresh_knot(spot: Spot) -> Knot {
-  (home_x, home_y) = (F64(spot.x), F64(spot.y))
+// Joins up knots that come row by row.
+pub fn Ply.grid(take knots: List<Knot>, columns: Int) -> Ply {
+  var triangles = List<Triangle>()
+  for here in columns..knots.size {
+    if here % columns == 0 { continue }
+    above = here - columns
+    triangles.push(Triangle { a: above - 1, b: above, c: here })
+    triangles.push(Triangle { a: above - 1, b: here, c: here - 1 })
+  }
+
+  Ply { knots, triangles }
+}
+
+pub fn fresh_knot(place: Point) -> Knot {
+  (home_x, home_y) = (in_mm(place.x), in_mm(place.y))
   thickness = fresh.thickness(home_x, home_y)
   depth = fresh.depth_inside(home_x, home_y)
-  Knot { place: spot.point(), home_x, home_y, thickness, thinnest: thickness, depth }
+  Knot { place, home_x, home_y, thickness, thinnest: thickness, depth }
+}
+
+pub fn Knot.squeeze(edit self, squeeze: Int) {
+  @thickness = sheet.squeezed(@thickness, squeeze)
+  @thinnest = min(@thinnest, @thickness)
 }
 
 pub fn Ply.follow(edit self, pull: Tug) {
   for edit knot in @knots {
     knot.place = pull.carry(knot.place)
-    knot.thickness = sheet.squeezed(knot.thickness, pull.squeeze(knot.place))
-    knot.thinnest = min(knot.thinnest, knot.thickness)
+    knot.squeeze(pull.squeeze(knot.place))
   }
 }
 
@@ -59,9 +68,7 @@ pub fn Ply.follow(edit self, pull: Tug) {
 pub fn Ply.split(self, line: Crease) -> (Ply, Ply) {
   var staying = copy self, turned = copy self
   for i, knot in @knots {
-    across = line.mirror(knot.place)
-    distance = squared_distance(knot.place, across).sqrt() / 2.0
-    lift = if line.lifts(knot.place) { distance } else { -distance }
+    (across, lift) = (line.mirror(knot.place), lift_at(line, knot.place))
     staying.knots[i].depth = min(knot.depth, -lift)
     turned.knots[i] = Knot { ..knot, place: across, depth: min(knot.depth, lift) }
   }
@@ -69,8 +76,14 @@ pub fn Ply.split(self, line: Crease) -> (Ply, Ply) {
   (staying.trimmed(), turned.trimmed())
 }
 
+// How many millimeters a place is on the lifted side of a crease, which is negative on the other.
+pub fn lift_at(line: Crease, place: Point) -> F64 {
+  distance = squared_distance(place, line.mirror(place)).sqrt() / 2.0
+  if line.lifts(place) { distance } else { -distance }
+}
+
 // Leaves out the triangles that have nothing to show, and the knots that only they used.
-fn Ply.trimmed(self) -> Ply {
+pub fn Ply.trimmed(self) -> Ply {
   var numbers = Map<Int, Int>(), triangles = List<Triangle>()
   for triangle in @triangles {
     if not @shows(triangle) { continue }
