@@ -70,6 +70,16 @@ pub fn Granulator.fill(edit self, edit block: [F32]) {
   claim @voices == old @voices
   claim Grain.mix_into.calls.size == old @grains.size + sown
 
+  // Each grain is played from its own beat's recording, and is kept until it has all been heard.
+  claim before Grain.mix_into(grain, _, source, _) { identical(source, (old @takes)[grain.beat]) }
+  claim every grain in old @grains {
+    if grain.age + block.size / 2 < @swell.size {
+      any kept in @grains {
+        identical(kept, Grain { ..grain, age: grain.age + block.size / 2 })
+      }
+    }
+  }
+
   if @until_sowing <= 0 { @sow() }
   @until_sowing -= block.size / 2
   block.fill(0.0)
