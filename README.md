@@ -10,6 +10,20 @@ It's written in Stet, whose pages are experimental, and it has been tried only i
     stet test --thorough --scripts    # needs Node 22.15 or later, and Chromium
     stet release                      # writes site/dist, which needs https for its sound
 
+## Open questions
+
+The spec doesn't settle these. Each gives what the page does today.
+
+- **Should a phrase start inside the rim?** It's spread over 540 mm, and the rim takes up to 12 mm
+  off each end. So a quarter-second first note in a 16-second phrase is left as a 4 mm sliver, which
+  most rows miss. Moving the phrase in would shift the moments in old links.
+- **Should a trembling hand use up the dough?** Each turn back is a tug, even of 1 mm, so 2,000
+  tremors overwork a sheet. Ignoring the smallest would make the dough slightly elastic.
+- **Should more outlast a reload?** Only the finished dough does. After a reload, Undo goes straight
+  to the Apple sheet, and a sheet that a stray note replaced can't be had back.
+- **Should a pull that the browser interrupts be kept?** It falls back, as a fold does.
+- **Should a link have a check digit?** One that's cut short may open as other dough, with no warning.
+
 ## How to play
 
 - **Play a few notes** on the piano, or on the keys from A to semicolon, or try a ready-made phrase.
@@ -24,10 +38,11 @@ It's written in Stet, whose pages are experimental, and it has been tried only i
 
 Ctrl+Z or ⌘Z undoes. With the focus on the table, the arrow keys move a finger, Space puts it down
 or lifts it, and Escape drops what it was doing. An arrow goes 15 mm, or 1 mm with Shift, and stops
-at the edge of the view.
+at the edge of the view. If a note, a recipe or a link interrupts a drag, Undo brings that drag back.
 
 A sheet starts about 2 mm thick, and tears below 0.25 mm. Each layer tears by itself, and only Undo
-mends it. A sheet takes 12 notes or chords, 4 folds, and up to 40 meters of pulling.
+mends it. A sheet takes 12 notes or chords, 4 folds, and 2,000 moves in all. A pull is one move for
+each 20 mm and one for each turn back, so that's at most about 40 meters.
 
 The view holds steady while you pull or fold, and then steps back or comes in to fit the dough. The
 table ends 2 meters from its middle, on each of its four sides. Dough that goes past that edge can't
@@ -41,8 +56,9 @@ microns, and say nothing of a call that panics. That none does is only tested. E
 micron, which hard kneading can magnify to a few millimeters of the fresh sheet.
 
 **Stretching never reorders the moments within a layer.**
-- Proved: the phrase is spread evenly over a fresh sheet, from left to right. After any pulls and
-  folds, each layer under a touch has the moment of the place on the fresh sheet that it came from.
+- Proved: the phrase is spread evenly from left to right, over the oblong that a fresh sheet is cut
+  from. After any pulls and folds, each layer under a touch has the moment of the place on the fresh
+  sheet that it came from.
 - Proved: through any pulls and folds, no bit of a layer overtakes another. Each tug leaves any two
   in the same order along the line that joins them, and each fold mirrors both or neither. Bits that
   are within three microns may be rounded to one place.
@@ -50,11 +66,12 @@ micron, which hard kneading can magnify to a few millimeters of the fresh sheet.
   across it. It's tested that after lengthwise pulls, each row still reads from left to right.
 
 **Stretching never transposes a note.**
-- Proved: a grain plays its note's recording sample for sample, however thin the dough is.
-- Only tested: that the recording is in tune, and so is the sum of its grains. For all 17 keys, at
-  44.1 and 48 kHz, the longest recording is within 3 cents all along. So is a held touch, before the
-  echo, at a sample of moments and of thicknesses from a meter down to the limit. The built page's
-  notes are checked to the nearest semitone, once at 32 kHz too.
+- Proved: a grain plays its note's recording sample for sample and to the grain's end, however thin
+  the dough is.
+- Only tested: that each note gets the right recording, that it's in tune, and that so is the sum of
+  its grains. For all 17 keys, at 44.1 and 48 kHz, the longest recording is within 3 cents all
+  along. So is a held touch, before the echo, at a sample of moments and of thicknesses from a meter
+  down to the limit. The built page's notes are checked to the nearest semitone, once at 32 kHz too.
 
 **However far a note is stretched, its own pitch stays the strongest in its sound.**
 - Only tested, by holding one layer for four seconds, before the echo, at 44.1 and 48 kHz. For every
@@ -71,12 +88,15 @@ micron, which hard kneading can magnify to a few millimeters of the fresh sheet.
 - Proved: a fold lifts the dough that's nearer to the drag's start than to its end, and mirrors every
   point of it, to within two microns. It lays each lifted layer upside down on those that stay, and
   loses none. The place that was picked up lands exactly where it was put down.
+- Only tested: that a finger's place is the one under the pointer, even while the view glides, and
+  that a fresh sheet is whole.
 - Only tested: that the page hands those voices on, and that the readout, the count at each finger
   and the lit keys show them. The page's tests compare the speaker's voices with the layers and the
   readout after every event.
 - Only tested: that each voice can be heard, in crowds of up to 160. On the built page, the right
   notes reach the loudspeaker from 16 layers, and from three fingers on 8 layers each. An echo lingers
-  for about two seconds after a finger leaves.
+  for about two seconds after a finger leaves. A new phrase is silent while it's recorded, which takes
+  about a second for the largest.
 
 **The sheet tears only where its thickness falls below the limit.**
 - Proved: at each point, a tug keeps just those layers that it leaves at or above the limit. So
@@ -97,6 +117,9 @@ micron, which hard kneading can magnify to a few millimeters of the fresh sheet.
   link and a change in the window's size.
 - Tested: in windows of 35 sizes, neither the heading, a button nor the keyboard's help lies where
   dough can. The line under the title is left out of a narrow or a short window.
+
+It's proved that a drifting finger's course takes in all the dough on the table in its row. Finding
+another row, when that one is bare, is only tested.
 
 The picture is a mesh that follows the same moves, and is only tested. After a few drags it shows
 dough where a touch finds some, to within 6 mm, and after up to 1,900 tugs it still does at 99% of
