@@ -53,6 +53,17 @@ function stallWorkers() {
   };
 }
 
+// This runs in the page. The next call of this method is held up, as it may be on a busy device.
+function stallOnce(type, name) {
+  const method = type.prototype[name];
+  type.prototype[name] = function (...rest) {
+    type.prototype[name] = method;
+    const end = performance.now() + 150;
+    while (performance.now() < end);
+    return method.apply(this, rest);
+  };
+}
+
 await withPage(eavesdrop, async (tab) => {
   const ask = async (expression) =>
     (await tab("Runtime.evaluate", { expression, returnByValue: true })).result.value;
@@ -139,6 +150,10 @@ await withPage(eavesdrop, async (tab) => {
   await expect("the echo dies away", "hear()", "silence");
   await tab("Input.dispatchKeyEvent", { type: "keyDown", key: "f", code: "KeyF" });
   await expect("a piano key plays its note", "hear()", "65");
+
+  await ask(`(${stallOnce})(OscillatorNode, "setPeriodicWave")`);
+  await tab("Input.dispatchKeyEvent", { type: "keyDown", key: "h", code: "KeyH" });
+  await expect("a piano key plays on a busy device", "hear()", "69");
 
   const patience = 1000 + 3 * (await ask(`(${timeSines})()`)).time;
   const opened = performance.now();
