@@ -151,9 +151,16 @@ await withPage(eavesdrop, async (tab) => {
   await tab("Input.dispatchKeyEvent", { type: "keyDown", key: "f", code: "KeyF" });
   await expect("a piano key plays its note", "hear()", "65");
 
-  await ask(`(${stallOnce})(OscillatorNode, "setPeriodicWave")`);
-  await tab("Input.dispatchKeyEvent", { type: "keyDown", key: "h", code: "KeyH" });
-  await expect("a piano key plays on a busy device", "hear()", "69");
+  for (const [call, code, note] of [
+    [`AudioNode, "connect"`, "KeyA", "60"],
+    [`AudioParam, "setTargetAtTime"`, "KeyJ", "71"],
+    [`OscillatorNode, "start"`, "KeyS", "62"],
+    [`OscillatorNode, "setPeriodicWave"`, "KeyH", "69"],
+  ]) {
+    await ask(`(${stallOnce})(${call})`);
+    await tab("Input.dispatchKeyEvent", { type: "keyDown", key: code[3], code });
+    await expect(`a piano key plays despite a stall at ${call}`, "hear()", note);
+  }
 
   const patience = 1000 + 3 * (await ask(`(${timeSines})()`)).time;
   const opened = performance.now();
