@@ -53,11 +53,14 @@ pub fn strike(note: Pitch) {
   bell = PeriodicWave(context, imag: Float32Array([F32(0.0)] + tape.harmonics.map(it => F32(it))))
   tone = OscillatorNode(context, frequency: pitch.hertz(note))
   tone.set_periodic_wave(bell)
-  volume = GainNode(context, gain: 0)
-  volume.gain.set_target_at_time(0.18, now, 0.004)
-  volume.gain.set_target_at_time(0, now + 0.03, 0.3)
-  tone.connect(volume)
-  volume.connect(context.destination)
+
+  // These have a node each. On one, the fade would replace an attack that a busy page began late.
+  (attack, fade) = (GainNode(context, gain: 0), GainNode(context))
+  attack.gain.set_target_at_time(0.18, now, 0.004)
+  fade.gain.set_target_at_time(0, now + 0.03, 0.3)
+  tone.connect(attack)
+  attack.connect(fade)
+  fade.connect(context.destination)
   tone.start(now)
   tone.stop(now + 2.5)
 }
