@@ -1,5 +1,5 @@
-import test_tabs { css, open_tab, wait }
-import ./hands { count, drag, hold, notes_at, opacity_at, point, rings }
+import test_tabs { BrowserTab, css, open_tab, wait }
+import ./hands { batch_in, count, drag, hold, notes_at, opacity_at, open_window, point, rings }
 
 with test_tabs
 
@@ -206,4 +206,24 @@ test "a finger drifts on dough that's folded far away, or into a narrow strip" {
   tab.click("Let a finger drift")
   wait(100ms)
   expect rings(tab).size == 1 and count(tab) != "0 layers"
+}
+
+fn pull_with_a_finger(tab: BrowserTab) {
+  tab.finger_down(css("#hands"), 220.0, 0.0)
+  tab.finger_move(css("#hands"), 380.0, 0.0)
+}
+
+test "a pull that the browser cancels is kept, as one step for Undo" {
+  lifted = open_window(1280, 800)
+  pull_with_a_finger(lifted)
+  lifted.finger_up()
+  wanted = batch_in(lifted)
+
+  tab = open_window(1280, 800)
+  pull_with_a_finger(tab)
+  tab.cancel_touch()
+  expect rings(tab).is_empty() and batch_in(tab) == wanted
+  expect notes_at(tab, 400, 0) == ["E4"] and tab.has_text(css("#readout li"), "at 3.80 s")
+  tab.click("Undo")
+  expect batch_in(tab).dough == Sheet() and tab.is_disabled("Undo")
 }
