@@ -227,3 +227,33 @@ test "a pull that the browser cancels is kept, as one step for Undo" {
   tab.click("Undo")
   expect batch_in(tab).dough == Sheet() and tab.is_disabled("Undo")
 }
+
+type Ending = lifted | canceled
+
+test "however a touch ends, only a canceled fold is lost, whichever tool is chosen by then" {
+  set_time_limit(120s)
+  tab = open_window(390, 800)
+  (chosen, ending) = (each("Pull", "Fold"), each(Ending.lifted, Ending.canceled))
+  tab.click(chosen)
+  tab.finger_down(css("#hands"), 220.0, 0.0, finger: 2)
+  tab.finger_down(css("#hands"), -100.0, 0.0, finger: 1)
+  tab.finger_move(css("#hands"), 0.0, 200.0, finger: 2)
+  tab.press(each("1", "2", "3"))
+  match ending {
+    :lifted => for finger in [1, 2] { tab.finger_up(finger: finger) }
+    :canceled => tab.cancel_touch()
+  }
+
+  is_kept = chosen == "Pull" or ending == :lifted
+  expect rings(tab).is_empty() and notes_at(tab, 0, 200) == if is_kept { ["E4"] } else { [] }
+  if is_kept { tab.click("Undo") }
+  expect notes_at(tab, 220, 0) == ["E4"] and tab.is_disabled("Undo")
+}
+
+test "Escape drops a pull" {
+  tab = open_tab("/")
+  for key in ["space", "right", "right"] { tab.press_in("The dough", key) }
+  expect not tab.is_disabled("Fresh sheet")
+  tab.press("escape")
+  expect tab.is_disabled("Fresh sheet") and tab.is_disabled("Undo") and rings(tab).is_empty()
+}
