@@ -21,7 +21,6 @@ The spec doesn't settle these. Each gives what the page does today.
   tremors overwork a sheet. Ignoring the smallest would make the dough slightly elastic.
 - **Should more outlast a reload?** Only the finished dough does. After a reload, Undo goes straight
   to the Apple sheet, and a sheet that a stray note replaced can't be had back.
-- **Should a pull that the browser interrupts be kept?** It falls back, as a fold does.
 - **Should a link have a check digit?** One that's cut short may open as other dough, with no warning.
 
 ## How to play
@@ -39,6 +38,8 @@ The spec doesn't settle these. Each gives what the page does today.
 Ctrl+Z or ⌘Z undoes. With the focus on the table, the arrow keys move a finger, Space puts it down
 or lifts it, and Escape drops what it was doing. An arrow goes 15 mm, or 1 mm with Shift, and stops
 at the edge of the view. If a note, a recipe or a link interrupts a drag, Undo brings that drag back.
+If the browser cancels a touch, as a phone may for a call, a pull is kept as far as it had got, as one
+step for Undo, and a fold falls back.
 
 A sheet starts about 2 mm thick, and tears below 0.25 mm. Each layer tears by itself, and only Undo
 mends it. A sheet takes 12 notes or chords, 4 folds, and 2,000 moves in all. A pull is one move for

@@ -90,6 +90,15 @@ pub fn lift(id: Int) {
   abandon(id)
 }
 
+// The browser has taken a finger away. A pull is kept as far as it got, but a fold falls back.
+pub fn interrupt(id: Int) {
+  if @hold is some(held) and held.finger == id and held.grip.intent == :pull {
+    lift(id)
+  } else {
+    abandon(id)
+  }
+}
+
 // Lifts a finger, and takes back what it was doing to the dough.
 pub fn abandon(id: Int) {
   if @hold?.finger == id { @hold = none }

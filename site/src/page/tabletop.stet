@@ -100,7 +100,7 @@ pub view Tabletop() {
     on.pointerdown={if event.button == 0 { kitchen.press(event.id, track(event)) }}
     on.pointermove={kitchen.slide(event.id, track(event))}
     on.pointerup={kitchen.lift(event.id)}
-    on.pointercancel={kitchen.abandon(event.id)}
+    on.pointercancel={kitchen.interrupt(event.id)}
     on.pointerleave={forget(event.id)}
   >
     <svg class="letter" viewBox={@view_box} aria-hidden="true">
