@@ -99,3 +99,32 @@ test "in any playing, a key joins a chord just if it came within 60 ms of a key 
     expect batch_in(tab).played.beats.map(beat => beat.pitches) == expected
   }
 }
+
+test "a quick first note is lengthened, so that the rim doesn't cut it off" {
+  set_time_limit(120s)
+  tab = open_small_tab()
+  tab.press("k")
+  wait(250ms)
+  for key in ["a", "s", "d", "f", "g", "h", "g", "f", "d", "s", "a"] {
+    tab.press(key)
+    wait(1500ms)
+  }
+
+  tab.resize(1280, 800)
+  expect notes_at(tab, -250, 0) == ["C5"] and tab.has_text(css("#readout li"), "at 0.62 s")
+  expect tab.address().starts_with("/#n832.72_n1500.60_")
+
+  // A link has just the lengths that it gives.
+  shared = tab.address().replace("n832.72", "n250.72")
+  tab.visit(shared)
+  expect notes_at(tab, -250, 0) == ["C4"] and tab.has_text(css("#readout li"), "at 0.59 s")
+  expect tab.address() == shared
+}
+
+test "a quick first note stays as it was played, in a short phrase" {
+  tab = open_small_tab()
+  tab.press("a")
+  wait(250ms)
+  tab.press("g")
+  expect tab.address() == "/#n250.60_n800.67"
+}
