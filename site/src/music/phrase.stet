@@ -23,10 +23,26 @@ pub data Phrase { beats: List<Beat> } where 1 <= beats.size <= most_beats
 // A time in a phrase, as the number of its beat and how far into that it is.
 pub data Cue { beat: Int, offset: Int }
 
-pub fn Phrase.new(first: Pitch) -> Phrase { Phrase { beats: [Beat { pitches: [first] }] } }
+pub fn Phrase.new(first: Pitch) -> Phrase {
+  claim result.opens_long_enough()
+
+  Phrase { beats: [Beat { pitches: [first] }] }
+}
+
+spec fn Phrase.opens_long_enough(self) -> Bool { 20 * @beats[0].length >= @duration() }
 
 // Adds a note that was played `gap` after the one before. Returns false if there's no room for it.
 pub fn Phrase.add(edit self, note: Pitch, gap: Int) -> Bool {
+  claim if old @opens_long_enough() { @opens_long_enough() }
+
+  // Each beat is as long as it was played, but for a first that would be too short if it lost 1 ms.
+  claim every i, beat in old @beats {
+    is_ended_now = i == old @beats.size - 1 and i < @beats.size - 1
+    as_played = if is_ended_now { gap.clamp(250, 1500) } else { beat.length }
+    length = @beats[i].length
+    length == as_played or (i == 0 and length > as_played and 20 * (length - 1) < @duration() - 1)
+  }
+
   last = @beats.size - 1
   if gap < chord_gap {
     if @beats[last].pitches.has(note) { return true }

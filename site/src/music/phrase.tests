@@ -1,3 +1,7 @@
+import ../dough/places { Spot }
+import ../dough/sheet { Sheet }
+import ./voice { voices_at }
+
 test "a phrase keeps the rhythm that it was played in, within limits" {
   var played = Phrase(60)
   expect played.add(64, 400) and played.add(67, 100) and played.add(72, 2400)
@@ -26,4 +30,33 @@ test "the phrase is spread evenly from one end of the sheet to the other" {
   expect played.cue(played.moment_at(179_999)) == Cue { beat: 0, offset: 399 }
   expect played.cue(played.moment_at(180_000)) == Cue { beat: 1, offset: 0 }
   expect played.cue(played.moment_at(540_000)) == Cue { beat: 1, offset: 799 }
+}
+
+fn expect_every_note_along_the_middle_row(gaps: [Int]) {
+  var played = Phrase(72)
+  for gap in gaps {
+    _ = played.add(60, gap)
+    voices = List.filled_by(541, i => voices_at(played, Sheet(), Spot { x: i - 270, y: 0 }.point()))
+    beats = voices.flat_map(it => it.map(voice => voice.cue.beat))
+
+    // The narrowest is a quick note among slow ones, which has 8 mm.
+    for number in 0..played.beats.size { expect beats.count(it => it == number) >= 8 }
+  }
+}
+
+type Gap = Int where 0 <= it <= 2500
+
+test "however a phrase is played, every note can be touched along the middle row" (
+  gaps: [Gap; 14],
+) {
+  expect_every_note_along_the_middle_row(gaps.map(it => Int(it)))
+}
+
+test "a quick note can be touched, wherever it comes among the slowest" {
+  quick = each(0..11)
+  expect_every_note_along_the_middle_row(List.filled_by(11, i => if i == quick {
+    60
+  } else {
+    2500
+  }))
 }
