@@ -14,9 +14,6 @@ It's written in Stet, whose pages are experimental, and it has been tried only i
 
 The spec doesn't settle these. Each gives what the page does today.
 
-- **Should a phrase start inside the rim?** It's spread over 540 mm, and the rim takes up to 12 mm
-  off each end. So a quarter-second first note in a 16-second phrase is left as a 4 mm sliver, which
-  most rows miss. Moving the phrase in would shift the moments in old links.
 - **Should a trembling hand use up the dough?** Each turn back is a tug, even of 1 mm, so 2,000
   tremors overwork a sheet. Ignoring the smallest would make the dough slightly elastic.
 - **Should more outlast a reload?** Only the finished dough does. After a reload, Undo goes straight
@@ -27,7 +24,8 @@ The spec doesn't settle these. Each gives what the page does today.
 
 - **Play a few notes** on the piano, or on the keys from A to semicolon, or try a ready-made phrase.
   Each note becomes a band of color that lasts until the next. A pause of 2.5 seconds ends the
-  phrase, and so does touching the dough.
+  phrase, and so does touching the dough. A quick first note is lengthened to a twentieth of the
+  phrase, so that the rim can't cut it off. A link keeps just the lengths that it gives.
 - **Pull** (1) drags the dough in any direction. It thins behind your hand, and bunches in front.
 - **Fold** (2) lays the place where your drag began on the place where it ends.
 - **Touch** (3) listens without moving anything. Several fingers can touch at once.
@@ -65,6 +63,12 @@ micron, which hard kneading can magnify to a few millimeters of the fresh sheet.
   are within three microns may be rounded to one place.
 - Many tugs can still bend or turn a layer, as with real dough, so a straight row may run backward
   across it. It's tested that after lengthwise pulls, each row still reads from left to right.
+
+**On a fresh sheet that you played yourself, every note can be touched along the middle row.**
+- Proved: as each note is added, the first note or chord stays at least a twentieth of the phrase.
+  It's lengthened by no more than that takes, and every other note is as long as it was played,
+  within the limits of 0.25 to 1.5 seconds.
+- Only tested: that the rim then leaves at least 8 mm of each note along that row.
 
 **Stretching never transposes a note.**
 - Proved: a grain plays its note's recording sample for sample and to the grain's end, however thin

@@ -9,6 +9,9 @@ pub const shortest_beat = 250
 const longest_beat = 1500
 const last_beat = 800
 
+// A first beat that's played is at least one part in this many, or the rim could cut it all off.
+const first_beat_share = 20
+
 // Keys that go down this close together are one chord.
 const chord_gap = 60
 
@@ -52,6 +55,8 @@ pub fn Phrase.add(edit self, note: Pitch, gap: Int) -> Bool {
     if @beats.size == most_beats { return false }
     @beats[last].length = gap.clamp(shortest_beat, longest_beat)
     @beats.push(Beat { pitches: [note] })
+    rest = @duration() - @beats[0].length
+    @beats[0].length = max(@beats[0].length, rest.ceil_div(first_beat_share - 1))
   }
 
   true
