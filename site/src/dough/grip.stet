@@ -17,7 +17,12 @@ pub type Intent = pull | fold
 
 // `anchor` is where the move that's under way began, and is none while a pull has yet to catch any
 // dough. That move is `pending`, and is replaced each time that the hand moves.
-pub type Grip { pub readonly intent: Intent, settled: Sheet, anchor: Spot?, pub readonly pending: Move? = none }
+pub type Grip {
+  pub readonly intent: Intent,
+  settled: Sheet,
+  anchor: Spot?,
+  pub readonly pending: Move? = none,
+}
 
 pub fn Grip.new(intent: Intent, take dough: Sheet, spot: Spot) -> Grip {
   has_hold = intent == :fold or is_near(dough, spot)

@@ -39,3 +39,10 @@ test "a tap, a drag that's taken back and a crease that misses all fold nothing"
   expect dragged(:fold, [(250, 0), (450, 0)]) == Sheet()
   expect dragged(:fold, [(450, 0), (250, 0)]) == Sheet()
 }
+
+test "a thousand wavers neither use up the sheet nor change its thickness" {
+  wavers = List.filled_by(2000, i => (382 - i % 2 * 2, 0))
+  dough = dragged(:pull, [(220, 0), (380, 0)] + wavers)
+  expect dough.moves.size <= 11 and not dough.is_overworked()
+  expect at(dough, 200, 0) is [layer] and 650_000 <= layer.thickness <= 680_000
+}
