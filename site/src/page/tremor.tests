@@ -52,3 +52,39 @@ test "a hand that slips back doesn't close the tear that it has just made" {
   point(tab, 410, 0)
   expect count(tab) == layers
 }
+
+type Hand = mouse | finger | keyboard
+
+// Presses at the table's middle, goes along that row through these columns, and lets go.
+fn pull_with(tab: BrowserTab, hand: Hand, columns: [Int]) {
+  match hand {
+    :mouse => pull_along(tab, [0] + columns)
+    :finger => {
+      tab.finger_down(css("#hands"), 0.0, 0.0)
+      for x in columns { tab.finger_move(css("#hands"), F64(x), 0.0) }
+      tab.finger_up()
+    }
+    :keyboard => {
+      tab.press_in("The dough", "space")
+      var here = 0
+      for x in columns {
+        for _ in 0..(x - here).abs() {
+          tab.press(if x < here { "shift+left" } else { "shift+right" })
+        }
+
+        here = x
+      }
+
+      tab.press("space")
+    }
+  }
+}
+
+test "the mouse, a finger and the keyboard all have their tremors ignored" {
+  set_time_limit(120s)
+  tab = open_window(390, 800)
+  hand = Hand.all[each(0..Hand.all.size)]
+  (columns, ending) = each(([5, -5, 2, 0, 1], "/"), ([9, 6, 9, 5, 3], "_p0.0.9.0.-6.0"))
+  pull_with(tab, hand, columns)
+  expect tab.address().ends_with(ending)
+}
