@@ -14,8 +14,6 @@ It's written in Stet, whose pages are experimental, and it has been tried only i
 
 The spec doesn't settle these. Each gives what the page does today.
 
-- **Should a trembling hand use up the dough?** Each turn back is a tug, even of 1 mm, so 2,000
-  tremors overwork a sheet. Ignoring the smallest would make the dough slightly elastic.
 - **Should more outlast a reload?** Only the finished dough does. After a reload, Undo goes straight
   to the Apple sheet, and a sheet that a stray note replaced can't be had back.
 - **Should a link have a check digit?** One that's cut short may open as other dough, with no warning.
@@ -26,7 +24,9 @@ The spec doesn't settle these. Each gives what the page does today.
   Each note becomes a band of color that lasts until the next. A pause of 2.5 seconds ends the
   phrase, and so does touching the dough. A quick first note is lengthened to a twentieth of the
   phrase, so that the rim can't cut it off. A link keeps just the lengths that it gives.
-- **Pull** (1) drags the dough in any direction. It thins behind your hand, and bunches in front.
+- **Pull** (1) drags the dough in any direction. It thins behind your hand, and bunches in front. A
+  press that stays within 5 mm of where it began is only a touch. While your hand wavers in
+  mid-pull, the dough waits for it, up to 5 mm away.
 - **Fold** (2) lays the place where your drag began on the place where it ends.
 - **Touch** (3) listens without moving anything. Several fingers can touch at once.
 - **Let a finger drift** plays slowly along the row that you last touched, while you go on working.
@@ -41,7 +41,7 @@ step for Undo, and a fold falls back.
 
 A sheet starts about 2 mm thick, and tears below 0.25 mm. Each layer tears by itself, and only Undo
 mends it. A sheet takes 12 notes or chords, 4 folds, and 2,000 moves in all. A pull is one move for
-each 20 mm and one for each turn back, so that's at most about 40 meters.
+each 20 mm and one for each turn back of over 5 mm, so that's at most about 40 meters.
 
 The view holds steady while you pull or fold, and then steps back or comes in to fit the dough. The
 table ends 2 meters from its middle, on each of its four sides. Dough that goes past that edge can't
@@ -111,6 +111,13 @@ micron, which hard kneading can magnify to a few millimeters of the fresh sheet.
   just the layers that were never under the limit in a plain model of that, each within 0.4% of the
   model's thickness. Bunched dough stops getting thicker at a meter.
 - Tested: thin dough sounds airier, and a tear is silent.
+
+**A hand that only trembles never uses up the sheet, and never mends a tear.**
+- Only tested, with random tremors after random pulls. Wavering in a patch 5 mm across costs three
+  moves at most, and a slip backward changes nothing. Straight pulls are followed to the millimeter.
+- A small step that carries straight on can't be told from a slow pull, so it lengthens the last tug.
+  That can shift the very edge of a new tear: it's tested that no dough regains over 1.5% of its
+  least thickness.
 
 **Once the view has settled, all the dough that's on the table can be seen and touched.**
 - The view takes in an outline, made of straight fences that give way as the dough moves. It errs on

@@ -2,6 +2,7 @@
 import ./crease { Crease }
 import ./places { Spot }
 import ./sheet { Move, Sheet }
+import ./trail { Trail }
 import ./tug { Tug }
 
 // A pull is cut into tugs of this many millimeters, which is safely under the longest.
@@ -16,17 +17,20 @@ const shortest_fold = 25.0
 pub type Intent = pull | fold
 
 // `anchor` is where the move that's under way began, and is none while a pull has yet to catch any
-// dough. That move is `pending`, and is replaced each time that the hand moves.
+// dough. That move is `pending`, and is replaced each time that the hand moves on. While a pulling
+// hand `is_wavering`, the dough waits at the end of its `trail`.
 pub type Grip {
   pub readonly intent: Intent,
   settled: Sheet,
   anchor: Spot?,
   pub readonly pending: Move? = none,
+  trail: Trail,
+  is_wavering: Bool = false,
 }
 
 pub fn Grip.new(intent: Intent, take dough: Sheet, spot: Spot) -> Grip {
   has_hold = intent == :fold or is_near(dough, spot)
-  Grip { intent, settled: dough, anchor: if has_hold { spot } else { none } }
+  Grip { intent, settled: dough, anchor: if has_hold { spot } else { none }, trail: Trail(spot) }
 }
 
 // The sheet as it would be if the hand let go now.
@@ -38,7 +42,11 @@ pub fn Grip.outcome(self) -> Sheet {
 
 pub fn Grip.move_to(edit self, spot: Spot) {
   anchor = @anchor else {
-    if is_near(@settled, spot) { @anchor = spot }
+    if is_near(@settled, spot) {
+      @anchor = spot
+      if not @trail.ends_near(spot) { @trail.add(spot) }
+    }
+
     return
   }
 
@@ -49,14 +57,24 @@ pub fn Grip.move_to(edit self, spot: Spot) {
 }
 
 fn Grip.pull(edit self, anchor: Spot, spot: Spot) {
-  var from = anchor
+  is_straight_on = @trail.leads_to(spot)
+  if not is_straight_on and @trail.ends_near(spot) {
+    @is_wavering = spot != @trail.end()
+    return
+  }
 
-  // Dough isn't elastic, so a hand that turns back doesn't take back its last tug, or a tear.
-  if @pending is some(:tug(last)) and from.distance_to(spot) < from.distance_to(last.to) {
+  // Dough isn't elastic, so a hand that turns back, or wavers and then turns aside, doesn't take
+  // back its last tug, or a tear.
+  var from = anchor
+  has_strayed = replace(edit @is_wavering, false) and not is_straight_on
+  if @pending is some(:tug(last))
+      and (has_strayed or from.distance_to(spot) < from.distance_to(last.to)) {
     _ = @settled.make(:tug(last))
     from = last.to
   }
 
+  if not is_straight_on { @trail = Trail(from) }
+  @trail.add(spot)
   while from.distance_to(spot) > stride {
     to = from.toward(spot, stride)
     _ = @settled.make(:tug(Tug { from, to }))

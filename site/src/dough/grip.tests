@@ -8,10 +8,13 @@ fn dragged(intent: Intent, path: [(Int, Int)]) -> Sheet {
 }
 
 test "however a hand wanders, it keeps hold of the moment that it took" (path: [Spot; 5]) {
-  var hand = Grip(:pull, Sheet(), Spot { x: 0, y: 0 })
+  var hand = Grip(:pull, Sheet(), Spot { x: 0, y: 0 }), held = Spot { x: 0, y: 0 }
   for spot in path {
     hand.move_to(spot)
-    expect at(hand.outcome(), spot.x, spot.y) == at(Sheet(), 0, 0)
+
+    // The dough may stay behind after a step of up to 5 mm.
+    if held.distance_to(spot) > 5.0 or hand.trail.end() == spot { held = spot }
+    expect at(hand.outcome(), held.x, held.y) == at(Sheet(), 0, 0)
   }
 }
 

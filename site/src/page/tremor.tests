@@ -17,7 +17,7 @@ test "wavering at the end of a pull leaves the dough as thin as it was pulled" {
   pull_along(tab, [220, 380] + List.filled_by(20, i => 382 - i % 2 * 2))
   expect batch_in(tab).dough.moves.size <= 11
   expect notes_at(tab, 200, 0) == ["A4"] and count(tab) == "1 layer"
-  expect ["0.65", "0.66", "0.67", "0.68"].any(it => tab.has_text(css("#readout li"), " {it} mm"))
+  expect ["0.65", "0.66", "0.67", "0.68"].any(it => tab.has_text(css("#readout li"), "{it} mm"))
 }
 
 test "a click that slips is only a touch, and leaves Redo alone" {
