@@ -135,8 +135,12 @@ another row, when that one is bare, is only tested.
 
 The picture is a mesh that follows the same moves, and is only tested. After a few drags it shows
 dough where a touch finds some, to within 6 mm, and after up to 1,900 tugs it still does at 99% of
-places. The mesh is made afresh every 200 moves, which holds up the picture but not the sound.
-Gestures, Undo, the piano and links are only tested too.
+places. The mesh is made afresh every 200 moves, a little at a time, while the old one goes on
+following your hand. Until that's done the picture is rougher: for under a second at first, for
+about 13 seconds on the most worked sheet, and for longer if your hand never rests. On the built
+page, it's tested that a pull past 200 moves waits at most three times as long for a picture as its
+neighbors, and that the picture ends up just as its link paints it. Gestures, Undo, the piano and
+links are only tested too.
 
 ## The code
 
@@ -146,7 +150,8 @@ Gestures, Undo, the piano and links are only tested too.
 | site/src/music | Phrases, touches, the synthesizer, the grains, and links |
 | site/src/picture | The meshes and the painter, which runs as Wasm in a worker |
 | site/src/page | The state, the views and the speaker |
-| test | A script that listens to the built page |
+| test | Scripts that listen to the built page, and time its pictures |
+| slow | A script that times the pictures of the most worked sheets. The gate doesn't run it, and its top says how to |
 
 The page uses Stet's look, icons, toasts, shortcuts and extra/undo. It leaves out extra/gestures and
 extra/zoomable, which turn all the fingers into one pan or zoom, since here each finger is a voice.

@@ -1,5 +1,5 @@
-// Tells a hand that's pulling from one that only wavers. Each may move by just a millimeter, so this
-// goes by whether it carries straight on from where it has been.
+// Tells a hand that's pulling from one that only wavers. Each may move by just a millimeter, so
+// this goes by whether it carries straight on from where it has been.
 import ./places { Spot }
 
 // No tremor goes further than this many millimeters.

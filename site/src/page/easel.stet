@@ -61,8 +61,18 @@ fn keep_painted(canvas: HTMLCanvasElement) {
   var artist = await worker.keep(() => Painter()) else panic("the painter couldn't be loaded")
   loop {
     wanted = @scene
-    show(canvas, await artist.run((edit it) => it.paint(wanted)))
-    await until @scene != wanted
+    (picture, is_sharp) = await artist.run((edit it) => (it.paint(wanted), it.is_sharp()))
+    show(canvas, picture)
+    if is_sharp {
+      await until @scene != wanted
+      continue
+    }
+
+    // There's one stint between any two pictures, and more for as long as no other is wanted.
+    loop {
+      is_sharper = await artist.run((edit it) => it.sharpen())
+      if is_sharper or @scene != wanted { break }
+    }
   }
 }
 

@@ -31,6 +31,12 @@ export fn Painter.paint(edit self, scene: Scene) -> Bitmap {
   picture
 }
 
+// After a pull, a picture may be rough until `sharpen` has been called a number of times.
+export fn Painter.is_sharp(self) -> Bool { @meshes.is_sharp() }
+
+// Does a brief stint of work. Returns true if the next picture will be sharper.
+export fn Painter.sharpen(edit self) -> Bool { @meshes.sharpen() }
+
 // What's blended across a triangle. `inside` and `untorn` are how many pixels it is to the dough's
 // edge and to a tear, and are negative where there's no dough.
 type Surface { home_x: Ramp, home_y: Ramp, opacity: Ramp, light: Ramp, inside: Ramp, untorn: Ramp }

@@ -65,3 +65,69 @@ test "the plies are stacked as the sheet's layers are" {
     expect knot is some(nearest) and nearest.home_x.is_near(homes[level], 2.0)
   }
 }
+
+// A sheet of 420 moves, of which the first 191 are the same whatever the row.
+fn long_worked(row: Int) -> List<Move> {
+  var dough = Sheet()
+  fold(edit dough, (200, 0), (-200, 0))
+  for x in 0..419 {
+    y = if x < 190 { 0 } else { row }
+    pull(edit dough, (x - 300, y), (x - 299, y))
+  }
+
+  dough.moves
+}
+
+fn expect_to_end_up_as_its_link(edit meshes: Pile, moves: [Move]) {
+  while not meshes.is_sharp() { _ = meshes.sharpen() }
+  var unused = Pile()
+  expect meshes.after(moves) == unused.after(moves) and unused.is_sharp()
+}
+
+test "a pull past 200 moves goes on with the old meshes, until the new ones have caught up" {
+  set_time_limit(120s)
+  moves = long_worked(0)
+  var meshes = Pile(), followed = List.filled(1, Ply.rolled_out()), count = 199
+  _ = meshes.after(moves[..count])
+  for move in moves[..count] { make(edit followed, move) }
+  loop {
+    make(edit followed, moves[count])
+    count += 1
+    expect meshes.after(moves[..count]) == followed
+    if not meshes.is_sharp() and meshes.sharpen() { break }
+  }
+
+  expect count > 205 and meshes.is_sharp()
+  expect_to_end_up_as_its_link(edit meshes, moves[..count])
+}
+
+type Stage = surveying | catching_up
+
+test "whatever comes while new meshes are being made, they end up as a link's would" {
+  set_time_limit(180s)
+  moves = long_worked(0)
+  var meshes = Pile()
+  for count in [195, 230] { _ = meshes.after(moves[..count]) }
+  stage = each(Stage.surveying, Stage.catching_up)
+  for _ in 0..2 { _ = meshes.sharpen() }
+  while stage == :catching_up and not meshes.surveys.has(200) { _ = meshes.sharpen() }
+  expect not meshes.sharpen()
+
+  // These are Undo to each side of the survey, a pull past the next, and other sheets' links.
+  (row, first, last) =
+    each((0, 210, 210), (0, 195, 205), (0, 390, 405), (40, 230, 230), (40, 410, 410))
+  next = long_worked(row)
+  for count in [first, last] { _ = meshes.after(next[..count]) }
+  expect_to_end_up_as_its_link(edit meshes, next[..last])
+}
+
+test "a fold that comes and goes in mid-drag doesn't set the new meshes back" {
+  set_time_limit(120s)
+  var moves = long_worked(0)
+  moves.truncate(200)
+  var meshes = Pile()
+  unfolded = meshes.after(moves)
+  _ = meshes.after(moves + moves[..1])
+  _ = meshes.sharpen()
+  expect meshes.after(moves) == unfolded and meshes.renewal is not none
+}
