@@ -10,14 +10,6 @@ It's written in Stet, whose pages are experimental, and it has been tried only i
     stet test --thorough --scripts    # needs Node 22.15 or later, and Chromium
     stet release                      # writes site/dist, which needs https for its sound
 
-## Open questions
-
-The spec doesn't settle these. Each gives what the page does today.
-
-- **Should more outlast a reload?** Only the finished dough does. After a reload, Undo goes straight
-  to the Apple sheet, and a sheet that a stray note replaced can't be had back.
-- **Should a link have a check digit?** One that's cut short may open as other dough, with no warning.
-
 ## How to play
 
 - **Play a few notes** on the piano, or on the keys from A to semicolon, or try a ready-made phrase.
@@ -46,6 +38,12 @@ each 20 mm and one for each turn back of over 5 mm, so that's at most about 40 m
 The view holds steady while you pull or fold, and then steps back or comes in to fit the dough. The
 table ends 2 meters from its middle, on each of its four sides. Dough that goes past that edge can't
 be picked up, and the view doesn't follow it. Any that shows can be heard, and Undo brings it back.
+
+## Limits
+
+- Only the finished dough outlasts a reload, and Undo's history doesn't. After a reload, Undo goes
+  straight to the Apple sheet, and a sheet that a stray note replaced can't be had back.
+- A link has no check digit. One that's cut short may open as other dough, with no warning.
 
 ## The rules, and how they're checked
 
@@ -118,6 +116,8 @@ micron, which hard kneading can magnify to a few millimeters of the fresh sheet.
 - A small step that carries straight on can't be told from a slow pull, so it lengthens the last tug.
   That can shift the very edge of a new tear: it's tested that no dough regains over 1.5% of its
   least thickness.
+- The last tug, of up to 20 mm, isn't final while the hand is moving. So a swerve or a turn back
+  that jumps more than 5 mm at once can replace it, and close a tear that it had just opened.
 
 **Once the view has settled, all the dough that's on the table can be seen and touched.**
 - The view takes in an outline, made of straight fences that give way as the dough moves. It errs on
