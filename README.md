@@ -64,9 +64,10 @@ micron, which hard kneading can magnify to a few millimeters of the fresh sheet.
 
 **On a fresh sheet that you played yourself, every note can be touched along the middle row.**
 - Proved: as each note is added, the first note or chord stays at least a twentieth of the phrase.
-  It's lengthened by no more than that takes, and every other note is as long as it was played,
-  within the limits of 0.25 to 1.5 seconds.
-- Only tested: that the rim then leaves at least 8 mm of each note along that row.
+  It's lengthened by no more than that takes, and each other note that has ended is as long as it
+  was played, within the limits of 0.25 to 1.5 seconds.
+- Only tested: that the page times the keys rightly, and that the rim then leaves at least 8 mm of
+  each note along that row.
 
 **Stretching never transposes a note.**
 - Proved: a grain plays its note's recording sample for sample and to the grain's end, however thin

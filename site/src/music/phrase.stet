@@ -36,6 +36,7 @@ spec fn Phrase.opens_long_enough(self) -> Bool { 20 * @beats[0].length >= @durat
 
 // Adds a note that was played `gap` after the one before. Returns false if there's no room for it.
 pub fn Phrase.add(edit self, note: Pitch, gap: Int) -> Bool {
+  claim @beats.size == if gap < 60 { old @beats.size } else { min(old @beats.size + 1, 12) }
   claim if old @opens_long_enough() { @opens_long_enough() }
 
   // Each beat is as long as it was played, but for a first that would be too short if it lost 1 ms.
