@@ -21,9 +21,11 @@ It's written in Stet, whose pages are experimental, and it has been tried only i
   mid-pull, the dough waits for it, up to 5 mm away.
 - **Fold** (2) lays the place where your drag began on the place where it ends.
 - **Touch** (3) listens without moving anything. Several fingers can touch at once.
+- **Loop** (4) sounds like Touch, and leaves a finger behind when you lift. See below.
 - **Let a finger drift** plays slowly along the row that you last touched, while you go on working.
   If that row is bare, it goes through the middle of the dough.
-- **Copy link** shares the dough. It's kept in the address, so it also outlasts a reload.
+- **Copy link** shares the dough and its loops. They're kept in the address, so they also outlast a
+  reload.
 
 Ctrl+Z or ⌘Z undoes. With the focus on the table, the arrow keys move a finger, Space puts it down
 or lifts it, and Escape drops what it was doing. An arrow goes 15 mm, or 1 mm with Shift, and stops
@@ -35,15 +37,43 @@ A sheet starts about 2 mm thick, and tears below 0.25 mm. Each layer tears by it
 mends it. A sheet takes 12 notes or chords, 4 folds, and 2,000 moves in all. A pull is one move for
 each 20 mm and one for each turn back of over 5 mm, so that's at most about 40 meters.
 
-The view holds steady while you pull or fold, and then steps back or comes in to fit the dough. The
-table ends 2 meters from its middle, on each of its four sides. Dough that goes past that edge can't
-be picked up, and the view doesn't follow it. Any that shows can be heard, and Undo brings it back.
+The view holds steady while you pull, fold or make a loop, and then steps back or comes in to fit the
+dough and the loops. The table ends 2 meters from its middle, on each of its four sides. Dough that
+goes past that edge can't be picked up, and the view doesn't follow it. Any that shows can be heard,
+and Undo brings it back.
+
+## Loops
+
+- **Making one.** If your press stays within 5 mm of where it began, the loop rests there. Otherwise
+  it repeats your stroke at your pace, from the moment that you lift. At each tenth of a second it's
+  where your hand was, and it glides in between. It stops at the table's edge.
+- **A lap** is the time from press to lift, rounded up to a tenth of a second, and is at least 1
+  second. Only the first 30 seconds count, so a press that's still for that long rests.
+- **Each finger leaves its own,** and so does the keyboard. A canceled touch leaves none, and Escape
+  or Undo drops every stroke that's under way. Leaving the window in mid-stroke counts as lifting.
+- **Six is the most,** and another stroke is only a touch. If two fingers are after the last place,
+  the first to lift gets it.
+- **Loops lie on the table,** and the dough moves under them. They outlast a fresh sheet and a new
+  phrase, and play on in a window that you've left. Over a tear or bare cloth, a loop counts 0.
+- **Each has a color and a numeral,** on its ring and in the list under the table. It keeps them when
+  others are removed, but a link numbers its loops afresh. A playing loop has its count inside its
+  ring, and lights its keys. The readout never lists a loop.
+- **Pause loops** silences them all, and **Play loops** goes on from where they stopped. Leaving a new
+  loop sets them all playing.
+- **Leaving or removing a loop is a step** for Undo, and uses none of the sheet's moves. A loop that
+  comes back begins its lap again. Undo and Redo never pause the loops, or play them.
+- **A phrase carries on** while loops play, or are paused or removed. If a loop is left or removed in
+  mid-phrase, the notes after that are a step of their own. A press with Loop ends a phrase, as any
+  touch does.
+- **A link replaces your loops** with its own, in the same step as its dough. They wait paused at
+  their starts, as they do after a reload.
 
 ## Limits
 
-- Only the finished dough outlasts a reload, and Undo's history doesn't. After a reload, Undo goes
-  straight to the Apple sheet, and a sheet that a stray note replaced can't be had back.
-- A link has no check digit. One that's cut short may open as other dough, with no warning.
+- Only the finished dough and its loops outlast a reload, and Undo's history doesn't. After a reload,
+  Undo goes straight to the Apple sheet, and a sheet that a stray note replaced can't be had back.
+- A link has no check digit. One that's cut short may open as other dough, or with fewer or shorter
+  loops, with no warning.
 
 ## The rules, and how they're checked
 
