@@ -3,10 +3,13 @@
 // - `n` is a beat: its length, and then its pitches
 // - `p` is a pull: where it starts, and then how far each of its tugs goes
 // - `f` is a fold: where from, and where to
+// - `l` is a loop: where it starts, and then how far it goes in each tenth of a second
 import ../dough/crease { Crease }
 import ../dough/places { Millimeters, Spot }
 import ../dough/sheet { Sheet }
 import ../dough/tug { Tug, longest_tug }
+import ../loops/route { Route, Spots }
+import ../loops/seats { Loops }
 import ./batch { Batch }
 import ./phrase { Beat, BeatLength, Phrase }
 import ./pitch { Pitch }
@@ -28,7 +31,18 @@ pub fn write(made: Batch) -> Text {
     }
   }
 
+  for each_loop in made.loops.all() { text.add("_{write_route(each_loop.route)}") }
   text
+}
+
+fn write_route(way: Route) -> Text {
+  var here = Spot { x: 0, y: 0 }, steps = List<Text>()
+  for next in way.spots {
+    steps.push("{Int(next.x) - here.x}.{Int(next.y) - here.y}")
+    here = next
+  }
+
+  "l{steps.join(".")}"
 }
 
 fn write_beat(beat: Beat) -> Text {
@@ -36,7 +50,7 @@ fn write_beat(beat: Beat) -> Text {
 }
 
 pub fn parse(text: Str) -> Batch? {
-  var beats = List<Beat>(), dough = Sheet()
+  var beats = List<Beat>(), dough = Sheet(), loops = Loops {}
   for part in text.split('_') {
     if part.strip_prefix("n") is some(rest) {
       beats.push(try parse_beat(try numbers_in(rest)))
@@ -44,6 +58,8 @@ pub fn parse(text: Str) -> Batch? {
       for pull in try parse_pull(try numbers_in(rest)) {
         if not dough.make(:tug(pull)) { return none }
       }
+    } else if part.strip_prefix("l") is some(rest) {
+      _ = try loops.add(try parse_route(try numbers_in(rest)))
     } else {
       line = try parse_fold(try numbers_in(try part.strip_prefix("f")))
       if not dough.make(:fold(line)) { return none }
@@ -51,7 +67,7 @@ pub fn parse(text: Str) -> Batch? {
   }
 
   if not (1 <= beats.size <= phrase.most_beats) { return none }
-  Batch { played: Phrase { beats }, dough }
+  Batch { played: Phrase { beats }, dough, loops }
 }
 
 fn numbers_in(text: Str) -> List<Int>? {
@@ -85,6 +101,17 @@ fn parse_fold(numbers: [Int]) -> Crease? {
   [from_x, from_y, to_x, to_y] = numbers else return none
   (from, to) = (try spot(from_x, from_y), try spot(to_x, to_y))
   if from == to { none } else { Crease { from, to } }
+}
+
+fn parse_route(numbers: [Int]) -> Route? {
+  var here = Spot { x: 0, y: 0 }, spots = List<Spot>()
+  for step in numbers.chunks(2) {
+    [dx, dy] = step else return none
+    here = try spot(here.x + dx, here.y + dy)
+    spots.push(here)
+  }
+
+  Route { spots: try Spots.of(spots) }
 }
 
 fn spot(x: Int, y: Int) -> Spot? { Spot { x: try Millimeters.of(x), y: try Millimeters.of(y) } }

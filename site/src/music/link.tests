@@ -1,3 +1,4 @@
+import random
 import ../dough/grip { Grip, Intent }
 
 type Place = Int where -300 <= it <= 300
@@ -37,4 +38,53 @@ test "a link with a bad move, or too many, is refused" {
 
   expect parse("n700.60" + "_f9.0.0.0".repeat(5)) is none
   expect parse("n700.60_p0.0" + ".1.0.-1.0".repeat(1001)) is none
+}
+
+test "loops come back from their link in order, whichever seats they had" (seed: u32) {
+  var chance = random.new(seed), loops = Loops {}
+  for seat in 0..6 {
+    size = [0, 1, 11, chance.between(11, 301), 301][chance.below(5)]
+    if size == 0 { continue }
+    loops.seats[seat] = Route {
+      spots: List.filled_by(size, _ => Spot {
+        x: chance.between(-2000, 2000),
+        y: [-2000, 0, 2000][chance.below(3)],
+      }),
+    }
+  }
+
+  made = parse("n700.60_p0.0.20.0_f200.0.0.0") else panic("it's a good link")
+  opened = parse(write(Batch { ..made, loops })) else panic("its own link was refused")
+  expect opened.loops.all().map(it => it.route) == loops.all().map(it => it.route)
+  expect opened.played == made.played and opened.dough == made.dough
+}
+
+test "a link spells its loops last, and a sheet with none has the link that it always had" {
+  plain = "n700.60_n800.64.67_p0.0.20.0.15.-3_f200.0.0.0"
+  expect parse(plain)?.loops == Loops {} and parse(plain).map(write) == plain
+
+  looped = "{plain}_l-220.5_l10.20.3.-4" + ".0.0".repeat(9)
+  made = parse(looped) else panic("it's a good link")
+  expect made.loops.all().map(it => it.route.spots) == [
+    List.filled(1, Spot { x: -220, y: 5 }),
+    [Spot { x: 10, y: 20 }] + List.filled(10, Spot { x: 13, y: 16 }),
+  ]
+  expect write(made) == looped
+}
+
+test "a link with a bad loop, or seven, is refused" {
+  for part in ["l", "l0", "l0.0.1", "l2001.0", "l0.-2001", "l1991.0" + ".1.0".repeat(10)] {
+    expect parse("n700.60_{part}") is none
+  }
+
+  for (tenths, is_good) in [(1, false), (9, false), (10, true), (300, true), (301, false)] {
+    expect (parse("n700.60_l0.0" + ".1.0".repeat(tenths)) is not none) == is_good
+  }
+
+  expect parse("n700.60" + "_l0.0".repeat(6)) is not none
+  expect parse("n700.60" + "_l0.0".repeat(7)) is none
+}
+
+test "loops use none of the sheet's moves" {
+  expect parse("n700.60_l0.0_p0.0" + ".1.0.-1.0".repeat(1000) + "_l5.5")?.loops.all().size == 2
 }
