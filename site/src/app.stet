@@ -49,7 +49,7 @@ view Actions() {
     <button
       class="ghost"
       aria-label="Undo"
-      disabled={not kitchen.history.can_undo()}
+      disabled={not kitchen.can_undo}
       on.click={kitchen.undo_change()}
     >
       <Icon name={icons.undo_2}/><span class="wide-only">"Undo"</span>

@@ -2,7 +2,7 @@
 import browser
 import worker
 import ../picture/bitmap { Bitmap }
-import ../picture/camera { Frame }
+import ../picture/camera { Camera, Frame }
 import ../picture/painter { Painter, Scene }
 import ./kitchen
 
@@ -12,12 +12,17 @@ const moving_pixels = 900_000.0
 const still_pixels = 4_000_000.0
 const stillness = 150ms
 
-// The canvas's size, in the screen's own pixels.
+// The canvas's size, in the screen's own pixels, and how many of those make one of the page's.
 var size = (0.0, 0.0)
+var pixel_ratio = 1.0
 var is_still = true
 
 pub var frame = Frame {}
 live needed_frame = Frame.around(kitchen.finished.dough.moves)
+
+// How much of the table one of the page's pixels covers.
+pub live mm_per_pixel = @pixel_ratio
+  / Camera { width: max(1.0, @size.0), height: max(1.0, @size.1), frame: @frame }.pixels_per_mm()
 
 live scene = scene_within(if @is_still { still_pixels } else { moving_pixels })
 
@@ -51,8 +56,8 @@ task notice_stillness {
 }
 
 fn measure(canvas: HTMLCanvasElement) {
-  ratio = window.device_pixel_ratio
-  @size = (F64(canvas.client_width) * ratio, F64(canvas.client_height) * ratio)
+  @pixel_ratio = window.device_pixel_ratio
+  @size = (F64(canvas.client_width) * @pixel_ratio, F64(canvas.client_height) * @pixel_ratio)
 }
 
 fn keep_painted(canvas: HTMLCanvasElement) {

@@ -74,3 +74,35 @@ pub fn opacity_at(tab: BrowserTab, x: Int, y: Int) -> Int {
   (box, scale) = (tab.bounding_box(css("#table")), pixels_per_mm(tab))
   tab.color_at(css("canvas"), box.width / 2.0 + F64(x) * scale, box.height / 2.0 + F64(y) * scale).a
 }
+
+pub fn rest_a_loop(tab: BrowserTab, x: Int, y: Int) { drag(tab, "Loop", (x, y), (x, y)) }
+
+// Presses with Loop, goes along the middle row at a steady pace, and lifts.
+pub fn stroke_a_loop(tab: BrowserTab, from: Int, to: Int, time: Duration, steps: Int) {
+  tab.click("Loop")
+  hold(tab, from, 0)
+  for step in 1..=steps {
+    wait(time / steps)
+    point(tab, from + (to - from) * step / steps, 0)
+  }
+
+  tab.pointer_up()
+}
+
+// Where each loop's ring is drawn, to the nearest millimeter.
+pub fn loop_places(tab: BrowserTab) -> List<(Int, Int)> {
+  List.filled_by(tab.count(css(".loop")), i => {
+    moved = tab.attribute(css(":nth-child({i + 1} of .loop)"), "transform") else ""
+    numbers = moved.replace("translate(", "").cut(')').0.words().list()
+    place = numbers.filter_map(word => word.to_float()?.round().to_int())
+    (place[0], place[1])
+  })
+}
+
+// The count at each loop that's playing.
+pub fn loop_counts(tab: BrowserTab) -> List<Text> { tab.texts(css(".loop .layers")) }
+
+// The piano's keys that are lit, from the lowest up.
+pub fn lit_keys(tab: BrowserTab) -> List<Text> {
+  List.filled_by(tab.count(css(".lit")), i => tab.name_of(css(":nth-child({i + 1} of .lit)")))
+}

@@ -9,6 +9,7 @@ const commands: List<shortcuts.Command<Command>> = [
   shortcuts.Command { id: Command.choose(:pull), label: "Pull", keys: "1" },
   shortcuts.Command { id: Command.choose(:fold), label: "Fold", keys: "2" },
   shortcuts.Command { id: Command.choose(:touch), label: "Touch", keys: "3" },
+  shortcuts.Command { id: Command.choose(:loop), label: "Loop", keys: "4" },
   shortcuts.Command { id: Command.undo, label: "Undo", keys: "mod+z" },
   shortcuts.Command { id: Command.redo, label: "Redo", keys: "mod+shift+z" },
 ]
@@ -16,6 +17,7 @@ const commands: List<shortcuts.Command<Command>> = [
 var listener = shortcuts.Listener()
 
 pub fn press(event: KeyEvent) {
+  if event.key == "Escape" { kitchen.drop_strokes() }
   match @listener.press(event, commands) {
     some(:choose(tool)) => kitchen.choose(tool)
     some(:undo) => kitchen.undo_change()

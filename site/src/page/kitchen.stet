@@ -1,15 +1,18 @@
-// The page's state: the dough, and the fingers that are on it.
+// The page's state: the dough, and the fingers and loops that are on it.
 import extra/undo
 import ../dough/course { Course }
 import ../dough/grip { Grip, Intent }
 import ../dough/places { Millimeters, Point }
 import ../dough/sheet { Sheet }
+import ../loops/route { Route }
+import ../loops/stroke { Stroke }
 import ../music/batch { Batch }
 import ../music/phrase { Phrase }
 import ../music/pitch { Pitch }
 import ../music/recipes { Recipe }
-import ../music/touch { Finger, listed_voices, touches_on }
+import ../music/touch { Finger, Touch, listed_voices, touches_on }
 import ../music/voice { voices_at }
+import ./looper
 
 // After this long with no note, the next one begins a new phrase.
 const pause_between_phrases = 2500ms
@@ -18,6 +21,7 @@ pub table Tool | label: Str | intent: Intent? {
   pull         | "Pull"     | :pull
   fold         | "Fold"     | :fold
   touch        | "Touch"    | none
+  loop         | "Loop"     | none
 }
 
 // The browser's pointers have ids from 0 up.
@@ -33,7 +37,10 @@ type Hold { finger: Int, grip: Grip }
 pub var finished = Batch { played: Recipe.apple.phrase() }
 var hold: Hold? = none
 var fingers: List<Finger> = []
-pub var history = undo.History<Batch>.new(max_steps: 200)
+
+// What each finger that will leave a loop has done so far, by its id.
+var strokes = Map<Int, Stroke>()
+var history = undo.History<Batch>.new(max_steps: 200)
 pub var tool = Tool.pull
 
 // Where the pointer last was, whether or not it was pressed.
@@ -49,40 +56,46 @@ pub live is_listening = @last_note_time is not none
 
 pub live played = @finished.played
 pub live dough = @hold?.grip.outcome() else @finished.dough
-pub live is_dragging = @hold is not none
+pub live is_dragging = @hold is not none or not @strokes.is_empty()
 
-// Everything that's sounding. The speaker, the rings and the readout all go by this.
+// Everything that's sounding. The speaker and the rings go by both, and the readout by the first.
 pub live touches = touches_on(@played, @dough, @fingers)
+pub live loop_touches = touches_on(@played, @dough, looper.fingers)
 
 // The layers of the newest touch, or with none, those that a touch at the pointer would play.
 pub live beneath = listed_voices(@touches) else voices_at(@played, @dough, @pointer)
 
-pub live sounding_notes = if @is_listening {
-  @played.beats[@played.beats.size - 1].pitches
-} else {
-  @touches.flat_map(it => it.voices).flat_map(it => @played.beats[it.cue.beat].pitches)
+pub live sounding_notes = notes_of(@loop_touches)
+  + if @is_listening { @played.beats[@played.beats.size - 1].pitches } else { notes_of(@touches) }
+
+fn notes_of(rings: [Touch]) -> List<Pitch> {
+  rings.flat_map(it => it.voices).flat_map(it => @played.beats[it.cue.beat].pitches)
 }
 
 pub fn choose(chosen: Tool) { @tool = chosen }
 
-pub fn press(id: Int, point: Point) {
-  lift(id)
+pub fn press(id: Int, point: Point, time: Int) {
+  lift(id, time)
   end_phrase()
   @pointer = point
   @fingers.push(Finger { id, point })
   if @hold is none and point.is_on_table() and @tool.intent is some(intent) {
     @hold = Hold { finger: id, grip: Grip(intent, @finished.dough, point.nearest_spot()) }
   }
+
+  if @tool == :loop and not @finished.loops.is_full() { @strokes[id] = Stroke(point, time) }
 }
 
-pub fn slide(id: Int, point: Point) {
+pub fn slide(id: Int, point: Point, time: Int) {
   @pointer = point
   if edit @fingers.first_where(it => it.id == id) is some(finger) { finger.point = point }
   if edit @hold is some(held) and held.finger == id { held.grip.move_to(point.nearest_spot()) }
+  if edit @strokes.get(id) is some(drawn) { drawn.move_to(point, time) }
 }
 
-pub fn lift(id: Int) {
+pub fn lift(id: Int, time: Int) {
   if @hold?.finger == id { finish_drag() }
+  if @strokes.get(id) is some(drawn) { leave_loop(drawn.route(time), time) }
   if @fingers.first_where(it => it.id == id) is some(finger) {
     @last_touched_row = finger.point.nearest_spot().y
   }
@@ -90,10 +103,11 @@ pub fn lift(id: Int) {
   abandon(id)
 }
 
-// The browser has taken a finger away. A pull is kept as far as it got, but a fold falls back.
-pub fn interrupt(id: Int) {
+// The browser has taken a finger away. A pull is kept as far as it got, but a fold falls back,
+// and a stroke leaves no loop.
+pub fn interrupt(id: Int, time: Int) {
   if @hold is some(held) and held.finger == id and held.grip.intent == :pull {
-    lift(id)
+    lift(id, time)
   } else {
     abandon(id)
   }
@@ -102,10 +116,22 @@ pub fn interrupt(id: Int) {
 // Lifts a finger, and takes back what it was doing to the dough.
 pub fn abandon(id: Int) {
   if @hold?.finger == id { @hold = none }
+  _ = @strokes.swap_remove(id)
   @fingers.retain(it => it.id != id)
 }
 
-pub fn roll_out(notes: Phrase) { serve(Batch { played: notes }) }
+// The fingers stay down, and go on as touches.
+pub fn drop_strokes() { @strokes.clear() }
+
+fn leave_loop(way: Route, time: Int) {
+  before = @finished.loops
+  var loops = before
+  if loops.add(way) is none { return }
+  change_to(Batch { ..@finished, loops })
+  looper.follow(before, time)
+}
+
+pub fn roll_out(notes: Phrase) { serve(Batch { played: notes, loops: @finished.loops }) }
 
 pub fn serve(made: Batch) {
   end_phrase()
@@ -121,7 +147,7 @@ pub action add_note(note: Pitch, time: F64) {
     if @finished.played.add(note, (time - last).to_int_clamped()) { @last_note_time = time }
   } else {
     finish_drag()
-    @history.record(replace(edit @finished, Batch { played: Phrase(note) }))
+    @history.record(replace(edit @finished, Batch { played: Phrase(note), loops: @finished.loops }))
     @last_note_time = time
   }
 
@@ -133,7 +159,7 @@ fn end_phrase() { @last_note_time = none }
 
 // Makes any drag that's under way a step of its own, which Undo can come back to.
 fn finish_drag() {
-  change_to(Batch { played: @played, dough: @dough })
+  change_to(Batch { ..@finished, dough: @dough })
   @hold = none
 }
 
@@ -141,24 +167,38 @@ fn change_to(take next: Batch) {
   if next != @finished { @history.record(replace(edit @finished, next)) }
 }
 
-// In the middle of a drag, the thing to undo is that drag.
+pub live can_undo = @history.can_undo() or not @strokes.is_empty()
+
+// In the middle of a drag or a stroke, that's the thing to undo.
 pub fn undo_change() {
   end_phrase()
-  if @hold.take() is none { @history.undo(edit @finished) }
+  if @is_dragging {
+    @hold = none
+    drop_strokes()
+    return
+  }
+
+  before = @finished.loops
+  @history.undo(edit @finished)
+  looper.follow(before, looper.now())
 }
 
 // Like any other change, a drag that has moved the dough leaves nothing to redo.
 pub live can_redo = @history.can_redo() and @dough == @finished.dough
 
 pub fn redo_change() {
+  before = @finished.loops
   if @can_redo and @history.redo(edit @finished) { @hold = none }
+  looper.follow(before, looper.now())
 }
 
 // A pointer that's let go in another window is never reported, and would sound forever.
 task lift_when_away {
   loop {
     await Window.wait_for(["blur"])
-    for id in @fingers.map(it => it.id).filter(it => it != drifting_finger) { lift(id) }
+    for id in @fingers.map(it => it.id).filter(it => it != drifting_finger) {
+      lift(id, looper.now())
+    }
   }
 }
 

@@ -8,7 +8,9 @@ import ../music/phrase { Phrase }
 import ../music/pitch { Pitch }
 import ../music/tape
 import ../music/touch { heard_voices }
+import ../music/voice { voices_at }
 import ./kitchen
+import ./looper
 
 const echo_seconds = 2.4
 
@@ -17,10 +19,16 @@ var audio: AudioContext? = none
 pub var is_broken = false
 pub live is_awake = @audio is not none
 
-live voices = heard_voices(kitchen.touches)
+live voices = heard_voices(kitchen.loop_touches + kitchen.touches)
 
 // A proof can't follow live values, so the page's tests check these after every event.
-tested claim @voices.size == kitchen.touches.sum(it => kitchen.dough.layers_at(it.point).size)
+tested claim @voices.size
+  == (looper.fingers.map(it => it.point) + kitchen.touches.map(it => it.point))
+    .sum(point => kitchen.dough.layers_at(point).size)
+
+tested claim @voices
+  == looper.fingers.flat_map(it => voices_at(kitchen.played, kitchen.dough, it.point))
+    + heard_voices(kitchen.touches)
 
 tested claim if not kitchen.touches.is_empty() {
   @voices[@voices.size - kitchen.beneath.size..] == kitchen.beneath

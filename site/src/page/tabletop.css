@@ -17,8 +17,8 @@
     var(--cloth);
 }
 
-#table:not(.touching) { cursor: grab; }
-#table:not(.touching):active { cursor: grabbing; }
+#table:is(.pulling, .folding) { cursor: grab; }
+#table:is(.pulling, .folding):active { cursor: grabbing; }
 
 svg,
 #table :global(canvas) {

@@ -4,6 +4,8 @@ import ../music/touch { Touch }
 import ../picture/camera { Camera }
 import ./easel { Easel }
 import ./kitchen { keyboard_finger }
+import ./loop_marks { LoopMarks }
+import ./looper { time_of }
 import ./speaker
 
 live frame = easel.frame
@@ -45,18 +47,21 @@ fn forget(id: Int) { @contacts.retain(it => it.id != id) }
 task follow_the_view {
   restart on @frame
 
-  for contact in @contacts { kitchen.slide(contact.id, point_under(contact)) }
+  for contact in @contacts {
+    kitchen.slide(contact.id, point_under(contact), looper.now())
+  }
 }
 
 fn steer(event: KeyEvent) {
   if event.ctrl or event.meta or event.alt { return }
   step = if event.shift { 1.0 } else { 15.0 }
+  time = time_of(event.time_stamp)
   match event.key {
-    "ArrowLeft" => nudge(-step, 0.0)
-    "ArrowRight" => nudge(step, 0.0)
-    "ArrowUp" => nudge(0.0, -step)
-    "ArrowDown" => nudge(0.0, step)
-    " " | "Enter" => if not event.repeat { press_or_lift() }
+    "ArrowLeft" => nudge(-step, 0.0, time)
+    "ArrowRight" => nudge(step, 0.0, time)
+    "ArrowUp" => nudge(0.0, -step, time)
+    "ArrowDown" => nudge(0.0, step, time)
+    " " | "Enter" => if not event.repeat { press_or_lift(time) }
     "Escape" => kitchen.abandon(keyboard_finger)
     else => return
   }
@@ -70,18 +75,19 @@ live keyboard_point = kitchen.touches.first_where(touch => touch.id == keyboard_
 
 live aim = @frame.confine(@keyboard_point else kitchen.pointer)
 
-fn nudge(dx: F64, dy: F64) {
+fn nudge(dx: F64, dy: F64, time: Int) {
   kitchen.slide(
     keyboard_finger,
     @frame.confine(Point.nearest(in_mm(@aim.x) + dx, in_mm(@aim.y) + dy)),
+    time,
   )
 }
 
-fn press_or_lift() {
+fn press_or_lift(time: Int) {
   if @keyboard_point is none {
-    kitchen.press(keyboard_finger, @aim)
+    kitchen.press(keyboard_finger, @aim, time)
   } else {
-    kitchen.lift(keyboard_finger)
+    kitchen.lift(keyboard_finger, time)
   }
 }
 
@@ -96,11 +102,15 @@ pub view Tabletop() {
     aria-describedby="key-help"
     tabindex="0"
     on.keydown={steer(event)}
-    on.blur={kitchen.lift(keyboard_finger)}
-    on.pointerdown={if event.button == 0 { kitchen.press(event.id, track(event)) }}
-    on.pointermove={kitchen.slide(event.id, track(event))}
-    on.pointerup={kitchen.lift(event.id)}
-    on.pointercancel={kitchen.interrupt(event.id)}
+    on.blur={kitchen.lift(keyboard_finger, looper.now())}
+    on.pointerdown={
+      if event.button == 0 {
+        kitchen.press(event.id, track(event), time_of(event.time_stamp))
+      }
+    }
+    on.pointermove={kitchen.slide(event.id, track(event), time_of(event.time_stamp))}
+    on.pointerup={kitchen.lift(event.id, time_of(event.time_stamp))}
+    on.pointercancel={kitchen.interrupt(event.id, time_of(event.time_stamp))}
     on.pointerleave={forget(event.id)}
   >
     <svg class="letter" viewBox={@view_box} aria-hidden="true">
@@ -109,6 +119,7 @@ pub view Tabletop() {
     <Easel/>
     <svg id="hands" viewBox={@view_box} aria-hidden="true">
       if @is_inviting { <Invitation/> }
+      <LoopMarks/>
       <circle class="aim" cx={in_mm(@aim.x)} cy={in_mm(@aim.y)} r="7"/>
       for touch in kitchen.touches { <Ring touch={touch}/> }
     </svg>
@@ -116,7 +127,7 @@ pub view Tabletop() {
       <p>"Lift your finger once, and the sound will start."</p>
     }
     <p id="key-help">
-      "Arrows move a finger, finely with Shift. Space puts it down or lifts it, and 1, 2 and 3 choose what it does."
+      "Arrows move a finger, finely with Shift. Space puts it down or lifts it, and 1 to 4 choose what it does."
     </p>
   </div>
 }

@@ -1,12 +1,16 @@
 import icons { Icon }
 import ../dough/sheet { Sheet, most_folds }
+import ../loops/seats { Loops }
 import ./kitchen { Tool }
 
-fn hint(tool: Tool, dough: Sheet) -> Text {
+fn hint(tool: Tool, dough: Sheet, loops: Loops) -> Text {
   folds_left = most_folds - dough.folds()
   match tool {
     :touch =>
       "Press anywhere and slide slowly. Thin places sound airy, and folded ones make chords."
+    :loop if loops.is_full() =>
+      "Six loops is the most, so another stroke is only a touch. Remove one to make room."
+    :loop => "Press or stroke, and lift. A finger stays behind, and rests there or repeats your stroke."
     :pull | :fold if dough.is_overworked() =>
       "This dough is overworked, and won't move. Undo, or start a fresh sheet."
     :pull =>
@@ -27,12 +31,13 @@ pub view Tools() {
             :pull => <Icon name={icons.move_horizontal}/>
             :fold => <Icon name={icons.layers}/>
             :touch => <Icon name={icons.pointer}/>
+            :loop => <Icon name={icons.repeat}/>
           }
           {tool.label}
         </button>
       }
     </div>
-    <p id="hint" role="status">{hint(kitchen.tool, kitchen.dough)}</p>
+    <p id="hint" role="status">{hint(kitchen.tool, kitchen.dough, kitchen.finished.loops)}</p>
     <div class="row">
       <button class="small" aria-pressed={kitchen.is_drifting} on.click={kitchen.toggle_drift()}>
         <Icon name={icons.play}/>"Let a finger drift"

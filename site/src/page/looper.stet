@@ -1,0 +1,40 @@
+// Moves the kitchen's loops along their routes. Times are in milliseconds, on the page's clock.
+import browser
+import ../loops/seats { Loops }
+import ../loops/timer { Timer }
+import ../music/touch { Finger }
+import ./kitchen
+
+// It's a timer and not a frame, since a hidden window has no frames.
+const tick = 16ms
+
+var stopwatch = Timer(0, false)
+var latest_tick = 0
+
+pub live loops = kitchen.finished.loops.all()
+
+// Where each loop is. Its seat is its id.
+pub live fingers = @loops.map(it => Finger {
+  id: it.seat,
+  point: it.route.point_at(@stopwatch.played(it.seat, @latest_tick)),
+})
+
+// This is the clock that stamps each event.
+pub fn now() -> Int { time_of(window.performance.now()) }
+
+pub fn time_of(stamp: F64) -> Int { stamp.round().to_int_clamped() }
+
+// Any loop that's there now, and wasn't before, began its lap at this time.
+pub fn follow(before: Loops, time: Int) {
+  @stopwatch.follow(before, kitchen.finished.loops, time)
+  @latest_tick = now()
+}
+
+task keep_moving {
+  run while @loops.any(it => not it.route.is_resting())
+
+  loop {
+    await sleep(tick)
+    @latest_tick = now()
+  }
+}
