@@ -1,6 +1,7 @@
 main {
+  --loops-height: 2.9rem;
   display: grid;
-  grid-template: auto minmax(min(14rem, 70dvh), 1fr) auto / minmax(0, 1fr);
+  grid-template: auto minmax(min(14rem, 70dvh), 1fr) auto auto / minmax(0, 1fr);
   min-height: 100dvh;
   background: var(--night);
   color: var(--dough);
@@ -48,7 +49,7 @@ hgroup p {
 }
 
 @media (max-width: 62rem) {
-  main { grid-template-rows: auto minmax(52dvh, 1fr) auto; }
+  main { grid-template-rows: auto minmax(52dvh, 1fr) auto auto; }
   .dock { grid-template-columns: repeat(auto-fit, minmax(min(19rem, 100%), 1fr)); }
 }
 

@@ -4,6 +4,7 @@ import widgets/toasts
 import ./page/sharing
 import ./page/keys
 import ./page/kitchen
+import ./page/loop_list { LoopList }
 import ./page/piano { Piano }
 import ./page/speaker
 import ./page/tools { Tools }
@@ -35,6 +36,7 @@ view Page() {
       }
     </header>
     <Tabletop/>
+    <LoopList/>
     <div class="dock">
       <Piano/>
       <Tools/>

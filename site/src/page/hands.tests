@@ -106,3 +106,14 @@ pub fn loop_counts(tab: BrowserTab) -> List<Text> { tab.texts(css(".loop .layers
 pub fn lit_keys(tab: BrowserTab) -> List<Text> {
   List.filled_by(tab.count(css(".lit")), i => tab.name_of(css(":nth-child({i + 1} of .lit)")))
 }
+
+pub fn leave_two_drones(tab: BrowserTab) {
+  drag(tab, "Loop", (-220, 0), (-217, 4))
+  rest_a_loop(tab, 120, 0)
+}
+
+// The page moves its loops every 16 ms, so this allows for 2 mm at 100 mm a second.
+pub fn is_near(place: (Int, Int), x: Int) -> Bool { (place.0 - x).abs() <= 2 and place.1 == 0 }
+
+// What the list says of each loop.
+pub fn laps(tab: BrowserTab) -> List<Text> { tab.texts(css("#loops .lap")) }

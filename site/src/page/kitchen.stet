@@ -5,6 +5,7 @@ import ../dough/grip { Grip, Intent }
 import ../dough/places { Millimeters, Point }
 import ../dough/sheet { Sheet }
 import ../loops/route { Route }
+import ../loops/seats { Seat }
 import ../loops/stroke { Stroke }
 import ../music/batch { Batch }
 import ../music/phrase { Phrase }
@@ -54,13 +55,16 @@ var drift_row: Millimeters = 0
 var last_note_time: F64? = none
 pub live is_listening = @last_note_time is not none
 
+// Whether Undo's latest step is the one that notes are joining.
+var is_phrase_latest = false
+
 pub live played = @finished.played
 pub live dough = @hold?.grip.outcome() else @finished.dough
 pub live is_dragging = @hold is not none or not @strokes.is_empty()
 
 // Everything that's sounding. The speaker and the rings go by both, and the readout by the first.
 pub live touches = touches_on(@played, @dough, @fingers)
-pub live loop_touches = touches_on(@played, @dough, looper.fingers)
+pub live loop_touches = touches_on(@played, @dough, looper.playing)
 
 // The layers of the newest touch, or with none, those that a touch at the pointer would play.
 pub live beneath = listed_voices(@touches) else voices_at(@played, @dough, @pointer)
@@ -83,7 +87,8 @@ pub fn press(id: Int, point: Point, time: Int) {
     @hold = Hold { finger: id, grip: Grip(intent, @finished.dough, point.nearest_spot()) }
   }
 
-  if @tool == :loop and not @finished.loops.is_full() { @strokes[id] = Stroke(point, time) }
+  if @tool != :loop { return }
+  if @finished.loops.is_full() { turn_away() } else { @strokes[id] = Stroke(point, time) }
 }
 
 pub fn slide(id: Int, point: Point, time: Int) {
@@ -126,9 +131,29 @@ pub fn drop_strokes() { @strokes.clear() }
 fn leave_loop(way: Route, time: Int) {
   before = @finished.loops
   var loops = before
-  if loops.add(way) is none { return }
+  if loops.add(way) is none {
+    turn_away()
+    return
+  }
+
   change_to(Batch { ..@finished, loops })
   looper.follow(before, time)
+  looper.play(time)
+}
+
+// While this runs, the table says why a stroke leaves no loop.
+action turn_away() {
+  restart if running
+
+  await sleep(5s)
+}
+
+pub live is_turning_away = turn_away.running and @finished.loops.is_full()
+
+pub fn remove_loop(seat: Seat) {
+  var loops = @finished.loops
+  loops.remove(seat)
+  change_to(Batch { ..@finished, loops })
 }
 
 pub fn roll_out(notes: Phrase) { serve(Batch { played: notes, loops: @finished.loops }) }
@@ -140,15 +165,22 @@ pub fn serve(made: Batch) {
 }
 
 // The first note of a phrase rolls out a new sheet, and the rest join it as part of the same step.
+// If a loop has come or gone since, they begin another, so that its step stays its own.
 pub action add_note(note: Pitch, time: F64) {
   restart if running
 
   if @last_note_time is some(last) {
+    before = @finished
     if @finished.played.add(note, (time - last).to_int_clamped()) { @last_note_time = time }
+    if not @is_phrase_latest and @finished != before {
+      @history.record(before)
+      @is_phrase_latest = true
+    }
   } else {
     finish_drag()
     @history.record(replace(edit @finished, Batch { played: Phrase(note), loops: @finished.loops }))
     @last_note_time = time
+    @is_phrase_latest = true
   }
 
   await sleep(pause_between_phrases)
@@ -164,7 +196,9 @@ fn finish_drag() {
 }
 
 fn change_to(take next: Batch) {
-  if next != @finished { @history.record(replace(edit @finished, next)) }
+  if next == @finished { return }
+  @history.record(replace(edit @finished, next))
+  @is_phrase_latest = false
 }
 
 pub live can_undo = @history.can_undo() or not @strokes.is_empty()

@@ -12,8 +12,9 @@ polyline {
 
 .edge { stroke: var(--night); stroke-width: 4; stroke-opacity: 0.3; }
 
-circle { fill: rgb(16 24 42 / 0.75); stroke: var(--ink); stroke-width: 3; }
-.silent circle { fill: rgb(16 24 42 / 0.5); stroke-width: 2; stroke-dasharray: 5 3.2; }
+.disc { fill: rgb(16 24 42 / 0.7); }
+.rim { fill: none; stroke: var(--ink); stroke-width: 3; }
+.silent .rim { stroke-width: 2; stroke-dasharray: 4.5 3; }
 rect { fill: var(--ink); stroke: var(--night); }
 
 text { text-anchor: middle; }

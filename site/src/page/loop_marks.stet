@@ -53,9 +53,10 @@ view Mark(finger: Finger) {
     style.--hue="{hue(finger.id)}"
     transform="translate({in_mm(finger.point.x)} {in_mm(finger.point.y)}) scale({easel.mm_per_pixel})"
   >
-    <circle r="13"/>
+    <circle class="disc" r="14"/>
+    <circle class="rim" r="12"/>
     if @count is some(count) { <text class="layers" y="5">{count}</text> }
-    <rect x="9" y="-18" width="20" height="14" rx="7"/>
-    <text class="numeral" x="19" y="-7">{numeral(finger.id)}</text>
+    <rect x="10" y="-14" width="20" height="14" rx="7"/>
+    <text class="numeral" x="20" y="-3">{numeral(finger.id)}</text>
   </g>
 }

@@ -5,19 +5,24 @@ import ../loops/timer { Timer }
 import ../music/touch { Finger }
 import ./kitchen
 
-// It's a timer and not a frame, since a hidden window has no frames.
+// These are timers and not frames, since a hidden window has no frames. There, only the sound has
+// to keep up.
 const tick = 16ms
+const hidden_tick = 50ms
 
 var stopwatch = Timer(0, false)
 var latest_tick = 0
 
 pub live loops = kitchen.finished.loops.all()
+pub live is_paused = @stopwatch.is_paused()
 
 // Where each loop is. Its seat is its id.
 pub live fingers = @loops.map(it => Finger {
   id: it.seat,
   point: it.route.point_at(@stopwatch.played(it.seat, @latest_tick)),
 })
+
+pub live playing = if @is_paused { List<Finger>() } else { @fingers }
 
 // This is the clock that stamps each event.
 pub fn now() -> Int { time_of(window.performance.now()) }
@@ -30,11 +35,18 @@ pub fn follow(before: Loops, time: Int) {
   @latest_tick = now()
 }
 
+pub fn pause() { @stopwatch.pause(now()) }
+
+pub fn play(time: Int) {
+  @stopwatch.play(time)
+  @latest_tick = now()
+}
+
 task keep_moving {
-  run while @loops.any(it => not it.route.is_resting())
+  run while not @is_paused and @loops.any(it => not it.route.is_resting())
 
   loop {
-    await sleep(tick)
+    await sleep(if Window.is_visible() { tick } else { hidden_tick })
     @latest_tick = now()
   }
 }

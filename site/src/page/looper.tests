@@ -1,24 +1,18 @@
-import test_tabs { BrowserTab, css, wait }
+import test_tabs { css, wait }
 import ../dough/sheet { Sheet }
 import ./hands {
-  batch_in, count, drag, hold, lit_keys, loop_counts, loop_places, notes_at, open_window, point,
-  rest_a_loop, rings, stroke_a_loop,
+  batch_in, count, drag, hold, is_near, laps, leave_two_drones, lit_keys, loop_counts, loop_places,
+  notes_at, open_window, point, rest_a_loop, rings, stroke_a_loop,
 }
 
 with test_tabs
 
-fn leave_two_drones(tab: BrowserTab) {
-  drag(tab, "Loop", (-220, 0), (-217, 4))
-  rest_a_loop(tab, 120, 0)
-}
-
-// The page moves its loops every 16 ms, so this allows for 2 mm at 100 mm a second.
-fn is_near(place: (Int, Int), x: Int) -> Bool { (place.0 - x).abs() <= 2 and place.1 == 0 }
-
 test "a press leaves a finger resting, which the readout doesn't list" {
+  set_time_limit(120s)
   tab = open_window(1280, 800)
   leave_two_drones(tab)
   expect loop_places(tab) == [(-220, 0), (120, 0)] and loop_counts(tab) == ["1", "1"]
+  expect laps(tab) == ["resting", "resting"]
   wait(1m)
   expect lit_keys(tab) == ["C4", "A4"] and rings(tab).is_empty()
   expect notes_at(tab, 30, 0) == ["D5"] and count(tab) == "1 layer"
@@ -56,6 +50,7 @@ test "dough moves under a loop in mid-drag, and Undo goes back through both in o
 }
 
 test "loops play on through a fold, a recipe, a fresh sheet and new notes" {
+  set_time_limit(120s)
   tab = open_window(1280, 800)
   leave_two_drones(tab)
   drag(tab, "Fold", (-200, 0), (200, 0))
@@ -130,7 +125,7 @@ test "if two fingers are after the last place, the first to lift gets it" {
   tab.finger_down(css("#hands"), -100.0, 0.0, finger: 1)
   tab.finger_down(css("#hands"), -200.0, 0.0, finger: 2)
   for finger in [2, 1] { tab.finger_up(finger: finger) }
-  expect loop_places(tab)[5..] == [(-200, 0)]
+  expect loop_places(tab)[5..] == [(-200, 0)] and tab.is_visible(css(".refusal"))
   tab.click("Undo")
   expect loop_places(tab).size == 5
 }

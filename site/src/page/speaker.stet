@@ -23,11 +23,11 @@ live voices = heard_voices(kitchen.loop_touches + kitchen.touches)
 
 // A proof can't follow live values, so the page's tests check these after every event.
 tested claim @voices.size
-  == (looper.fingers.map(it => it.point) + kitchen.touches.map(it => it.point))
+  == (looper.playing.map(it => it.point) + kitchen.touches.map(it => it.point))
     .sum(point => kitchen.dough.layers_at(point).size)
 
 tested claim @voices
-  == looper.fingers.flat_map(it => voices_at(kitchen.played, kitchen.dough, it.point))
+  == looper.playing.flat_map(it => voices_at(kitchen.played, kitchen.dough, it.point))
     + heard_voices(kitchen.touches)
 
 tested claim if not kitchen.touches.is_empty() {

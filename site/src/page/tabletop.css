@@ -53,6 +53,10 @@ p {
   pointer-events: none;
 }
 
+/* Nor does it cover the list of loops. */
+#table.has-loops p { margin-top: var(--loops-height); }
+
+.refusal + #key-help { display: none; }
 #key-help { max-width: 28rem; font-size: 0.8rem; line-height: 1.15; text-align: center; }
 
 .fingertip {

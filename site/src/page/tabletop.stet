@@ -97,6 +97,7 @@ pub view Tabletop() {
   <div
     id="table"
     class="{kitchen.tool.name}ing"
+    class.has-loops={not looper.loops.is_empty()}
     role="application"
     aria-label="The dough"
     aria-describedby="key-help"
@@ -125,6 +126,8 @@ pub view Tabletop() {
     </svg>
     if not speaker.is_awake and not kitchen.touches.is_empty() {
       <p>"Lift your finger once, and the sound will start."</p>
+    } else if kitchen.is_turning_away {
+      <p class="refusal" role="alert">"Six loops is the most, so that's only a touch."</p>
     }
     <p id="key-help">
       "Arrows move a finger, finely with Shift. Space puts it down or lifts it, and 1 to 4 choose what it does."
