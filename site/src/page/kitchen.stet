@@ -5,7 +5,7 @@ import ../dough/grip { Grip, Intent }
 import ../dough/places { Millimeters, Point }
 import ../dough/sheet { Sheet }
 import ../loops/route { Route }
-import ../loops/seats { Seat }
+import ../loops/seats { Loops, Seat }
 import ../loops/stroke { Stroke }
 import ../music/batch { Batch }
 import ../music/phrase { Phrase }
@@ -42,6 +42,7 @@ var fingers: List<Finger> = []
 // What each finger that will leave a loop has done so far, by its id.
 var strokes = Map<Int, Stroke>()
 var history = undo.History<Batch>.new(max_steps: 200)
+var links_opened = 0
 pub var tool = Tool.pull
 
 // Where the pointer last was, whether or not it was pressed.
@@ -158,7 +159,19 @@ pub fn remove_loop(seat: Seat) {
 
 pub fn roll_out(notes: Phrase) { serve(Batch { played: notes, loops: @finished.loops }) }
 
-pub fn serve(made: Batch) {
+// A link's own loops take the place of any others, and wait to be played.
+pub fn open(made: Batch) {
+  if made.loops.is_empty() {
+    serve(made)
+    return
+  }
+
+  @links_opened += 1
+  serve(Batch { ..made, loops: Loops { ..made.loops, edition: @links_opened } })
+  looper.rewind()
+}
+
+fn serve(made: Batch) {
   end_phrase()
   finish_drag()
   change_to(made)

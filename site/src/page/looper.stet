@@ -35,6 +35,9 @@ pub fn follow(before: Loops, time: Int) {
   @latest_tick = now()
 }
 
+// Pauses each loop at its start.
+pub fn rewind() { @stopwatch = Timer(now(), true) }
+
 pub fn pause() { @stopwatch.pause(now()) }
 
 pub fn play(time: Int) {

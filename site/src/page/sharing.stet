@@ -21,7 +21,7 @@ task keep_address_in_step {
 fn open(fragment: Str) {
   if fragment.is_empty() or fragment == @written { return }
   match link.parse(fragment) {
-    some(made) => kitchen.serve(made)
+    some(made) => kitchen.open(made)
     none =>
       toasts.show("That link's dough couldn't be read. It may have been cut short.", kind: :warning)
   }

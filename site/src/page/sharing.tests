@@ -1,7 +1,10 @@
 import random
-import test_tabs { css, open_tab }
+import test_tabs { css, open_tab, wait }
 import ../music/pitch
-import ./hands { drag, notes_at, opacity_at }
+import ./hands {
+  batch_in, drag, is_near, laps, leave_two_drones, lit_keys, loop_counts, loop_places, notes_at,
+  opacity_at, open_window, stroke_a_loop,
+}
 
 with test_tabs
 
@@ -55,4 +58,55 @@ test "wherever the address is taken, it ends up holding the dough that's on the 
     kept = link.parse(tab.address().cut('#').1 else "")
     expect kept.map(it => pitch.name(it.played.beats[0].pitches[0])) == notes_at(tab, 0, 0)[0]
   }
+}
+
+test "a link's loops wait paused at their starts, and an old link leaves none until Undo" {
+  set_time_limit(240s)
+  tab = open_window(1280, 800)
+  leave_two_drones(tab)
+  stroke_a_loop(tab, -200, 200, 4s, 8)
+  wait(1s)
+  tab.click("Copy link")
+  friend = open_tab("/#{(tab.copied() else "").cut('#').1 else ""}", browser: "friend")
+  tab.reload()
+  wait(2s)
+  starts = [(-220, 0), (120, 0), (-200, 0)]
+  for opened in [tab, friend] {
+    expect loop_places(opened) == starts and laps(opened) == ["resting", "resting", "4.0 s"]
+    expect loop_counts(opened) == [] and lit_keys(opened) == []
+  }
+
+  friend.click("Play loops")
+  wait(3050ms)
+  expect loop_places(friend)[2] == (100, 0) and loop_counts(friend) == ["1", "1", "1"]
+  expect lit_keys(friend) == ["C4", "A4"]
+
+  friend.visit("/#n700.60_n600.67_n700.76_n500.74_n700.69_n800.64")
+  expect laps(friend) == [] and lit_keys(friend) == []
+  friend.click("Undo")
+  expect loop_places(friend) == starts and loop_counts(friend) == ["1", "1", "1"]
+}
+
+test "a link replaces even a loop that's just like its own, in the same step as its dough" {
+  sweep = "_l-100.0" + ".10.0".repeat(20)
+  tab = open_window(1280, 800, address: "/#n700.60{sweep}")
+  tab.click("Play loops")
+  wait(500ms)
+  tab.visit("/#n700.62{sweep}_l0.50")
+  wait(500ms)
+  expect loop_places(tab) == [(-100, 0), (0, 50)] and loop_counts(tab) == []
+
+  tab.click("Play loops")
+  wait(500ms)
+  expect is_near(loop_places(tab)[0], -50) and lit_keys(tab) == ["D4"]
+  tab.click("Undo")
+  expect loop_places(tab) == [(-100, 0)] and lit_keys(tab) == ["C4"]
+}
+
+test "a link with seven loops is refused, and mine play on" {
+  tab = open_window(1280, 800)
+  leave_two_drones(tab)
+  tab.visit("/#n700.60" + "_l0.0".repeat(7))
+  expect tab.is_visible("That link's dough couldn't be read. It may have been cut short.")
+  expect loop_counts(tab) == ["1", "1"] and batch_in(tab).loops.all().size == 2
 }
