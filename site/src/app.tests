@@ -1,6 +1,7 @@
-import test_tabs { css, open_tab }
+import test_tabs { BrowserTab, css, open_tab, wait }
 import ./page/hands {
-  count, drag, frame_size, hold, notes_at, on_screen, opacity_at, open_window, point, rings,
+  count, drag, frame_size, hold, loop_counts, notes_at, on_screen, opacity_at, open_window, point,
+  rest_a_loop, rings,
 }
 
 with test_tabs
@@ -67,6 +68,53 @@ test "in any window, the whole frame is on the first screen, with no words or bu
       expect tab.bounding_boxes(css("h1, h2, p, button")).filter(it => it.overlaps(frame)) == []
       expect frame.x.round() >= 0.0 and (frame.x + frame.width).round() <= F64(width)
       expect frame.y.round() >= 0.0 and (frame.y + frame.height).round() <= F64(height)
+    }
+  }
+}
+
+// Each loop's ring, count and numeral is on the table, and each button for them is beside it.
+fn expect_loops_to_fit(tab: BrowserTab, width: Int) {
+  (cloth, marks) = (tab.bounding_box(css("#table")), tab.bounding_boxes(css(".loop")))
+  expect marks.size == 6 and not tab.overflows_horizontally(css("html"))
+  for mark in marks {
+    expect mark.x >= cloth.x and mark.x + mark.width <= cloth.x + cloth.width
+    expect mark.y >= cloth.y and mark.y + mark.height <= cloth.y + cloth.height
+    expect 27.0 < mark.height < 32.0
+  }
+
+  buttons = tab.bounding_boxes(css(".tools button, #loops button"))
+  expect buttons.size == 4 + 1 + 6
+  for i, button in buttons {
+    expect button.x >= 0.0 and button.x + button.width <= F64(width) and button.width > 20.0
+    expect not button.overlaps(cloth) and not buttons[..i].any(it => it.overlaps(button))
+  }
+}
+
+test "six loops and their buttons fit a phone either way up, and don't move the table" {
+  set_time_limit(120s)
+  tab = open_window(1280, 800)
+  cloth = tab.bounding_box(css("#table"))
+  for x in [600, -200, -100, 0, 100, 200] { rest_a_loop(tab, x, 0) }
+  expect tab.bounding_box(css("#table")) == cloth
+  for (width, height) in [(390, 800), (800, 390)] {
+    tab.resize(width, height)
+    wait(1s)
+    expect loop_counts(tab) == ["0", "1", "1", "1", "1", "1"]
+    expect_loops_to_fit(tab, width)
+  }
+}
+
+test "in any window, loops in the table's corners can be seen, and so can the way to play them" {
+  set_time_limit(120s)
+  tab = open_tab("/#n700.60_l2000.2000_l-2000.2000_l2000.-2000_l-2000.-2000_l0.0_l9.9")
+  wait(1s)
+  for width in [320, 390, 720, 800, 1280] {
+    for height in [280, 390, 800] {
+      tab.resize(width, height)
+      wait(100ms)
+      expect_loops_to_fit(tab, width)
+      play = tab.bounding_box("Play loops")
+      expect play.y + play.height <= F64(height)
     }
   }
 }

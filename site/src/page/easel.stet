@@ -5,6 +5,7 @@ import ../picture/bitmap { Bitmap }
 import ../picture/camera { Camera, Frame }
 import ../picture/painter { Painter, Scene }
 import ./kitchen
+import ./looper
 
 // Moving dough is painted with fewer pixels, and again with more once it has been still for a
 // while.
@@ -18,7 +19,8 @@ var pixel_ratio = 1.0
 var is_still = true
 
 pub var frame = Frame {}
-live needed_frame = Frame.around(kitchen.finished.dough.moves)
+live dough_frame = Frame.around(kitchen.finished.dough.moves)
+live needed_frame = @dough_frame.with_room_for(looper.loops)
 
 // How much of the table one of the page's pixels covers.
 pub live mm_per_pixel = @pixel_ratio

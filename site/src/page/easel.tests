@@ -1,6 +1,8 @@
 import test_tabs { BrowserTab, css, wait }
 import ../dough/places { Point }
-import ./hands { batch_in, count, drag, framing, hold, opacity_at, open_window, point, rings }
+import ./hands {
+  batch_in, count, drag, framing, hold, laps, opacity_at, open_window, point, rest_a_loop, rings,
+}
 
 with test_tabs
 
@@ -135,4 +137,22 @@ test "a resting mouse doesn't take the keyboard's place when the view glides" {
   aimed_at = tab.texts(css("#readout"))
   wait(1s)
   expect tab.texts(css("#readout")) == aimed_at
+}
+
+test "the view takes in a loop's whole path, and comes in again once that's removed" {
+  tab = open_window(1280, 800, address: "/#n700.60_l0.0.-800.0.800.400.0.-400" + ".0.0".repeat(7))
+  wait(1s)
+  expect framing(tab) == "-1000 -500 2000 1000"
+  tab.click("Remove loop I")
+  wait(1s)
+  expect framing(tab) == "-400 -310 800 620"
+}
+
+test "the view holds steady under a still press with Loop, so that it leaves a resting one" {
+  tab = open_window(390, 800)
+  rest_a_loop(tab, 390, 0)
+  hold(tab, -300, 0)
+  wait(1s)
+  tab.pointer_up()
+  expect laps(tab) == ["resting", "resting"]
 }

@@ -1,6 +1,7 @@
 import ../dough/outline
 import ../dough/places { Point, Spot, in_mm, microns_per_mm, table_edge }
 import ../dough/sheet { Move, Sheet }
+import ../loops/seats { Loop }
 
 // The millimeters of table that have to show. A window of another shape sees more on one axis.
 pub data Frame { width: F64 = 800.0, height: F64 = 620.0 }
@@ -33,6 +34,30 @@ pub proof fn all_the_dough_is_framed(dough: Sheet, spot: Spot) {
   if dough.covers(spot) and outline.extent(dough.moves) returns reach {
     prove spot.x.abs() * microns_per_mm <= reach.x and spot.y.abs() * microns_per_mm <= reach.y
   }
+}
+
+// This frame, grown to take in each loop's whole route. A loop's ring is drawn in pixels, so its
+// margin is a share of the view: a tenth, on each side.
+pub fn Frame.with_room_for(self, loops: [Loop]) -> Frame {
+  claim if @width >= 0.0 and @height >= 0.0 {
+    result.width >= @width
+      and result.height >= @height
+      and (every it in loops {
+        every spot in it.route.spots {
+          F64(5 * spot.x.abs() / 2) <= result.width and F64(5 * spot.y.abs() / 2) <= result.height
+        }
+      })
+  }
+
+  var across = 0, down = 0
+  for it in loops {
+    for spot in it.route.spots {
+      across = max(across, spot.x.abs())
+      down = max(down, spot.y.abs())
+    }
+  }
+
+  Frame { width: max(@width, F64(5 * across / 2)), height: max(@height, F64(5 * down / 2)) }
 }
 
 // The point in the frame that's nearest to this one.

@@ -75,7 +75,7 @@ test "a link's dough is in view, even if its creases miss the sheet or throw it 
   }
 }
 
-type Span = Int where 620 <= it <= 2 * (table_edge + margin)
+type Span = Int where 620 <= it <= 5 * table_edge / 2
 type Pixels = Int where 100 <= it <= 8000
 
 test "a glide arrives within a second, from any frame to any other" (
