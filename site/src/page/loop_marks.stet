@@ -26,10 +26,13 @@ pub table hue(seat: Seat) -> Int {
   5 => 12
 }
 
-pub view LoopMarks() {
+pub view LoopTracks() {
   for it in looper.loops {
     if not it.route.is_resting() { <Track way={it.route} seat={it.seat}/> }
   }
+}
+
+pub view LoopMarks() {
   for finger in looper.fingers key finger.id { <Mark finger={finger}/> }
 }
 

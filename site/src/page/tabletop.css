@@ -28,6 +28,9 @@ svg,
   height: 100%;
 }
 
+/* With a layer of its own, a moving loop doesn't make the browser paint its track again. */
+#hands { will-change: transform; }
+
 svg * { pointer-events: none; }
 text { text-anchor: middle; }
 

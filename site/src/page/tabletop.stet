@@ -4,7 +4,7 @@ import ../music/touch { Touch }
 import ../picture/camera { Camera }
 import ./easel { Easel }
 import ./kitchen { keyboard_finger }
-import ./loop_marks { LoopMarks }
+import ./loop_marks { LoopMarks, LoopTracks }
 import ./looper { time_of }
 import ./speaker
 
@@ -118,6 +118,7 @@ pub view Tabletop() {
       for i, line in letter key i { <text y={-54 + 42 * i}>{line}</text> }
     </svg>
     <Easel/>
+    <svg viewBox={@view_box} aria-hidden="true"><LoopTracks/></svg>
     <svg id="hands" viewBox={@view_box} aria-hidden="true">
       if @is_inviting { <Invitation/> }
       <LoopMarks/>

@@ -10,7 +10,8 @@ fn hint(tool: Tool, dough: Sheet, loops: Loops) -> Text {
       "Press anywhere and slide slowly. Thin places sound airy, and folded ones make chords."
     :loop if loops.is_full() =>
       "Six loops is the most, so another stroke is only a touch. Remove one to make room."
-    :loop => "Press or stroke, and lift. A finger stays behind, and rests there or repeats your stroke."
+    :loop =>
+      "Press or stroke, and lift. A finger stays behind, and rests there or repeats your stroke."
     :pull | :fold if dough.is_overworked() =>
       "This dough is overworked, and won't move. Undo, or start a fresh sheet."
     :pull =>
