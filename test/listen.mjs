@@ -1,35 +1,8 @@
 #!/usr/bin/env node
 // Page tests have no ears, so this works the built page with a mouse and with fingers, and checks
 // which notes reach the loudspeaker.
-import { setTimeout as sleep } from "node:timers/promises";
 import { withPage } from "./support/chromium.mjs";
-
-// This runs in the page. It taps the loudspeaker, and `hear` gives the MIDI notes that stand out.
-function eavesdrop() {
-  const connect = AudioNode.prototype.connect;
-  let ear;
-  AudioNode.prototype.connect = function (target, ...rest) {
-    if (target instanceof AudioDestinationNode) {
-      ear ??= new AnalyserNode(this.context, { fftSize: 16384 });
-      connect.call(this, ear);
-      window.sampleRate = this.context.sampleRate;
-    }
-    return connect.call(this, target, ...rest);
-  };
-
-  // It listens for this many notes from middle C up, and for those within `spread` dB of the loudest.
-  window.hear = (count = 17, spread = 6) => {
-    if (!ear) return "nothing yet";
-    const decibels = new Float32Array(ear.frequencyBinCount);
-    ear.getFloatFrequencyData(decibels);
-    const hertz = (note) => 440 * 2 ** ((note - 69) / 12);
-    const level = (note) => decibels[Math.round((hertz(note) * ear.fftSize) / ear.context.sampleRate)];
-    const notes = Array.from({ length: count }, (_, i) => 60 + i);
-    const loudest = Math.max(...notes.map(level));
-    if (loudest < -100) return "silence";
-    return loudest < -50 ? "a murmur" : notes.filter((note) => level(note) > loudest - spread).join(" ");
-  };
-}
+import { eavesdrop, stepsFor } from "./support/ears.mjs";
 
 // This runs in the page, and says how fast the machine is. The largest phrase needs this many sines.
 function timeSines() {
@@ -65,30 +38,7 @@ function stallOnce(type, name) {
 }
 
 await withPage(eavesdrop, async (tab) => {
-  const ask = async (expression) =>
-    (await tab("Runtime.evaluate", { expression, returnByValue: true })).result.value;
-
-  async function expect(what, expression, wanted) {
-    let found;
-    for (let tries = 0; tries < 600; tries++) {
-      // A question fails if a reload overtakes it.
-      found = await ask(expression).catch((error) => error);
-      if (found === wanted) return console.log(`ok: ${what}`);
-      await sleep(50);
-    }
-    throw new Error(`${what}: wanted ${wanted}, but found ${found}`);
-  }
-
-  const click = (label) =>
-    ask(`[...document.querySelectorAll("button")].find((it) => it.innerText === "${label}").click()`);
-
-  // Places are in millimeters from the table's middle.
-  const onScreen = (x, y) => ask(`new DOMPoint(${x}, ${y}).matrixTransform(hands.getScreenCTM()).toJSON()`);
-
-  async function mouse(action, x, y) {
-    const at = await onScreen(x, y);
-    await tab("Input.dispatchMouseEvent", { type: `mouse${action}`, x: at.x, y: at.y, button: "left" });
-  }
+  const { ask, expect, click, onScreen, mouse, loadAgain } = stepsFor(tab);
 
   // Each finger is known by its column.
   async function fingers(action, columns, y) {
@@ -98,13 +48,6 @@ await withPage(eavesdrop, async (tab) => {
       touchPoints.push({ id: Math.abs(x), x: at.x, y: at.y });
     }
     await tab("Input.dispatchTouchEvent", { type: `touch${action}`, touchPoints });
-  }
-
-  // After several fingers and a Page.navigate, Chromium gives a tap no pointer events, so this reloads.
-  async function loadAgain(link) {
-    await ask(`location.hash = "${link}"; window.isOld = true`);
-    await tab("Page.reload");
-    await expect("the page loads again", `!window.isOld && "hands" in window`, true);
   }
 
   await expect("the page loads", `"hands" in window`, true);

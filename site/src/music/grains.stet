@@ -146,13 +146,17 @@ fn Grain.mix_into(edit self, edit block: [F32], source: Take, swell: [F64]) {
 
   frames = block.size / 2
   (tone, breath) = ((1.0 - @air).sqrt(), @air.sqrt())
-  for frame in max(0, -@age)..min(frames, swell.size - @age) {
-    at = @age + frame
-    rung = tone * F64(source.tone[@tone_start + at])
-    blown = breath * F64(source.breath[@breath_start + at])
-    sample = swell[at] * (rung + blown)
-    block[2 * frame] += F32(sample * @left)
-    block[2 * frame + 1] += F32(sample * @right)
+  (first, last) = (max(0, -@age), min(frames, swell.size - @age))
+  if first < last {
+    (from, to) = (@age + first, @age + last)
+    rung = source.tone[@tone_start + from..@tone_start + to]
+    blown = source.breath[@breath_start + from..@breath_start + to]
+    (left, right) = (@left, @right)
+    for at, fade in swell[from..to] {
+      sample = fade * (tone * F64(rung[at]) + breath * F64(blown[at]))
+      block[2 * (first + at)] += F32(sample * left)
+      block[2 * (first + at) + 1] += F32(sample * right)
+    }
   }
 
   @age += frames

@@ -1,4 +1,4 @@
-// Plays the kitchen's touches through the browser's audio.
+// Plays the kitchen's touches and loops through the browser's audio.
 import browser
 import random
 import sound
@@ -8,23 +8,47 @@ import ../music/phrase { Phrase }
 import ../music/pitch { Pitch }
 import ../music/tape
 import ../music/touch { heard_voices }
-import ../music/voice { voices_at }
+import ../music/voice { Voice, voices_at }
 import ./kitchen
 import ./looper
 
 const echo_seconds = 2.4
+
+// Six loops can have 96 voices, which would make the audio thread skip. So if they might have more
+// than this many, theirs are made in a worker, which stays ahead of the ear.
+const most_loop_voices_at_once = 32
+const crowd_lead = 100ms
 
 // A browser allows sound only after a press, so this is made at the first one.
 var audio: AudioContext? = none
 pub var is_broken = false
 pub live is_awake = @audio is not none
 
-live voices = heard_voices(kitchen.loop_touches + kitchen.touches)
+// The way in to the hall, once that has been built.
+var entrance: AudioNode? = none
+
+type Part = at_once | ahead
+
+// It goes by the folds and not the voices, so that the sound isn't handed to and fro as loops move.
+live is_crowded = looper.loops.size * 2.pow(kitchen.dough.folds()) > most_loop_voices_at_once
+
+fn voices_in(part: Part) -> List<Voice> {
+  match (part, @is_crowded) {
+    (:at_once, false) => heard_voices(kitchen.loop_touches + kitchen.touches)
+    (:at_once, true) => heard_voices(kitchen.touches)
+    (:ahead, false) => []
+    (:ahead, true) => heard_voices(kitchen.loop_touches)
+  }
+}
+
+// All that the two players are given.
+live voices = voices_in(:ahead) + voices_in(:at_once)
 
 // A proof can't follow live values, so the page's tests check these after every event.
 tested claim @voices.size
-  == (looper.playing.map(it => it.point) + kitchen.touches.map(it => it.point))
-    .sum(point => kitchen.dough.layers_at(point).size)
+  == (looper.playing.map(it => it.point) + kitchen.touches.map(it => it.point)).sum(
+    point => kitchen.dough.layers_at(point).size
+  )
 
 tested claim @voices
   == looper.playing.flat_map(it => voices_at(kitchen.played, kitchen.dough, it.point))
@@ -76,21 +100,47 @@ pub fn strike(note: Pitch) {
 task play_touches {
   run while @audio is not none
 
-  if @audio is some(context) { await keep_playing(context) }
+  if @audio is some(context) { await play_at_once(context) }
   @is_broken = true
 }
 
-// This returns only if part of the audio can't be loaded.
-fn keep_playing(context: AudioContext) {
+// It gets ready at the first loop, so that a crowd doesn't have to wait for it.
+task play_crowds {
+  await until @entrance is not none and not looper.loops.is_empty()
+  if (@audio, @entrance) is (some(context), some(door)) { await play_ahead(context, door) }
+  @is_broken = true
+}
+
+// This and the next two return only if part of the audio can't be loaded.
+fn play_at_once(context: AudioContext) {
   rate = context.sample_rate.to_int_clamped()
   var (node, player) =
     await sound.keep(context, () => Granulator(rate), Granulator.fill, channels: 2) else return
-  node.connect(room(context))
+  door = room(context)
+  node.connect(door)
+  @entrance = door
+  await keep_playing(edit player, rate, :at_once)
+}
+
+fn play_ahead(context: AudioContext, door: AudioNode) {
+  rate = context.sample_rate.to_int_clamped()
+  var (node, player, _) = await sound.keep_ahead(
+    context,
+    () => Granulator(rate),
+    Granulator.fill,
+    channels: 2,
+    ahead: crowd_lead,
+  ) else return
+  node.connect(door)
+  await keep_playing(edit player, rate, :ahead)
+}
+
+fn keep_playing(edit player: worker.Kept<Granulator>, rate: Int, part: Part) {
   var loaded: Phrase? = none
   loop {
     // These are read together, since a voice only makes sense on its own phrase's tape.
     played = kitchen.played
-    sounding = @voices
+    sounding = voices_in(part)
     if loaded != played {
       // Recording takes a while, and the old phrase's dough has already gone.
       await player.run((edit it) => it.play([]))
@@ -101,7 +151,7 @@ fn keep_playing(context: AudioContext) {
     }
 
     await player.run((edit it) => it.play(sounding))
-    await until @voices != sounding or kitchen.played != played
+    await until voices_in(part) != sounding or kitchen.played != played
   }
 }
 

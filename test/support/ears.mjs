@@ -1,0 +1,99 @@
+// What the scripts that listen to the built page share.
+import { setTimeout as sleep } from "node:timers/promises";
+
+// This runs in the page. It taps the loudspeaker, and `hear` gives the MIDI notes that stand out.
+export function eavesdrop() {
+  const connect = AudioNode.prototype.connect;
+  let ear;
+  AudioNode.prototype.connect = function (target, ...rest) {
+    if (target instanceof AudioDestinationNode) {
+      ear ??= new AnalyserNode(this.context, { fftSize: 16384 });
+      connect.call(this, ear);
+      window.sampleRate = this.context.sampleRate;
+    }
+    return connect.call(this, target, ...rest);
+  };
+
+  // It listens for this many notes from middle C up, and for those within `spread` dB of the loudest.
+  window.hear = (count = 17, spread = 6) => {
+    if (!ear) return "nothing yet";
+    const decibels = new Float32Array(ear.frequencyBinCount);
+    ear.getFloatFrequencyData(decibels);
+    const hertz = (note) => 440 * 2 ** ((note - 69) / 12);
+    const level = (note) => decibels[Math.round((hertz(note) * ear.fftSize) / ear.context.sampleRate)];
+    const notes = Array.from({ length: count }, (_, i) => 60 + i);
+    const loudest = Math.max(...notes.map(level));
+    if (loudest < -100) return "silence";
+    return loudest < -50 ? "a murmur" : notes.filter((note) => level(note) > loudest - spread).join(" ");
+  };
+}
+
+// This runs in the page. It taps the loudspeaker, and also each player, since the echo could hide
+// a gap. `watchSound` looks at every sample, in windows that overlap.
+export function tapSamples() {
+  const connect = AudioNode.prototype.connect;
+  const taps = {};
+  AudioNode.prototype.connect = function (target, ...rest) {
+    const name = target instanceof AudioDestinationNode ? "wet" : this instanceof AudioWorkletNode && "dry";
+    if (name) connect.call(this, (taps[name] ??= new AnalyserNode(this.context, { fftSize: 32768 })));
+    return connect.call(this, target, ...rest);
+  };
+
+  window.watchSound = async (seconds) => {
+    const samples = new Float32Array(32768);
+    const end = taps.wet.context.currentTime + seconds;
+    const skips = () => taps.wet.context.playbackStats?.underrunEvents;
+    const [found, skipped] = [{ peak: 0, quietest: 1, silences: 0 }, skips()];
+    while (taps.wet.context.currentTime < end) {
+      await new Promise((resolve) => setTimeout(resolve, 300));
+      taps.wet.getFloatTimeDomainData(samples);
+      for (let at = 0; at < samples.length; at += 512) {
+        const loudest = Math.max(...samples.subarray(at, at + 512).map(Math.abs));
+        found.peak = Math.max(found.peak, loudest);
+        found.quietest = Math.min(found.quietest, loudest);
+      }
+
+      taps.dry.getFloatTimeDomainData(samples);
+      for (let at = 0; at < samples.length; at += 128) {
+        if (samples.subarray(at, at + 128).every((it) => it === 0)) found.silences++;
+      }
+    }
+    return { ...found, skips: skips() - skipped };
+  };
+}
+
+export function stepsFor(tab) {
+  const ask = async (expression) =>
+    (await tab("Runtime.evaluate", { expression, returnByValue: true, awaitPromise: true })).result.value;
+
+  async function expect(what, expression, wanted) {
+    let found;
+    for (let tries = 0; tries < 600; tries++) {
+      // A question fails if a reload overtakes it.
+      found = await ask(expression).catch((error) => error);
+      if (found === wanted) return console.log(`ok: ${what}`);
+      await sleep(50);
+    }
+    throw new Error(`${what}: wanted ${wanted}, but found ${found}`);
+  }
+
+  const click = (label) =>
+    ask(`[...document.querySelectorAll("button")].find((it) => it.innerText === "${label}").click()`);
+
+  // Places are in millimeters from the table's middle.
+  const onScreen = (x, y) => ask(`new DOMPoint(${x}, ${y}).matrixTransform(hands.getScreenCTM()).toJSON()`);
+
+  async function mouse(action, x, y) {
+    const at = await onScreen(x, y);
+    await tab("Input.dispatchMouseEvent", { type: `mouse${action}`, x: at.x, y: at.y, button: "left" });
+  }
+
+  // After several fingers and a Page.navigate, Chromium gives a tap no pointer events, so this reloads.
+  async function loadAgain(link) {
+    await ask(`location.hash = "${link}"; window.isOld = true`);
+    await tab("Page.reload");
+    await expect("the page loads again", `!window.isOld && "hands" in window`, true);
+  }
+
+  return { ask, expect, click, onScreen, mouse, loadAgain };
+}
