@@ -11,7 +11,9 @@ import ./page/tools { Tools }
 import ./page/readout { Readout }
 import ./page/tabletop { Tabletop }
 
-const config = site.Config { wasm: ["site/src/picture/painter", "site/src/music/tape"] }
+const config = site.Config {
+  wasm: ["site/src/picture/painter", "site/src/music/tape", "site/src/loops/sounding"],
+}
 
 view Page() {
   <main

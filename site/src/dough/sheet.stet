@@ -33,6 +33,13 @@ fn is_fold(move: Move) -> Bool { move is :fold(_) }
 
 pub fn Sheet.new() -> Sheet { Sheet { moves: [] } }
 
+// The sheet that these moves were taken from.
+pub fn Sheet.of(take moves: List<Move>) -> Sheet {
+  require moves.size <= most_moves and moves.count(is_fold) <= most_folds
+
+  Sheet { moves }
+}
+
 pub fn Sheet.is_overworked(self) -> Bool { @moves.size == most_moves }
 
 pub fn Sheet.folds(self) -> Int { @moves.count(is_fold) }

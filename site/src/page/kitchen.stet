@@ -6,6 +6,7 @@ import ../dough/places { Millimeters, Point }
 import ../dough/sheet { Sheet }
 import ../loops/route { Route }
 import ../loops/seats { Loops, Seat }
+import ../loops/sounding { touches_after }
 import ../loops/stroke { Stroke }
 import ../music/batch { Batch }
 import ../music/phrase { Phrase }
@@ -65,7 +66,11 @@ pub live is_dragging = @hold is not none or not @strokes.is_empty()
 
 // Everything that's sounding. The speaker and the rings go by both, and the readout by the first.
 pub live touches = touches_on(@played, @dough, @fingers)
-pub live loop_touches = touches_on(@played, @dough, looper.playing)
+pub live loop_touches = if looper.playing.is_empty() {
+  List<Touch>()
+} else {
+  touches_after(@played, @dough.moves, looper.playing)
+}
 
 // The layers of the newest touch, or with none, those that a touch at the pointer would play.
 pub live beneath = listed_voices(@touches) else voices_at(@played, @dough, @pointer)

@@ -1,0 +1,53 @@
+#!/usr/bin/env node
+// Plays six loops on sixteen layers, and checks that the sound never skips and the rings keep up.
+// It goes by real time, so run it on a machine that's otherwise idle.
+//
+//     stet build && SITE=site/tmp/site slow/crowd.mjs
+import { setTimeout as sleep } from "node:timers/promises";
+import { withPage } from "../test/support/chromium.mjs";
+import { stepsFor, tapSamples } from "../test/support/ears.mjs";
+import { apple, folds } from "../test/support/pictures.mjs";
+
+// This runs in the page, and gives the usual and the longest wait for a ring to move.
+async function timeRing(seconds) {
+  const times = [];
+  const watcher = new MutationObserver(() => times.push(performance.now()));
+  watcher.observe(document.querySelector(".loop"), { attributes: true });
+  await new Promise((resolve) => setTimeout(resolve, 1000 * seconds));
+  watcher.disconnect();
+  const waits = times.slice(1).map((time, i) => time - times[i]).sort((a, b) => a - b);
+  return { usual: waits[waits.length >> 1], longest: waits.at(-1) };
+}
+
+const spots = [-70, -50].flatMap((y) => [-100, -90, -80].map((x) => `_l${x}.${y}`));
+const resting = spots.join("");
+const circling = spots.map((spot) => spot + ".1.0.-1.1.0.-1".repeat(100)).join("");
+
+// Folds that come last cost the most, since each layer is followed back through every tug.
+const kneading = "_p0.0" + ".1.0.-1.0".repeat(998);
+
+for (const [name, link] of [
+  ["resting loops", apple + folds.join("") + resting],
+  ["the longest laps", apple + folds.join("") + circling],
+  ["the longest laps, on the most worked sheet", apple + kneading + folds.join("") + circling],
+]) {
+  await withPage(tapSamples, async (tab) => {
+    const { ask, expect, loadAgain } = stepsFor(tab);
+    await expect("the page loads", `"hands" in window`, true);
+    await loadAgain(link);
+    await expect("its loops are waiting", `document.querySelectorAll(".loop").length`, 6);
+    await tab("Runtime.evaluate", { expression: `document.querySelector(".toggle").click()`, userGesture: true });
+    await sleep(5000);
+
+    const { peak, silences, skips } = await ask("watchSound(10)");
+    const sound = `${name} peak at ${peak.toFixed(2)}, with ${silences} silent blocks and ${skips} skips`;
+    if (peak >= 1 || silences > 0 || skips !== 0) throw new Error(sound);
+    console.log(`ok: ${sound}`);
+    if (link.endsWith(resting)) return;
+
+    const { usual, longest } = await ask(`(${timeRing})(5)`);
+    const rings = `a ring moves every ${usual.toFixed()} ms, and waits ${longest.toFixed()} at most`;
+    if (longest > 100) throw new Error(rings);
+    console.log(`ok: ${rings}`);
+  });
+}
