@@ -49,6 +49,13 @@ spec fn is_between(one_end: Int, place: Int, other_end: Int) -> Bool {
   one_end <= place <= other_end or other_end <= place <= one_end
 }
 
+// However long it plays, a loop never leaves the table, and each lap is just like the first.
+pub proof fn keeps_to_its_route(way: Route, time: Int, a_lap_later: Int) {
+  require a_lap_later == time + way.lap()
+  claim way.point_at(time).is_on_table()
+  claim way.point_at(a_lap_later) == way.point_at(time)
+}
+
 test "a loop glides from spot to spot, and jumps back for each lap" {
   way = Route { spots: List.filled_by(11, i => Spot { x: 10 * i, y: -i * i }) }
   laps = each(0, 1, 86_400_000)

@@ -46,4 +46,11 @@ pub fn Loops.add(edit self, way: Route) -> Seat? {
   free
 }
 
-pub fn Loops.remove(edit self, seat: Seat) { @seats[seat] = none }
+pub fn Loops.remove(edit self, seat: Seat) {
+  claim @edition == old @edition
+  claim every other: Seat {
+    @seats[other] == if other == seat { none } else { old @seats[other] }
+  }
+
+  @seats[seat] = none
+}

@@ -66,6 +66,7 @@ pub live is_dragging = @hold is not none or not @strokes.is_empty()
 
 // Everything that's sounding. The speaker and the rings go by both, and the readout by the first.
 pub live touches = touches_on(@played, @dough, @fingers)
+
 pub live loop_touches = if looper.playing.is_empty() {
   List<Touch>()
 } else {

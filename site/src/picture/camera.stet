@@ -49,15 +49,31 @@ pub fn Frame.with_room_for(self, loops: [Loop]) -> Frame {
       })
   }
 
-  var across = 0, down = 0
-  for it in loops {
-    for spot in it.route.spots {
-      across = max(across, spot.x.abs())
-      down = max(down, spot.y.abs())
+  reach = farthest_of(loops)
+  Frame { width: max(@width, F64(5 * reach.x / 2)), height: max(@height, F64(5 * reach.y / 2)) }
+}
+
+// How far from the table's middle any loop goes, on each axis.
+fn farthest_of(loops: [Loop]) -> Spot {
+  claim every it in loops { reaches_past(result, it.route.spots) }
+
+  var reach = Spot { x: 0, y: 0 }
+  for done, it in loops {
+    invariant every earlier in loops[..done] { reaches_past(reach, earlier.route.spots) }
+
+    for at, spot in it.route.spots {
+      invariant every earlier in loops[..done] { reaches_past(reach, earlier.route.spots) }
+      invariant reaches_past(reach, it.route.spots[..at])
+
+      reach = Spot { x: max(reach.x, spot.x.abs()), y: max(reach.y, spot.y.abs()) }
     }
   }
 
-  Frame { width: max(@width, F64(5 * across / 2)), height: max(@height, F64(5 * down / 2)) }
+  reach
+}
+
+spec fn reaches_past(reach: Spot, spots: [Spot]) -> Bool {
+  every spot in spots { spot.x.abs() <= reach.x and spot.y.abs() <= reach.y }
 }
 
 // The point in the frame that's nearest to this one.
