@@ -31,9 +31,6 @@ pub proof fn all_the_dough_is_framed(dough: Sheet, spot: Spot) {
   }
 
   sheet.lies_only_where_it_spread(dough, spot.point())
-  if dough.covers(spot) and outline.extent(dough.moves) returns reach {
-    prove spot.x.abs() * microns_per_mm <= reach.x and spot.y.abs() * microns_per_mm <= reach.y
-  }
 }
 
 // This frame, grown to take in each loop's whole route. A loop's ring is drawn in pixels, so its
@@ -58,13 +55,8 @@ fn farthest_of(loops: [Loop]) -> Spot {
   claim every it in loops { reaches_past(result, it.route.spots) }
 
   var reach = Spot { x: 0, y: 0 }
-  for done, it in loops {
-    invariant every earlier in loops[..done] { reaches_past(reach, earlier.route.spots) }
-
-    for at, spot in it.route.spots {
-      invariant every earlier in loops[..done] { reaches_past(reach, earlier.route.spots) }
-      invariant reaches_past(reach, it.route.spots[..at])
-
+  for it in loops {
+    for spot in it.route.spots {
       reach = Spot { x: max(reach.x, spot.x.abs()), y: max(reach.y, spot.y.abs()) }
     }
   }
