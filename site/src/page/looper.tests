@@ -141,3 +141,38 @@ test "a loop that's left while another finger pulls is a step before that pull" 
   tab.click("Undo")
   expect loop_counts(tab) == ["0"] and batch_in(tab).dough == Sheet()
 }
+
+test "moving the focus away in mid-stroke counts as lifting" {
+  tab = open_window(1280, 800)
+  for key in ["4", "space", "right", "tab"] { tab.press_in("The dough", key) }
+  expect laps(tab) == ["1.0 s"] and rings(tab).is_empty()
+}
+
+// The speaker's own claims check after each step that it's given just the layers beneath them.
+test "six loops count sixteen layers each, or eight once a fold is undone, beside a finger" {
+  set_time_limit(120s)
+  tab = open_window(1280, 800)
+  drag(tab, "Fold", (250, 0), (-200, 0))
+  drag(tab, "Fold", (-100, 150), (-100, -120))
+  drag(tab, "Fold", (-260, -60), (0, -60))
+  for y in [-70, -50] {
+    for x in [-100, -90, -80] { rest_a_loop(tab, x, y) }
+  }
+
+  drag(tab, "Fold", (-60, -150), (-60, 0))
+  tab.click("Touch")
+  hold(tab, -90, -60)
+  for layers in ["16", "8"] {
+    expect loop_counts(tab) == List<Text>.filled(6, layers) and rings(tab) == [layers]
+    tab.press("ctrl+z")
+  }
+
+  expect loop_counts(tab).size == 5
+}
+
+test "random use of loops breaks nothing" {
+  set_time_limit(240s)
+  tab = open_window(1280, 800, address: "/#n700.60_n800.64_l9.9_l-300.0" + ".60.5".repeat(10))
+  for label in ["Play loops", "Loop"] { tab.click(label) }
+  tab.run_random_steps(30)
+}
