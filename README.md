@@ -74,6 +74,8 @@ and Undo brings it back.
   Undo goes straight to the Apple sheet, and a sheet that a stray note replaced can't be had back.
 - A link has no check digit. One that's cut short may open as other dough, or with fewer or shorter
   loops, with no warning.
+- If the loops could have more than 32 layers between them, as three can on a sheet with four folds,
+  their sound is made a tenth of a second ahead so that it doesn't skip. It's heard that much later.
 
 ## The rules, and how they're checked
 
@@ -161,6 +163,34 @@ micron, which hard kneading can magnify to a few millimeters of the fresh sheet.
 - Tested: in windows of 35 sizes, neither the heading, a button nor the keyboard's help lies where
   dough can. The line under the title is left out of a narrow or a short window.
 
+**A loop never changes the dough, and keeps to its own path and time.**
+- Proved: a stroke leaves a resting loop just if it got no more than 5 mm away in its first 30
+  seconds. Any other lap is the time to the lift, rounded up to a tenth and kept from 1 to 30 seconds,
+  so long as the browser's times are in order. At each tenth, the path has the hand's latest place.
+- Proved: in every lap, a loop is on each of those places at its tenth, and then between that and the
+  next. It never leaves the table. That it glides evenly is only tested.
+- Proved: a playing loop's time follows the clock exactly, and a paused one's stands still. Pausing,
+  playing, and other loops' coming and going leave it as it was, and a loop that comes starts at 0.
+- Proved: a loop is refused just when there are six, and leaving or removing one changes no other.
+- Only tested: that the page gives those rules the right places and times, that loops leave the dough
+  alone and outlast changes to it, and Undo. One loop is followed for ten minutes, mostly in a hidden
+  window. slow/crowd.mjs checks that six never wait a tenth of a second on the most worked sheet.
+
+**Each playing loop sounds exactly the layers beneath it, and its count agrees.**
+- Proved: a loop has the voices that a finger would have in its place, one for each layer.
+- Only tested: that the page hands them on, and shows their count and keys. The page's tests compare
+  the speaker's voices with the layers under the loops after every event. On the built page, the right
+  notes reach the loudspeaker, and six loops on 16 layers each neither clip nor leave a gap.
+
+**A link gives back exactly the loops that it was made from.**
+- Only tested, on random paths of up to 30 seconds, and on the page. A link with seven loops, a lap
+  that's too short or too long, or a place that's off the table, is refused.
+
+**Once the view has settled, every loop can be seen.**
+- Proved: the frame that the view aims for has each place on each loop's path, with a tenth of its
+  size to spare on each side, to the millimeter. Making that room never shrinks the frame.
+- Only tested: that rings, counts and buttons fit in windows of 15 sizes, with no button on the table.
+
 It's proved that a drifting finger's course takes in all the dough on the table in its row. Finding
 another row, when that one is bare, is only tested.
 
@@ -179,11 +209,14 @@ links are only tested too.
 |-|-|
 | site/src/dough | The rules of the sheet: tugs, creases, tears, its outline, and how a drag becomes moves. history.stet has the proofs about many moves |
 | site/src/music | Phrases, touches, the synthesizer, the grains, and links |
+| site/src/loops | A loop's route, how a stroke becomes one, the six seats, and their timer. sounding.stet runs as Wasm |
 | site/src/picture | The meshes and the painter, which runs as Wasm in a worker |
 | site/src/page | The state, the views and the speaker |
 | test | Scripts that listen to the built page, and time its pictures |
-| slow | A script that times the pictures of the most worked sheets. The gate doesn't run it, and its top says how to |
+| slow | Scripts that time the pictures and the loops of the most worked sheets. The gate doesn't run them, and their tops say how to |
 
 The page uses Stet's look, icons, toasts, shortcuts and extra/undo. It leaves out extra/gestures and
 extra/zoomable, which turn all the fingers into one pan or zoom, since here each finger is a voice.
 The piano's keys don't use shortcuts, because they go by their position and not by their letter.
+The loops are a strip of at most six chips, with nothing to sort or filter, so they don't use
+extra/data_table.
