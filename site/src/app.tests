@@ -79,7 +79,7 @@ fn expect_loops_to_fit(tab: BrowserTab, width: Int) {
   for mark in marks {
     expect mark.x >= cloth.x and mark.x + mark.width <= cloth.x + cloth.width
     expect mark.y >= cloth.y and mark.y + mark.height <= cloth.y + cloth.height
-    expect 27.0 < mark.height < 32.0
+    expect 27.0 < mark.width < 32.0
   }
 
   buttons = tab.bounding_boxes(css(".tools button, #loops button"))
@@ -101,6 +101,9 @@ test "six loops and their buttons fit a phone either way up, and don't move the 
     wait(1s)
     expect loop_counts(tab) == ["0", "1", "1", "1", "1", "1"]
     expect_loops_to_fit(tab, width)
+    for tag in tab.bounding_boxes(css(".loop rect")) {
+      expect not tab.bounding_boxes(css(".loop .layers")).any(it => it.overlaps(tag))
+    }
   }
 }
 

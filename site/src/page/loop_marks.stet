@@ -50,6 +50,9 @@ view Track(way: Route, seat: Seat) {
 view Mark(finger: Finger) {
   live count = kitchen.loop_touches.first_where(it => it.id == finger.id)?.voices.size
 
+  // The numeral is above the ring, clear of a neighbor in its row, unless the view's top is near.
+  live tag_y = if in_mm(finger.point.y) < -easel.frame.height / 4.0 { 19 } else { -19 }
+
   <g
     class="loop"
     class.silent={(@count else 0) == 0}
@@ -59,7 +62,7 @@ view Mark(finger: Finger) {
     <circle class="disc" r="14"/>
     <circle class="rim" r="12"/>
     if @count is some(count) { <text class="layers" y="5">{count}</text> }
-    <rect x="10" y="-14" width="20" height="14" rx="7"/>
-    <text class="numeral" x="20" y="-3">{numeral(finger.id)}</text>
+    <rect x="-10" y={@tag_y - 7} width="20" height="14" rx="7"/>
+    <text class="numeral" y={@tag_y + 4}>{numeral(finger.id)}</text>
   </g>
 }
