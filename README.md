@@ -49,24 +49,31 @@ and Undo brings it back.
   where your hand was, and it glides in between. It stops at the table's edge.
 - **A lap** is the time from press to lift, rounded up to a tenth of a second, and is at least 1
   second. Only the first 30 seconds count, so a press that's still for that long rests.
+- **A moving loop has a button for its pace,** in the list. Presses go from as drawn to half speed, a
+  quarter, an eighth, and back. The whole lap slows alike, with its pauses and any wait at its end, so
+  the longest takes 4 minutes. The list shows the pace and that lap. A new loop plays as drawn.
+- **A change of pace never moves a loop,** or plays a paused one. That goes for Undo and Redo too.
 - **Each finger leaves its own,** and so does the keyboard. A canceled touch leaves none, and Escape
   or Undo drops every stroke that's under way. Leaving the window in mid-stroke counts as lifting.
 - **Six is the most,** and another stroke is only a touch. If two fingers are after the last place,
-  the first to lift gets it.
-- **Loops lie on the table,** and the dough moves under them. They outlast a fresh sheet and a new
-  phrase, and play on in a window that you've left. Over a tear or bare cloth, a loop counts 0.
+  the first to lift gets it. The notice that says so has its own line, under the list.
+- **Loops lie on the table,** and the dough moves under them. They and their paces outlast a fresh
+  sheet and a new phrase, and they play on in a window that you've left. Over a tear or bare cloth, a
+  loop counts 0.
 - **Each has a color and a numeral,** on its ring and in the list under the table. It keeps them when
   others are removed, but a link numbers its loops afresh. A playing loop has its count inside its
   ring, and lights its keys. The readout never lists a loop.
 - **Pause loops** silences them all, and **Play loops** goes on from where they stopped. Leaving a new
   loop sets them all playing.
-- **Leaving or removing a loop is a step** for Undo, and uses none of the sheet's moves. A loop that
-  comes back begins its lap again. Undo and Redo never pause the loops, or play them.
-- **A phrase carries on** while loops play, or are paused or removed. If a loop is left or removed in
-  mid-phrase, the notes after that are a step of their own. A press with Loop ends a phrase, as any
-  touch does.
-- **A link replaces your loops** with its own, in the same step as its dough. They wait paused at
-  their starts, as they do after a reload.
+- **Leaving a loop, removing it or changing its pace is a step** for Undo, and uses none of the sheet's
+  moves. A loop that comes back has the pace that it had, and begins its lap again. Undo and Redo
+  never pause the loops, or play them.
+- **A phrase carries on** while loops play, or are paused, slowed or removed. If a loop is left,
+  removed or given another pace in mid-phrase, the notes after that are a step of their own. A press
+  with Loop ends a phrase, as any touch does.
+- **A link replaces your loops** with its own, in the same step as its dough. They keep their paces,
+  and wait paused at their starts, as they do after a reload. If none is slowed, the link is the same
+  as it was before loops had paces.
 
 ## Limits
 
