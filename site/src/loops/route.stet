@@ -1,7 +1,8 @@
-// Where a loop goes. Times are in milliseconds.
+// Where a loop goes, and how fast. Times are in milliseconds.
 import ../dough/places { Point, Spot, microns_per_mm }
+import ./pace { Pace }
 
-// A route has a spot for each tenth of a second.
+// A route has a spot for each tenth of a second, as it was drawn.
 pub const tenth = 100
 pub const shortest_lap = 1000
 pub const longest_lap = 30_000
@@ -10,24 +11,27 @@ pub const longest_lap = 30_000
 pub type Spots = List<Spot>
   where it.size == 1 or shortest_lap <= (it.size - 1) * tenth <= longest_lap
 
-pub data Route { spots: Spots }
+pub data Route { spots: Spots, pace: Pace = :as_drawn } where spots.size > 1 or pace == :as_drawn
 
 pub fn Route.is_resting(self) -> Bool { @spots.size == 1 }
 
-pub fn Route.lap(self) -> Int {
+pub fn Route.drawn_lap(self) -> Int {
   claim result == 100 * (@spots.size - 1)
   claim @is_resting() or 1000 <= result <= 30_000
 
   (@spots.size - 1) * tenth
 }
 
-// Where the loop is, once it has played for this long.
+// How long a lap takes at the loop's pace.
+pub fn Route.lap(self) -> Int { @drawn_lap() * @pace.slowness }
+
+// Where the loop is, once it has played this much of its stroke as that was drawn.
 pub fn Route.point_at(self, time: Int) -> Point {
   claim if @is_resting() { result == @spots[0].point() }
 
   // In any lap, it's on each spot at that spot's tenth, and then between that spot and the next.
   claim if not @is_resting() {
-    at = time.floor_mod(@lap()) / 100
+    at = time.floor_mod(@drawn_lap()) / 100
     (from, to) = (@spots[at].point(), @spots[at + 1].point())
     is_between(from.x, result.x, to.x)
       and is_between(from.y, result.y, to.y)
@@ -35,7 +39,7 @@ pub fn Route.point_at(self, time: Int) -> Point {
   }
 
   if @is_resting() { return @spots[0].point() }
-  into_lap = time.floor_mod(@lap())
+  into_lap = time.floor_mod(@drawn_lap())
   (from, to, past) = (@spots[into_lap / tenth], @spots[into_lap / tenth + 1], into_lap % tenth)
   Point { x: glide(from.x, to.x, past), y: glide(from.y, to.y, past) }
 }
@@ -51,7 +55,7 @@ spec fn is_between(one_end: Int, place: Int, other_end: Int) -> Bool {
 
 // However long it plays, a loop never leaves the table, and each lap is just like the first.
 pub proof fn keeps_to_its_route(way: Route, time: Int, a_lap_later: Int) {
-  require a_lap_later == time + way.lap()
+  require a_lap_later == time + way.drawn_lap()
   claim way.point_at(time).is_on_table()
   claim way.point_at(a_lap_later) == way.point_at(time)
 }

@@ -46,6 +46,19 @@ pub fn Loops.add(edit self, way: Route) -> Seat? {
   free
 }
 
+// Gives a moving loop its next pace.
+pub fn Loops.change_pace(edit self, seat: Seat) {
+  claim @edition == old @edition
+  claim every other: Seat { other == seat or @seats[other] == old @seats[other] }
+  claim if old @seats[seat] is some(was) and not was.is_resting() {
+    @seats[seat] is some(way) and way.spots == was.spots and way.pace == was.pace.next()
+  } else {
+    @seats[seat] == old @seats[seat]
+  }
+
+  if edit @seats[seat] is some(way) and not way.is_resting() { way.pace = way.pace.next() }
+}
+
 pub fn Loops.remove(edit self, seat: Seat) {
   claim @edition == old @edition
   claim every other: Seat {

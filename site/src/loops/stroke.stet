@@ -49,7 +49,7 @@ pub fn Stroke.move_to(edit self, point: Point, time: Int) {
 // The route that's left if the hand lifts at this time.
 pub fn Stroke.route(self, time: Int) -> Route {
   spec lasted = (time - @began).clamp(1000, 30_000)
-  claim result.is_resting() == not @has_strayed
+  claim result.is_resting() == not @has_strayed and result.pace == :as_drawn
   claim every at, spot in result.spots { spot == @place_at(at) }
 
   // A lift can't come before a tenth that's over, unless the browser's times are out of order.

@@ -1,54 +1,85 @@
-// How long each loop has played. That's worked out from the clock and never added up, so a page
-// that's busy or hidden can't put a loop behind. Times are in milliseconds.
-import ./seats { Loops, Seat, most_loops }
+// How far each loop has got. That's worked out from the clock and never added up, so a page that's
+// busy or hidden can't put a loop behind. Times are in milliseconds.
+import ../dough/places { Point }
+import ./pace { Pace }
+import ./seats { Loop, Loops, Seat, most_loops }
 
-// When each seat's first lap began, or would have if it had never been paused.
-pub type Timer { began: [Int; most_loops], paused_at: Int? }
+// Progress is counted in eighths of a millisecond of the stroke as it was drawn. That's a whole
+// number at every pace, so no change of pace has to round it.
+const eighths_per_ms = 8
+
+// `began` is when the timer started, or would have if it had never been paused. A seat's head start
+// is the progress that its loop would have had then, if it had always gone at its present pace.
+pub type Timer { began: Int, paused_at: Int?, head_starts: [Int; most_loops] = [0; most_loops] }
 
 // Every loop is at its start.
 pub fn Timer.new(now: Int, is_paused: Bool) -> Timer {
   claim result.is_paused() == is_paused
-  claim every seat: Seat { result.played(seat, now) == 0 }
+  claim every seat: Seat, speed: Pace { result.progress(seat, speed, now) == 0 }
 
-  Timer { began: [now; most_loops], paused_at: if is_paused { now } else { none } }
+  Timer { began: now, paused_at: if is_paused { now } else { none } }
 }
 
 pub fn Timer.is_paused(self) -> Bool { @paused_at is not none }
 
-pub fn Timer.played(self, seat: Seat, now: Int) -> Int { (@paused_at else now) - @began[seat] }
+pub fn Timer.place_of(self, it: Loop, now: Int) -> Point {
+  it.route.point_at(@progress(it.seat, it.route.pace, now).floor_div(eighths_per_ms))
+}
+
+fn Timer.progress(self, seat: Seat, speed: Pace, now: Int) -> Int {
+  @head_starts[seat] + ((@paused_at else now) - @began) * (eighths_per_ms / speed.slowness)
+}
 
 pub fn Timer.pause(edit self, now: Int) {
   claim @is_paused()
-  claim every seat: Seat { @played(seat, now) == (old self).played(seat, now) }
+  claim every seat: Seat, speed: Pace {
+    @progress(seat, speed, now) == (old self).progress(seat, speed, now)
+  }
 
   if not @is_paused() { @paused_at = now }
 }
 
 pub fn Timer.play(edit self, now: Int) {
   claim not @is_paused()
-  claim every seat: Seat { @played(seat, now) == (old self).played(seat, now) }
+  claim every seat: Seat, speed: Pace {
+    @progress(seat, speed, now) == (old self).progress(seat, speed, now)
+  }
 
   stopped = @paused_at.take() else return
-  for edit start in @began { start += now - stopped }
+  @began += now - stopped
 }
 
-// A loop that has just come begins its lap, and those that were there keep their own time.
+// A loop that has just come begins its lap. Those that were there carry on from where they are,
+// even at another pace.
 pub fn Timer.follow(edit self, before: Loops, after: Loops, now: Int) {
   claim @is_paused() == old @is_paused()
   claim every seat: Seat {
-    has_stayed = before.edition == after.edition and before.seats[seat] == after.seats[seat]
-    @played(seat, now) == if has_stayed { (old self).played(seat, now) } else { 0 }
+    if after.seats[seat] is some(way) {
+      @progress(seat, way.pace, now)
+        == if before.edition == after.edition
+            and before.seats[seat] is some(was)
+            and was.spots == way.spots {
+              (old self).progress(seat, was.pace, now)
+            } else {
+              0
+            }
+    }
   }
 
   for seat in 0..most_loops {
-    if before.edition != after.edition or before.seats[seat] != after.seats[seat] {
-      @began[seat] = @paused_at else now
+    way = after.seats[seat] else continue
+    kept = match before.seats[seat] {
+      some(was) if before.edition == after.edition and was.spots == way.spots =>
+        @progress(seat, was.pace, now)
+      else => 0
     }
+
+    @head_starts[seat] += kept - @progress(seat, way.pace, now)
   }
 }
 
 // However long it's left, a playing loop never gains or loses time, and a paused one never moves.
-pub proof fn keeps_time(timer: Timer, seat: Seat, earlier: Int, later: Int) {
-  claim timer.played(seat, later) - timer.played(seat, earlier)
-    == if timer.is_paused() { 0 } else { later - earlier }
+pub proof fn keeps_time(timer: Timer, seat: Seat, speed: Pace, earlier: Int, later: Int) {
+  claim (timer.progress(seat, speed, later) - timer.progress(seat, speed, earlier)) * speed.slowness
+    == if timer.is_paused() { 0 } else { 8 * (later - earlier) }
 }

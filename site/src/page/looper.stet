@@ -19,7 +19,7 @@ pub live is_paused = @stopwatch.is_paused()
 // Where each loop is. Its seat is its id.
 pub live fingers = @loops.map(it => Finger {
   id: it.seat,
-  point: it.route.point_at(@stopwatch.played(it.seat, @latest_tick)),
+  point: @stopwatch.place_of(it, @latest_tick),
 })
 
 pub live playing = if @is_paused { List<Finger>() } else { @fingers }
@@ -29,7 +29,8 @@ pub fn now() -> Int { time_of(window.performance.now()) }
 
 pub fn time_of(stamp: F64) -> Int { stamp.round().to_int_clamped() }
 
-// Any loop that's there now, and wasn't before, began its lap at this time.
+// Any loop that's there now, and wasn't before, began its lap at this time. Any new pace began then
+// too.
 pub fn follow(before: Loops, time: Int) {
   @stopwatch.follow(before, kitchen.finished.loops, time)
   @latest_tick = now()
