@@ -4,10 +4,12 @@
 // - `p` is a pull: where it starts, and then how far each of its tugs goes
 // - `f` is a fold: where from, and where to
 // - `l` is a loop: where it starts, and then how far it goes in each tenth of a second
+// - `s` is a slowed loop: how many times as long it takes, and then the same as `l`
 import ../dough/crease { Crease }
 import ../dough/places { Millimeters, Spot }
 import ../dough/sheet { Sheet }
 import ../dough/tug { Tug, longest_tug }
+import ../loops/pace { Pace }
 import ../loops/route { Route, Spots }
 import ../loops/seats { Loops }
 import ./batch { Batch }
@@ -42,7 +44,8 @@ fn write_route(way: Route) -> Text {
     here = next
   }
 
-  "l{steps.join(".")}"
+  start = if way.pace == :as_drawn { "l" } else { "s{way.pace.slowness}." }
+  "{start}{steps.join(".")}"
 }
 
 fn write_beat(beat: Beat) -> Text {
@@ -60,6 +63,8 @@ pub fn parse(text: Str) -> Batch? {
       }
     } else if part.strip_prefix("l") is some(rest) {
       _ = try loops.add(try parse_route(try numbers_in(rest)))
+    } else if part.strip_prefix("s") is some(rest) {
+      _ = try loops.add(try parse_slowed_route(try numbers_in(rest)))
     } else {
       line = try parse_fold(try numbers_in(try part.strip_prefix("f")))
       if not dough.make(:fold(line)) { return none }
@@ -112,6 +117,13 @@ fn parse_route(numbers: [Int]) -> Route? {
   }
 
   Route { spots: try Spots.of(spots) }
+}
+
+fn parse_slowed_route(numbers: [Int]) -> Route? {
+  [slowness, ..] = numbers else return none
+  slower = try Pace.all.first_where(it => it != :as_drawn and it.slowness == slowness)
+  drawn = try parse_route(numbers[1..])
+  if drawn.is_resting() { none } else { Route { ..drawn, pace: slower } }
 }
 
 fn spot(x: Int, y: Int) -> Spot? { Spot { x: try Millimeters.of(x), y: try Millimeters.of(y) } }

@@ -40,7 +40,7 @@ test "a link with a bad move, or too many, is refused" {
   expect parse("n700.60_p0.0" + ".1.0.-1.0".repeat(1001)) is none
 }
 
-test "loops come back from their link in order, whichever seats they had" (seed: u32) {
+test "loops come back from their link in order, whichever seats and paces they had" (seed: u32) {
   var chance = random.new(seed), loops = Loops {}
   for seat in 0..6 {
     size = [0, 1, 11, chance.between(11, 301), 301][chance.below(5)]
@@ -51,6 +51,8 @@ test "loops come back from their link in order, whichever seats they had" (seed:
         y: [-2000, 0, 2000][chance.below(3)],
       }),
     }
+
+    for _ in 0..chance.below(4) { loops.change_pace(seat) }
   }
 
   made = parse("n700.60_p0.0.20.0_f200.0.0.0") else panic("it's a good link")
@@ -83,6 +85,26 @@ test "a link with a bad loop, or seven, is refused" {
 
   expect parse("n700.60" + "_l0.0".repeat(6)) is not none
   expect parse("n700.60" + "_l0.0".repeat(7)) is none
+}
+
+test "a link spells a slowed loop's pace before its path" {
+  (start, lap) = each(("l", 1000), ("s2.", 2000), ("s4.", 4000), ("s8.", 8000))
+  text = "n700.60_{start}10.20" + ".3.-4".repeat(10) + "_l5.5"
+  made = parse(text) else panic("it's a good link")
+  expect made.loops.all().map(it => it.route.lap()) == [lap, 0]
+  expect made.loops.all()[0].route.spots[10] == Spot { x: 40, y: -20 }
+  expect write(made) == text
+}
+
+test "a link with a bad pace, a slowed loop that rests, or seven of any pace, is refused" {
+  path = "0.0" + ".1.0".repeat(10)
+  for part in ["s", "s2", "s2.0.0", "s2.{path}.1", "s2.{path}" + ".1.0".repeat(291)] {
+    expect parse("n700.60_{part}") is none
+  }
+
+  for slowness in [-2, 0, 1, 3, 16] { expect parse("n700.60_s{slowness}.{path}") is none }
+  expect parse("n700.60" + "_s8.{path}".repeat(6)) is not none
+  expect parse("n700.60_l0.0" + "_s8.{path}".repeat(6)) is none
 }
 
 test "loops use none of the sheet's moves" {
