@@ -1,5 +1,6 @@
 main {
   --loops-height: 2.9rem;
+  --loops-in-a-row: 6;
   display: grid;
   grid-template: auto minmax(min(14rem, 70dvh), 1fr) auto auto / minmax(0, 1fr);
   min-height: 100dvh;
@@ -62,4 +63,13 @@ hgroup p {
 @media (max-width: 44rem) {
   header { padding-inline: 1rem 0.4rem; }
   .dock { padding-inline: 1rem; }
+}
+
+/* The list of loops takes two rows, and then three, so that a finger can tell its buttons apart. */
+@media (max-width: 41rem) {
+  main { --loops-height: 5.1rem; --loops-in-a-row: 3; }
+}
+
+@media (max-width: 22rem) {
+  main { --loops-height: 7.3rem; --loops-in-a-row: 2; }
 }

@@ -1,7 +1,7 @@
 import test_tabs { BrowserTab, css, open_tab, wait }
 import ./page/hands {
-  count, drag, frame_size, hold, loop_counts, notes_at, on_screen, opacity_at, open_window, point,
-  rest_a_loop, rings,
+  count, drag, frame_size, hold, laps, leave_the_sweep, loop_counts, notes_at, on_screen,
+  opacity_at, open_window, paces, point, press_pace, rest_a_loop, rings,
 }
 
 with test_tabs
@@ -83,7 +83,7 @@ fn expect_loops_to_fit(tab: BrowserTab, width: Int) {
   }
 
   buttons = tab.bounding_boxes(css(".tools button, #loops button"))
-  expect buttons.size == 4 + 1 + 6
+  expect buttons.size == 4 + 1 + 6 + paces(tab).size
   for i, button in buttons {
     expect button.x >= 0.0 and button.x + button.width <= F64(width) and button.width > 20.0
     expect not button.overlaps(cloth) and not buttons[..i].any(it => it.overlaps(button))
@@ -119,6 +119,52 @@ test "in any window, loops in the table's corners can be seen, and so can the wa
       play = tab.bounding_box("Play loops")
       expect play.y + play.height <= F64(height)
     }
+  }
+}
+
+// Each loop's numeral, lap and two buttons are in its own chip and apart, with no word cut off.
+fn expect_paces_to_fit(tab: BrowserTab, width: Int) {
+  expect_loops_to_fit(tab, width)
+  for i, chip in tab.bounding_boxes(css("#loops li")) {
+    parts = tab.bounding_boxes(css("#loops li:nth-child({i + 1}) > *"))
+    expect parts.size == 4
+    for j, part in parts {
+      expect part.x >= chip.x and part.x + part.width <= chip.x + chip.width
+      expect part.y >= chip.y and part.y + part.height <= chip.y + chip.height
+      expect not parts[..j].any(it => it.overlaps(part))
+    }
+
+    expect parts[2..].all(button => button.width >= 24.0 and button.height >= 32.0)
+    for words in [".lap", ".pace"] {
+      expect not tab.overflows_horizontally(css("#loops li:nth-child({i + 1}) {words}"))
+    }
+  }
+}
+
+test "six slowed sweeps can be read, and their buttons told apart, on a phone either way up" {
+  set_time_limit(240s)
+  tab = open_window(1280, 800)
+  for _ in 0..6 { leave_the_sweep(tab) }
+  for numeral in ["I", "II", "III", "IV", "V", "VI"] { press_pace(tab, numeral, times: 3) }
+  for (width, height) in [(1280, 800), (390, 800), (800, 390)] {
+    tab.resize(width, height)
+    wait(100ms)
+    expect laps(tab) == List<Text>.filled(6, "16.0 s")
+    expect paces(tab) == List<Text>.filled(6, "1/8 speed")
+    expect_paces_to_fit(tab, width)
+  }
+}
+
+// These are on both sides of each width where the list is laid out afresh.
+test "the longest laps fit the list in a window of any width" {
+  set_time_limit(240s)
+  path = "0.0" + ".1.0".repeat(300)
+  tab = open_tab("/#n700.60_l{path}" + "_s8.{path}".repeat(5))
+  expect laps(tab) == ["30.0 s"] + List<Text>.filled(5, "240.0 s")
+  for width in [320, 352, 353, 384, 385, 656, 657, 720, 721, 896, 897, 1184, 1185, 2200] {
+    tab.resize(width, 800)
+    wait(100ms)
+    expect_paces_to_fit(tab, width)
   }
 }
 

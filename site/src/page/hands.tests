@@ -117,3 +117,13 @@ pub fn is_near(place: (Int, Int), x: Int) -> Bool { (place.0 - x).abs() <= 2 and
 
 // What the list says of each loop.
 pub fn laps(tab: BrowserTab) -> List<Text> { tab.texts(css("#loops .lap")) }
+
+// The pace that the list gives for each moving loop.
+pub fn paces(tab: BrowserTab) -> List<Text> { tab.texts(css("#loops .pace")) }
+
+pub fn press_pace(tab: BrowserTab, numeral: Str, times: Int = 1) {
+  for _ in 0..times { tab.click(css("[aria-label^='Pace of loop {numeral}:']")) }
+}
+
+// A stroke from (-200, 0) to (200, 0), at 200 mm a second.
+pub fn leave_the_sweep(tab: BrowserTab) { stroke_a_loop(tab, -200, 200, 2s, 20) }

@@ -163,6 +163,14 @@ pub fn remove_loop(seat: Seat) {
   change_to(Batch { ..@finished, loops })
 }
 
+pub fn change_pace(seat: Seat) {
+  before = @finished.loops
+  var loops = before
+  loops.change_pace(seat)
+  change_to(Batch { ..@finished, loops })
+  looper.follow(before, looper.now())
+}
+
 pub fn roll_out(notes: Phrase) { serve(Batch { played: notes, loops: @finished.loops }) }
 
 // A link's own loops take the place of any others, and wait to be played.
@@ -184,7 +192,7 @@ fn serve(made: Batch) {
 }
 
 // The first note of a phrase rolls out a new sheet, and the rest join it as part of the same step.
-// If a loop has come or gone since, they begin another, so that its step stays its own.
+// If the loops have changed since, they begin another, so that the loops' step stays its own.
 pub action add_note(note: Pitch, time: F64) {
   restart if running
 

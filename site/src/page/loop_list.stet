@@ -1,4 +1,4 @@
-// The strip under the table, where loops are paused and removed.
+// The strip under the table, where loops are paused, slowed and removed.
 import icons { Icon }
 import ../loops/route { Route }
 import ./kitchen
@@ -36,8 +36,18 @@ pub view LoopList() {
           <li style.--hue="{hue(it.seat)}">
             <b>{numeral(it.seat)}</b>
             <span class="lap">{lap_label(it.route)}</span>
+            if not it.route.is_resting() {
+              <button
+                class="pace"
+                class.slowed={it.route.pace != :as_drawn}
+                aria-label="Pace of loop {numeral(it.seat)}: {it.route.pace.label}"
+                on.click={kitchen.change_pace(it.seat)}
+              >
+                {it.route.pace.label}
+              </button>
+            }
             <button
-              class="ghost"
+              class="ghost remove"
               aria-label="Remove loop {numeral(it.seat)}"
               on.click={kitchen.remove_loop(it.seat)}
             >
