@@ -1,6 +1,7 @@
 main {
   --loops-height: 2.9rem;
   --loops-in-a-row: 6;
+  --notice-height: 1.4rem;
   display: grid;
   grid-template: auto minmax(min(14rem, 70dvh), 1fr) auto auto / minmax(0, 1fr);
   min-height: 100dvh;
@@ -40,12 +41,13 @@ hgroup p {
 
 .alert { grid-column: 1 / -1; margin: 0.5rem auto 0; }
 
+/* Its top is left bare for the table's notices. */
 .dock {
   display: grid;
   grid-template-columns: repeat(3, minmax(0, 27rem));
   justify-content: center;
   gap: 1rem 2.5rem;
-  padding: 0.9rem 1.5rem 1rem;
+  padding: var(--notice-height) 1.5rem 0.5rem;
   border-top: 1px solid var(--seam);
 }
 

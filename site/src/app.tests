@@ -168,6 +168,31 @@ test "the longest laps fit the list in a window of any width" {
   }
 }
 
+// The stroke is the keyboard's, whose help would otherwise show in the same place.
+test "the notice of a seventh loop is on the first screen, and covers and moves nothing" {
+  set_time_limit(240s)
+  tab = open_tab("/#n700.60" + ("_s8.-200.0" + ".20.0".repeat(20)).repeat(6))
+  tab.click("Loop")
+  for (width, height) in [
+    (1280, 800), (390, 800), (800, 390), (320, 568), (667, 375), (1000, 700),
+  ] {
+    tab.resize(width, height)
+    wait(6s)
+    expect not tab.is_visible(css(".refusal"))
+    tab.focus("The dough")
+    layout = tab.bounding_boxes(css("#table, #loops, .dock"))
+    for key in ["space", "right", "space"] { tab.press(key) }
+    expect tab.is_visible("Six loops is the most, so that's only a touch.")
+    expect tab.bounding_boxes(css("#table, #loops, .dock")) == layout
+
+    notice = tab.bounding_box(css(".refusal"))
+    others = tab.bounding_boxes(css("header, #table, #key-help, #loops, .dock > *"))
+    expect others.filter(it => it.overlaps(notice)) == []
+    expect notice.x >= 0.0 and notice.x + notice.width <= F64(width)
+    expect layout[0].y >= 0.0 and notice.y + notice.height <= F64(height)
+  }
+}
+
 test "random use breaks nothing" {
   set_time_limit(120s)
   open_tab("/").run_random_steps(40)

@@ -59,6 +59,14 @@ p {
 /* Nor does it cover the list of loops. */
 #table.has-loops p { margin-top: var(--loops-height); }
 
+/* A notice keeps to the line that's left for it under the list. */
+#table.has-loops .notice {
+  inset: calc(100% + 2px) 0 auto;
+  padding-block: 0;
+  font-size: 0.85rem;
+  line-height: calc(var(--notice-height) - 2px);
+}
+
 .refusal + #key-help { display: none; }
 #key-help { max-width: 28rem; font-size: 0.8rem; line-height: 1.15; text-align: center; }
 

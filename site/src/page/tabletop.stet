@@ -126,9 +126,9 @@ pub view Tabletop() {
       for touch in kitchen.touches { <Ring touch={touch}/> }
     </svg>
     if not speaker.is_awake and not kitchen.touches.is_empty() {
-      <p>"Lift your finger once, and the sound will start."</p>
+      <p class="notice">"Lift your finger once, and the sound will start."</p>
     } else if kitchen.is_turning_away {
-      <p class="refusal" role="alert">"Six loops is the most, so that's only a touch."</p>
+      <p class="notice refusal" role="alert">"Six loops is the most, so that's only a touch."</p>
     }
     <p id="key-help">
       "Arrows move a finger, finely with Shift. Space puts it down or lifts it, and 1 to 4 choose what it does."
