@@ -23,7 +23,17 @@ pub fn Route.drawn_lap(self) -> Int {
 }
 
 // How long a lap takes at the loop's pace.
-pub fn Route.lap(self) -> Int { @drawn_lap() * @pace.slowness }
+pub fn Route.lap(self) -> Int {
+  claim result
+    == (@spots.size - 1) * match @pace {
+      :as_drawn => 100
+      :half => 200
+      :quarter => 400
+      :eighth => 800
+    }
+
+  @drawn_lap() * @pace.slowness
+}
 
 // Where the loop is, once it has played this much of its stroke as that was drawn.
 pub fn Route.point_at(self, time: Int) -> Point {

@@ -66,6 +66,18 @@ pub fn Timer.follow(edit self, before: Loops, after: Loops, now: Int) {
     }
   }
 
+  // No loop jumps, and one that's left alone goes on just as it would have.
+  claim every seat: Seat {
+    if before.edition == after.edition
+        and before.seats[seat] is some(was)
+        and after.seats[seat] is some(way) {
+      (earlier, it) = (Loop { seat, route: was }, Loop { seat, route: way })
+      (was.spots != way.spots or @place_of(it, now) == (old self).place_of(earlier, now))
+        and (was != way
+          or every later: Int { @place_of(it, later) == (old self).place_of(it, later) })
+    }
+  }
+
   for seat in 0..most_loops {
     way = after.seats[seat] else continue
     kept = match before.seats[seat] {
@@ -82,4 +94,18 @@ pub fn Timer.follow(edit self, before: Loops, after: Loops, now: Int) {
 pub proof fn keeps_time(timer: Timer, seat: Seat, speed: Pace, earlier: Int, later: Int) {
   claim (timer.progress(seat, speed, later) - timer.progress(seat, speed, earlier)) * speed.slowness
     == if timer.is_paused() { 0 } else { 8 * (later - earlier) }
+}
+
+// From the same start, a slowed loop is wherever it would have been as drawn, only that many times
+// later. So it has the same path, and every part of its lap slows alike.
+pub proof fn slows_alike(timer: Timer, it: Loop, start: Int, time: Int, slowed_time: Int) {
+  require not timer.is_paused() and timer.progress(it.seat, it.route.pace, start) == 0
+  require time * it.route.pace.slowness <= slowed_time - start < (time + 1) * it.route.pace.slowness
+  claim timer.place_of(it, slowed_time) == it.route.point_at(time)
+}
+
+// Wherever it has got to, a loop is back there after the lap that the list shows.
+pub proof fn takes_its_lap(timer: Timer, it: Loop, now: Int, a_lap_later: Int) {
+  require a_lap_later == now + it.route.lap()
+  claim timer.place_of(it, a_lap_later) == timer.place_of(it, now)
 }

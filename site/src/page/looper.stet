@@ -17,10 +17,8 @@ pub live loops = kitchen.finished.loops.all()
 pub live is_paused = @stopwatch.is_paused()
 
 // Where each loop is. Its seat is its id.
-pub live fingers = @loops.map(it => Finger {
-  id: it.seat,
-  point: @stopwatch.place_of(it, @latest_tick),
-})
+pub live fingers =
+  @loops.map(it => Finger { id: it.seat, point: @stopwatch.place_of(it, @latest_tick) })
 
 pub live playing = if @is_paused { List<Finger>() } else { @fingers }
 
