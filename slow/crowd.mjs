@@ -19,17 +19,26 @@ async function timeRing(seconds) {
   return { usual: waits[waits.length >> 1], longest: waits.at(-1) };
 }
 
+// This runs in the page too. It presses each loop's pace in turn, until the page is closed.
+function keepPressing() {
+  let presses = 0;
+  setInterval(() => document.querySelectorAll(".pace")[presses++ % 6].click(), 300);
+}
+
 const spots = [-70, -50].flatMap((y) => [-100, -90, -80].map((x) => `_l${x}.${y}`));
 const resting = spots.join("");
 const circling = spots.map((spot) => spot + ".1.0.-1.1.0.-1".repeat(100)).join("");
+const slowed = circling.replaceAll("_l", "_s8.");
 
 // Folds that come last cost the most, since each layer is followed back through every tug.
 const kneading = "_p0.0" + ".1.0.-1.0".repeat(998);
 
-for (const [name, link] of [
+for (const [name, link, meanwhile] of [
   ["resting loops", apple + folds.join("") + resting],
   ["the longest laps", apple + folds.join("") + circling],
   ["the longest laps, on the most worked sheet", apple + kneading + folds.join("") + circling],
+  ["the slowest laps, on that sheet", apple + kneading + folds.join("") + slowed],
+  ["laps whose paces keep changing, on that sheet", apple + kneading + folds.join("") + slowed, keepPressing],
 ]) {
   await withPage(tapSamples, async (tab) => {
     const { ask, expect, loadAgain } = stepsFor(tab);
@@ -37,6 +46,7 @@ for (const [name, link] of [
     await loadAgain(link);
     await expect("its loops are waiting", `document.querySelectorAll(".loop").length`, 6);
     await tab("Runtime.evaluate", { expression: `document.querySelector(".toggle").click()`, userGesture: true });
+    if (meanwhile) await ask(`(${meanwhile})()`);
     await sleep(5000);
 
     const { peak, silences, skips } = await ask("watchSound(10)");
