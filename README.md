@@ -52,6 +52,7 @@ and Undo brings it back.
 - **A moving loop has a button for its pace,** in the list. Presses go from as drawn to half speed, a
   quarter, an eighth, and back. The whole lap slows alike, with its pauses and any wait at its end, so
   the longest takes 4 minutes. The list shows the pace and that lap. A new loop plays as drawn.
+  On a phone that's upright, the list takes two rows, or three on the narrowest.
 - **A change of pace never moves a loop,** or plays a paused one. That goes for Undo and Redo too.
 - **Each finger leaves its own,** and so does the keyboard. A canceled touch leaves none, and Escape
   or Undo drops every stroke that's under way. Leaving the window in mid-stroke counts as lifting.
@@ -72,8 +73,7 @@ and Undo brings it back.
   removed or given another pace in mid-phrase, the notes after that are a step of their own. A press
   with Loop ends a phrase, as any touch does.
 - **A link replaces your loops** with its own, in the same step as its dough. They keep their paces,
-  and wait paused at their starts, as they do after a reload. If none is slowed, the link is the same
-  as it was before loops had paces.
+  and wait paused at their starts, as they do after a reload. A link that gives no pace plays as drawn.
 
 ## Limits
 
@@ -174,14 +174,29 @@ micron, which hard kneading can magnify to a few millimeters of the fresh sheet.
 - Proved: a stroke leaves a resting loop just if it got no more than 5 mm away in its first 30
   seconds. Any other lap is the time to the lift, rounded up to a tenth and kept from 1 to 30 seconds,
   so long as the browser's times are in order. At each tenth, the path has the hand's latest place.
-- Proved: in every lap, a loop is on each of those places at its tenth, and then between that and the
-  next. It never leaves the table. That it glides evenly is only tested.
-- Proved: a playing loop's time follows the clock exactly, and a paused one's stands still. Pausing,
-  playing, and other loops' coming and going leave it as it was, and a loop that comes starts at 0.
+- Proved: in every lap as drawn, a loop is on each of those places at its tenth, and then between
+  that and the next. It never leaves the table. That it glides evenly is only tested.
+- Proved: a playing loop's time follows the clock exactly, at its pace, and a paused one's stands
+  still. Pausing, playing, and other loops' coming and going leave it as it was, and a loop that comes
+  starts at 0.
 - Proved: a loop is refused just when there are six, and leaving or removing one changes no other.
 - Only tested: that the page gives those rules the right places and times, that loops leave the dough
   alone and outlast changes to it, and Undo. One loop is followed for ten minutes, mostly in a hidden
   window. slow/crowd.mjs checks that six never wait a tenth of a second on the most worked sheet.
+
+**A slowed loop follows just the path that it had as drawn, and takes the lap that the list shows.**
+- Proved: a new loop plays as drawn. Each press gives a moving loop the next of the four paces, and
+  leaves its path alone. A resting loop is never slowed.
+- Proved: from its start, a slowed loop is wherever it would have been as drawn, 2, 4 or 8 times
+  later. Its lap is that many times as long, and from anywhere it's back in the same place a lap later.
+- Only tested: that the list shows that pace and that lap, and that a pace outlasts changes to the
+  dough, a new phrase, and a removal that's undone.
+
+**Changing a loop's pace never moves it, and never changes the dough or another loop.**
+- Proved: at the moment of any change of pace, each loop is exactly where it was, and paused loops
+  stay paused. The other loops keep their paths and paces, and go on just as they would have.
+- Only tested: that the page tells the timer of each press, Undo and Redo as it happens, and that a
+  press leaves the dough and the phrase alone.
 
 **Each playing loop sounds exactly the layers beneath it, and its count agrees.**
 - Proved: a loop has the voices that a finger would have in its place, one for each layer.
@@ -190,13 +205,16 @@ micron, which hard kneading can magnify to a few millimeters of the fresh sheet.
   notes reach the loudspeaker, and six loops on 16 layers each neither clip nor leave a gap.
 
 **A link gives back exactly the loops that it was made from.**
-- Only tested, on random paths of up to 30 seconds, and on the page. A link with seven loops, a lap
-  that's too short or too long, or a place that's off the table, is refused.
+- Only tested, on random paths of up to 30 seconds at every pace, and on the page. A link with seven
+  loops, a lap that's too short or too long, a place that's off the table, a pace that isn't one of
+  the four, or a slowed loop that rests, is refused.
 
 **Once the view has settled, every loop can be seen.**
 - Proved: the frame that the view aims for has each place on each loop's path, with a tenth of its
   size to spare on each side, to the millimeter. Making that room never shrinks the frame.
 - Only tested: that rings, counts and buttons fit in windows of 15 sizes, with no button on the table.
+  At 14 widths from 320 pixels up, six of the longest laps fit the list beside their two buttons. In
+  six windows, the notice of a seventh loop is on the first screen, and covers nothing.
 
 It's proved that a drifting finger's course takes in all the dough on the table in its row. Finding
 another row, when that one is bare, is only tested.
@@ -216,7 +234,7 @@ links are only tested too.
 |-|-|
 | site/src/dough | The rules of the sheet: tugs, creases, tears, its outline, and how a drag becomes moves. history.stet has the proofs about many moves |
 | site/src/music | Phrases, touches, the synthesizer, the grains, and links |
-| site/src/loops | A loop's route, how a stroke becomes one, the six seats, and their timer. sounding.stet runs as Wasm |
+| site/src/loops | A loop's route and pace, how a stroke becomes one, the six seats, and their timer. sounding.stet runs as Wasm |
 | site/src/picture | The meshes and the painter, which runs as Wasm in a worker |
 | site/src/page | The state, the views and the speaker |
 | test | Scripts that listen to the built page, and time its pictures |
