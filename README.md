@@ -57,7 +57,7 @@ and Undo brings it back.
 - **Each finger leaves its own,** and so does the keyboard. A canceled touch leaves none, and Escape
   or Undo drops every stroke that's under way. Leaving the window in mid-stroke counts as lifting.
 - **Six is the most,** and another stroke is only a touch. If two fingers are after the last place,
-  the first to lift gets it. The notice that says so has its own line, under the list.
+  the first to lift gets it. The notice of a seventh has its own line, under the list.
 - **Loops lie on the table,** and the dough moves under them. They and their paces outlast a fresh
   sheet and a new phrase, and they play on in a window that you've left. Over a tear or bare cloth, a
   loop counts 0.
