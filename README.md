@@ -86,10 +86,18 @@ and Undo brings it back.
 
 ## The rules, and how they're checked
 
-A sheet is a list of moves: short tugs, and folds. To find what lies at a point, the code follows
-that point back through each move to the fresh sheet. The proofs are about those steps, in whole
-microns, and say nothing of a call that panics. That none does is only tested. Each move rounds to a
-micron, which hard kneading can magnify to a few millimeters of the fresh sheet.
+A sheet is a list of moves: folds, and the short tugs that a pull is cut into. To find what lies at a
+point, the code follows that point back through each move to the fresh sheet. Each move rounds to a
+micron, which hard kneading can magnify to a few millimeters of the fresh sheet. A voice is the sound
+of one layer under one finger, and it's played as grains, which are short pieces of a note's recording.
+
+The proofs share three gaps:
+- They cover the rules, and not the page around them. It's only tested that the page gives the rules
+  the right keys, places and times, and that it shows and plays their answers.
+- They say what should sound at a given time, and not that the page keeps up. REVIEWS.md has two cases
+  where it doesn't: a slowed loop with a long rest misses laps in a hidden tab, and drifting on a bare
+  row of a worked sheet stalls the loops.
+- They say nothing of a calculation that stops with an error. That none does is only tested.
 
 **Stretching never reorders the moments within a layer.**
 - Proved: the phrase is spread evenly from left to right, over the oblong that a fresh sheet is cut
@@ -105,8 +113,7 @@ micron, which hard kneading can magnify to a few millimeters of the fresh sheet.
 - Proved: as each note is added, the first note or chord stays at least a twentieth of the phrase.
   It's lengthened by no more than that takes, and each other note that has ended is as long as it
   was played, within the limits of 0.25 to 1.5 seconds.
-- Only tested: that the page times the keys rightly, and that the rim then leaves at least 8 mm of
-  each note along that row.
+- Only tested: that the rim then leaves at least 8 mm of each note along that row.
 
 **Stretching never transposes a note.**
 - Proved: a grain plays its note's recording sample for sample and to the grain's end, however thin
@@ -123,19 +130,18 @@ micron, which hard kneading can magnify to a few millimeters of the fresh sheet.
 
 **A touch sounds exactly the layers beneath it, and the displayed count agrees.**
 - Proved: each finger has one voice for each layer beneath it, with that layer's moment and
-  thickness. The voices for the speaker are just those of all the fingers, and the voices for the
-  readout are just the newest finger's.
-- Proved: each round of grains has one for each voice, however many there are. It's cut from that
+  thickness. Putting the fingers' voices together adds none and loses none, and the readout's are
+  just the newest finger's.
+- Proved: whenever grains start, every voice gets one, however many there are. It's cut from that
   voice's own note, and its middle is within 30 ms of that voice's moment, give or take three
-  samples. To leave room for the grain, a moment counts as at least 115 ms from its note's ends.
+  samples. A moment within 115 ms of either end of its note is played from 115 ms in.
 - Proved: a fold lifts the dough that's nearer to the drag's start than to its end, and mirrors every
   point of it, to within two microns. It lays each lifted layer upside down on those that stay, and
   loses none. The place that was picked up lands exactly where it was put down.
 - Only tested: that a finger's place is the one under the pointer, even while the view glides, and
   that a fresh sheet is whole.
-- Only tested: that the page hands those voices on, and that the readout, the count at each finger
-  and the lit keys show them. The page's tests compare the speaker's voices with the layers and the
-  readout after every event.
+- Tested: the readout, the count at each finger and the lit keys show those voices. The page's tests
+  compare the speaker's voices with the layers and the readout after every event.
 - Only tested: that each voice can be heard, in crowds of up to 160. On the built page, the right
   notes reach the loudspeaker from 16 layers, and from three fingers on 8 layers each. An echo lingers
   for about two seconds after a finger leaves. A new phrase is silent while it's recorded, which takes
@@ -145,9 +151,10 @@ micron, which hard kneading can magnify to a few millimeters of the fresh sheet.
 - Proved: at each point, a tug keeps just those layers that it leaves at or above the limit. So
   nothing thinner ever sounds, and folding tears nothing. Bunching never tears, and nor does one tug
   at dough that's twice the limit.
-- Tested: thickness falls by just as much as area grows. After random pulls and folds, a touch finds
-  just the layers that were never under the limit in a plain model of that, each within 0.4% of the
-  model's thickness. Bunched dough stops getting thicker at a meter.
+- Only tested: how much a tug thins or bunches the dough. Thickness falls by just as much as area
+  grows. After random pulls and folds, a touch finds just the layers that were never under the limit
+  in a plain model of that, each within 0.4% of the model's thickness. Bunched dough stops getting
+  thicker at a meter.
 - Tested: thin dough sounds airier, and a tear is silent.
 
 **A hand that only trembles never uses up the sheet, and never mends a tear.**
@@ -160,10 +167,10 @@ micron, which hard kneading can magnify to a few millimeters of the fresh sheet.
   that jumps more than 5 mm at once can replace it, and close a tear that it had just opened.
 
 **Once the view has settled, all the dough that's on the table can be seen and touched.**
-- The view takes in an outline, made of straight fences that give way as the dough moves. It errs on
-  the roomy side, and counts dough that has torn.
-- Proved: after any pulls and folds, each spot on the table where a touch finds dough is inside the
-  frame that the view aims for, with 40 mm to spare.
+- The view glides toward a frame, which is an oblong around the dough. That errs on the roomy side,
+  and counts dough that has torn.
+- Proved: after any pulls and folds, each spot on the table where a touch finds dough is inside that
+  frame, with 40 mm to spare.
 - Only tested: that the frame isn't far too large, that the view glides all the way to it, and that
   each spot in it is touched where it's drawn. On the page, the view follows a drag, Undo, Redo, a
   link and a change in the window's size.
@@ -171,38 +178,40 @@ micron, which hard kneading can magnify to a few millimeters of the fresh sheet.
   dough can. The line under the title is left out of a narrow or a short window.
 
 **A loop never changes the dough, and keeps to its own path and time.**
-- Proved: a stroke leaves a resting loop just if it got no more than 5 mm away in its first 30
-  seconds. Any other lap is the time to the lift, rounded up to a tenth and kept from 1 to 30 seconds,
-  so long as the browser's times are in order. At each tenth, the path has the hand's latest place.
-- Proved: in every lap as drawn, a loop is on each of those places at its tenth, and then between
-  that and the next. It never leaves the table. That it glides evenly is only tested.
-- Proved: a playing loop's time follows the clock exactly, at its pace, and a paused one's stands
-  still. Pausing, playing, and other loops' coming and going leave it as it was, and a loop that comes
-  starts at 0.
-- Proved: a loop is refused just when there are six, and leaving or removing one changes no other.
-- Only tested: that the page gives those rules the right places and times, that loops leave the dough
-  alone and outlast changes to it, and Undo. One loop is followed for ten minutes, mostly in a hidden
-  window. slow/crowd.mjs checks that six never wait a tenth of a second on the most worked sheet.
+- Proved: a loop rests if its stroke stayed within 5 mm of its start for the first 30 seconds, and
+  otherwise moves. Its lap is then the time from press to lift, rounded up to a tenth of a second and
+  kept from 1 to 30 seconds, so long as the browser's times are in order.
+- Proved: at each tenth of a second of every lap as drawn, a loop is where the hand was last seen by
+  that time. In between, it's between one such place and the next. It never leaves the table. Only
+  tested: that those places are rounded to the right millimeter, and that it glides evenly.
+- Proved: a playing loop's place is worked out from the clock, so it never drifts early or late, and a
+  paused one stands still. Pausing, playing, and other loops' coming and going don't move it. A loop
+  that's new, or comes back, begins at its start.
+- Proved: at the lift, a loop is refused only if there are six, and leaving or removing one changes no
+  other. The page also turns a stroke away if there are six at its press, which is only tested.
+- Only tested: that loops leave the dough alone and outlast changes to it, and Undo. One loop is
+  followed for ten minutes, mostly in a hidden window, but in a simulated browser. slow/crowd.mjs
+  checks that six never wait a tenth of a second on the most worked sheet, while no hand is on it.
 
 **A slowed loop follows just the path that it had as drawn, and takes the lap that the list shows.**
 - Proved: a new loop plays as drawn. Each press gives a moving loop the next of the four paces, and
   leaves its path alone. A resting loop is never slowed.
-- Proved: from its start, a slowed loop is wherever it would have been as drawn, 2, 4 or 8 times
-  later. Its lap is that many times as long, and from anywhere it's back in the same place a lap later.
+- Proved: a slowed loop takes 2, 4 or 8 times as long to get from its start to each place on its path.
+  Its lap is that many times as long, and from anywhere it's back in the same place a lap later.
 - Only tested: that the list shows that pace and that lap, and that a pace outlasts changes to the
   dough, a new phrase, and a removal that's undone.
 
 **Changing a loop's pace never moves it, and never changes the dough or another loop.**
 - Proved: at the moment of any change of pace, each loop is exactly where it was, and paused loops
   stay paused. The other loops keep their paths and paces, and go on just as they would have.
-- Only tested: that the page tells the timer of each press, Undo and Redo as it happens, and that a
-  press leaves the dough and the phrase alone.
+- Only tested: that each press, Undo and Redo changes the pace by that rule, and that a press leaves
+  the dough and the phrase alone.
 
 **Each playing loop sounds exactly the layers beneath it, and its count agrees.**
 - Proved: a loop has the voices that a finger would have in its place, one for each layer.
-- Only tested: that the page hands them on, and shows their count and keys. The page's tests compare
-  the speaker's voices with the layers under the loops after every event. On the built page, the right
-  notes reach the loudspeaker, and six loops on 16 layers each neither clip nor leave a gap.
+- Tested: a loop's count and the lit keys show those voices. The page's tests compare the speaker's
+  voices with the layers under the loops after every event. On the built page, the right notes reach
+  the loudspeaker, and six loops on 16 layers each neither clip nor leave a gap.
 
 **A link gives back exactly the loops that it was made from.**
 - Only tested, on random paths of up to 30 seconds at every pace, and on the page. A link with seven
@@ -210,14 +219,14 @@ micron, which hard kneading can magnify to a few millimeters of the fresh sheet.
   the four, or a slowed loop that rests, is refused.
 
 **Once the view has settled, every loop can be seen.**
-- Proved: the frame that the view aims for has each place on each loop's path, with a tenth of its
-  size to spare on each side, to the millimeter. Making that room never shrinks the frame.
+- Proved: the view's frame takes in every loop's whole path, with a tenth of the frame to spare on each
+  side, to the millimeter. Making that room never shrinks the frame.
 - Only tested: that rings, counts and buttons fit in windows of 15 sizes, with no button on the table.
   At 14 widths from 320 pixels up, six of the longest laps fit the list beside their two buttons. In
   six windows, the notice of a seventh loop is on the first screen, and covers nothing.
 
-It's proved that a drifting finger's course takes in all the dough on the table in its row. Finding
-another row, when that one is bare, is only tested.
+It's proved that all the dough on the table in a drifting finger's row lies between the two ends of its
+course. It's only tested that the finger goes from end to end, and finds another row if that one is bare.
 
 The picture is a mesh that follows the same moves, and is only tested. After a few drags it shows
 dough where a touch finds some, to within 6 mm, and after up to 1,900 tugs it still does at 99% of
