@@ -52,3 +52,51 @@ real phone or screen reader. Places are millimeters from the table's middle, on 
 
 A cut link still opens with no warning: the sweep at an eighth, less 25 characters, had a lap of 12.0 s
 and not 16.0. The owner has already settled that.
+
+## 2027-01-08, a second look, at de409e1
+
+I looked where the review above didn't, again on the built page in headless Chromium, in real time.
+Places and the window are as above, unless I give others. I didn't try its three bugs again.
+
+These showed nothing wrong: 250 links with folds out to the table's edge; 4,000 random actions, with
+no error; the picture against a touch, after stirring, bunching and folding; the view's size after 100
+drags; the table's place in 18 windows as the hints change; keys after a button is disabled; a phone's
+first touches, emulated; sound at 8 to 192 kHz; leaving the page and coming Back; and memory over eight
+minutes of six loops. I tried no other browser, real phone or screen reader.
+
+### Bugs, worst first
+
+**1. While loops play on folded dough, a quick tap often makes no sound, and a loop skips short notes.**
+- Input: fold from (0, 160) to (0, -160), from (0, -160) to (0, 0), and from (0, -80) to (0, 0). Rest
+  loops at (-220, -20) and (-200, -20), on C4. With Touch, tap (30, -20) for 60 ms, about once a second.
+- Right: each tap sounds D5. SPEC.md says "A touch sounds exactly the layers beneath it, and the
+  displayed layer count agrees."
+- Seen: 11 taps of 40 had no D5 in their sound, before the echo, though each counted 8 and lit the D5
+  key. With the loops paused, all 40 sounded. Of 30 taps each, 12 were silent at 50 ms, 5 at 70 ms, and
+  none at 200 ms. On a fresh sheet with one loop, none were silent at 50 ms, but 24 were at 10 ms.
+- A loop does the same. Open `n1500.60_n1500.60_n1500.60_n250.74_n1500.60_n1500.60_n1500.60`, followed by
+  `_f0.160.0.-160_f0.-160.0.0_f0.-80.0.0_l-220.-20_l-200.-20` and 20 of `.20.0`, and play the loops. The
+  moving one crosses D5 in each lap, but D5 was missing for 7 laps in a row, of 30. Without the resting
+  loop, it sounded in all 30.
+
+**2. The readout hides layers of chords, and a mouse can't scroll to them.**
+- Input: at 1024 by 768, open `n800.60.64.67_n800.62.65.69_f250.0.-200.0_f-100.150.-100.-120`, which is
+  two triads folded twice. Point at (-100, -70).
+- Right: all four layers can be read, as they can for single notes in that window.
+- Seen: it says "4 layers", but each note takes a line, so only two layers show, and "plain" is cut off.
+  Moving the mouse to the scroll bar crosses bare cloth, and the list becomes "0 layers". With 16 layers
+  of triads, 8 show whole there, and 12 at 1280 by 800. The count is right.
+
+### For the owner to decide
+
+- **A chord keeps only four notes, and neither the page nor README.md says so.** Press A, D, G, J, K and
+  L together. The page says "Listening: 1 of 12", but the sheet has no C5 or D5.
+- **Escape doesn't drop a pull or a fold that's made with the mouse.** Drag from (100, 0) to (200, 0),
+  press Escape and let go, and the pull stays. It does drop the keyboard's drag, and any stroke with Loop.
+- **Playing chords over loops can clip.** Rest loops at x = -220, -120, -50, 30, 120 and 220 on the middle
+  row, and play A D G K and S F H L by turns, 0.9 s apart. The output reached 1.1 of full scale in three
+  runs of five, for up to 22 samples. The loops alone reached 0.71.
+- **Loops drop out at each new note of a phrase,** as README.md allows. With twelve four-note chords, 1.4 s
+  apart, the gaps grew to 0.45 s before the echo. Single notes left almost none.
+- **In high contrast mode, the piano's keys have no outlines.** With forced colors emulated, only each
+  key's bottom edge shows, and a sounding key doesn't light.
