@@ -2,7 +2,7 @@
 // Page tests have no ears, so this works the built page with a mouse and with fingers, and checks
 // which notes reach the loudspeaker.
 import { withPage } from "./support/chromium.mjs";
-import { eavesdrop, stepsFor } from "./support/ears.mjs";
+import { eavesdrop, stallWorkers, stepsFor } from "./support/ears.mjs";
 
 // This runs in the page, and says how fast the machine is. The largest phrase needs this many sines.
 function timeSines() {
@@ -10,20 +10,6 @@ function timeSines() {
   let sum = 0;
   for (let i = 0; i < 32e6; i++) sum += Math.sin((i % 66000) / 20);
   return { sum, time: performance.now() - start };
-}
-
-// This runs in the page. No worker is given a job until `freeWorkers` is called.
-function stallWorkers() {
-  const post = Worker.prototype.postMessage;
-  const jobs = [];
-  Worker.prototype.postMessage = function (...message) {
-    jobs.push(() => post.apply(this, message));
-  };
-
-  window.freeWorkers = () => {
-    Worker.prototype.postMessage = post;
-    for (const job of jobs) job();
-  };
 }
 
 // This runs in the page. The next call of this method is held up, as it may be on a busy device.

@@ -62,6 +62,53 @@ export function tapSamples() {
   };
 }
 
+// This runs in the page. It taps the players, before the echo. `timesOf` gives the times, in about
+// the last two thirds of a second, at which a MIDI note was sounding.
+export function tapNotes() {
+  const connect = AudioNode.prototype.connect;
+  let ear;
+  AudioNode.prototype.connect = function (target, ...rest) {
+    if (this instanceof AudioWorkletNode) connect.call(this, (ear ??= new AnalyserNode(this.context, { fftSize: 32768 })));
+    return connect.call(this, target, ...rest);
+  };
+
+  const samples = new Float32Array(32768);
+  const fade = Float32Array.from({ length: 4096 }, (_, i) => Math.sin((Math.PI * i) / 4096) ** 2);
+  window.timesOf = (note) => {
+    if (!ear) return [];
+    const [now, rate, times] = [performance.now(), ear.context.sampleRate, []];
+    ear.getFloatTimeDomainData(samples);
+
+    // This is Goertzel's way to find the strength of one frequency.
+    const twist = 2 * Math.cos((2 * Math.PI * 440 * 2 ** ((note - 69) / 12)) / rate);
+    for (let at = 0; at + fade.length <= samples.length; at += 1024) {
+      let [last, before] = [0, 0];
+      for (let i = 0; i < fade.length; i++) {
+        const next = fade[i] * samples[at + i] + twist * last - before;
+        before = last;
+        last = next;
+      }
+      const level = (4 * Math.sqrt(last * last + before * before - twist * last * before)) / fade.length;
+      if (level > 0.005) times.push(now - (1000 * (samples.length - at - fade.length / 2)) / rate);
+    }
+    return times;
+  };
+}
+
+// This runs in the page. No worker is given a job until `freeWorkers` is called.
+export function stallWorkers() {
+  const post = Worker.prototype.postMessage;
+  const jobs = [];
+  Worker.prototype.postMessage = function (...message) {
+    jobs.push(() => post.apply(this, message));
+  };
+
+  window.freeWorkers = () => {
+    Worker.prototype.postMessage = post;
+    for (const job of jobs) job();
+  };
+}
+
 export function stepsFor(tab) {
   const ask = async (expression) =>
     (await tab("Runtime.evaluate", { expression, returnByValue: true, awaitPromise: true })).result.value;
@@ -95,5 +142,33 @@ export function stepsFor(tab) {
     await expect("the page loads again", `!window.isOld && "hands" in window`, true);
   }
 
-  return { ask, expect, click, onScreen, mouse, loadAgain };
+  // Opens a link, and plays its loops. It gives the page's time at that press.
+  async function playLoops(link) {
+    await expect("the page loads", `"hands" in window`, true);
+    await loadAgain(link);
+    await expect("its loops are waiting", `document.body.innerText.includes("Play loops")`, true);
+    const expression = `document.querySelector(".toggle").click(); performance.now()`;
+    return (await tab("Runtime.evaluate", { expression, userGesture: true })).result.value;
+  }
+
+  // With `tapNotes`, this gives each spell for which a note sounded until `work` was done.
+  async function spellsOf(note, work) {
+    const times = [];
+    let isDone = false;
+    const working = work.finally(() => (isDone = true));
+    while (!isDone) {
+      await sleep(200);
+      times.push(...(await ask(`timesOf(${note})`)));
+    }
+    await working;
+
+    const spells = [];
+    for (const time of times.sort((a, b) => a - b)) {
+      if (time - spells.at(-1)?.to < 250) spells.at(-1).to = time;
+      else spells.push({ from: time, to: time });
+    }
+    return spells;
+  }
+
+  return { ask, expect, click, onScreen, mouse, loadAgain, playLoops, spellsOf };
 }

@@ -4,6 +4,7 @@ import { withPage } from "./chromium.mjs";
 
 export const apple = "n700.60_n600.67_n700.76_n500.74_n700.69_n800.64";
 export const folds = ["_f250.0.-200.0", "_f-100.150.-100.-120", "_f-260.-60.0.-60", "_f-60.-150.-60.0"];
+export const eightLayers = "_f0.160.0.-160_f0.-160.0.0_f0.-80.0.0";
 
 // This runs in the page. It notes when each picture is shown, and when a worker was last given a job.
 function watch() {

@@ -141,6 +141,18 @@ test "a second finger gets grains within 100 ms, and they've ended 300 ms after 
   expect listen(player).all(sample => sample == 0.0)
 }
 
+test "a quick tap is heard beside sixteen other voices, whenever it comes" {
+  var player = touching(three_notes(65), Sheet(), -150)
+  staying = List.filled(16, player.voices[0])
+  player.play(staying)
+  pass_time(edit player, 500 + 10 * each(0..9))
+  player.play(staying + List.filled(8, touching(three_notes(65), Sheet(), 0).voices[0]))
+  pass_time(edit player, each(20, 60))
+  player.play(staying)
+  heard = listen(player, samples: 3072)
+  expect power_at(heard, hertz(65)) > power_at(heard, hertz(60)) / 100.0
+}
+
 fn pass_time(edit player: Granulator, milliseconds: Int) {
   var block = List.filled(2 * test_rate / 1000, F32(0.0))
   for _ in 0..milliseconds { player.fill(edit block) }
