@@ -153,6 +153,61 @@ test "a quick tap is heard beside sixteen other voices, whenever it comes" {
   expect power_at(heard, hertz(65)) > power_at(heard, hertz(60)) / 100.0
 }
 
+// A finger that's down from `from` to `to`, which may be the same millisecond. One that's sliding
+// moves along its note every 16 ms. No other has its thickness, so its grains can be told by
+// that.
+type Visit { from: Int, to: Int, voices: List<Voice>, is_sliding: Bool }
+
+fn Visit.voices_at(self, time: Int) -> List<Voice> {
+  offset = if @is_sliding { time / 16 * 16 % 800 } else { 400 }
+  @voices.map(it => Voice { ..it, cue: Cue { ..it.cue, offset } })
+}
+
+fn Visit.grains_in(self, player: Granulator) -> Int {
+  player.grains.count(it => it.air == @voices[0].air() and it.beat == @voices[0].cue.beat)
+}
+
+test "whatever else comes and goes, each layer of any touch gets a grain soon, and then ends" (
+  seed: u32,
+) {
+  set_time_limit(120s)
+  var chance = random.new(seed), player = touching(three_notes(65), Sheet(), 0)
+  player.play([])
+  visits = List.filled_by(chance.between(1, 12), i => {
+    from = chance.below(400)
+    layer = Voice { cue: Cue { beat: chance.below(3), offset: 0 }, thickness: 300_000 + 999 * i }
+    Visit {
+      from,
+      to: from + chance.below([1, 30, 100, 400][chance.below(4)]),
+      voices: List.filled(chance.between(1, 16), layer),
+      is_sliding: chance.below(2) == 0,
+    }
+  })
+
+  var down = List<Visit>(), most_grains = List.filled(visits.size, 0)
+  for time in 0..1200 {
+    if time % 16 == 0 { player.play(down.flat_map(it => it.voices_at(time))) }
+    for visit in visits {
+      if time == visit.from {
+        down.push(visit)
+        player.play(down.flat_map(it => it.voices_at(time)))
+      }
+
+      if time == visit.to {
+        down.retain(it => it != visit)
+        player.play(down.flat_map(it => it.voices_at(time)))
+      }
+    }
+
+    pass_time(edit player, 1)
+    for i, visit in visits {
+      most_grains[i] = max(most_grains[i], visit.grains_in(player))
+      if time == visit.from + 90 { expect most_grains[i] >= visit.voices.size }
+      if time == visit.to + 350 { expect visit.grains_in(player) == 0 }
+    }
+  }
+}
+
 fn pass_time(edit player: Granulator, milliseconds: Int) {
   var block = List.filled(2 * test_rate / 1000, F32(0.0))
   for _ in 0..milliseconds { player.fill(edit block) }

@@ -1,0 +1,81 @@
+#!/usr/bin/env node
+// Listens for taps and short notes that come when the built page isn't ready for them: before its
+// sound has started, while a phrase is recorded, and while it's busy. slow/taps.mjs goes by real time.
+import { setTimeout as sleep } from "node:timers/promises";
+import { withPage } from "./support/chromium.mjs";
+import { stallWorkers, stepsFor, tapNotes } from "./support/ears.mjs";
+import { apple, eightLayers, folds } from "./support/pictures.mjs";
+
+// This runs in the page. It's busy for a while, so that the events that come meanwhile arrive together.
+function stall(length) {
+  const end = performance.now() + length;
+  while (performance.now() < end);
+}
+
+// This runs in the page too. It's busy from just before the last loop next passes this column.
+function stallBefore(column, length) {
+  const ring = [...document.querySelectorAll(".loop")].at(-1);
+  const place = () => ring.transform.baseVal[0].matrix.e;
+  return new Promise((resolve) => {
+    const watcher = new MutationObserver(() => {
+      if (place() < column - 25 || place() > column) return;
+      watcher.disconnect();
+      resolve(stall(length));
+    });
+    watcher.observe(ring, { attributes: true });
+  });
+}
+
+await withPage(`() => { (${tapNotes})(); window.stall = ${stall}; }`, async (tab) => {
+  const { ask, expect, click, onScreen, loadAgain, playLoops } = stepsFor(tab);
+  const isHeard = (note) => `timesOf(${note}).length > 0`;
+
+  async function tap(x, y, device = "mouse") {
+    const at = await onScreen(x, y);
+    const send = (isDown) =>
+      device === "mouse"
+        ? tab("Input.dispatchMouseEvent", { type: isDown ? "mousePressed" : "mouseReleased", x: at.x, y: at.y, button: "left" })
+        : tab("Input.dispatchTouchEvent", { type: isDown ? "touchStart" : "touchEnd", touchPoints: isDown ? [{ x: at.x, y: at.y }] : [] });
+    await Promise.all([ask("stall(150)"), send(true), sleep(20).then(() => send(false))]);
+  }
+
+  async function expectOnce(what, note) {
+    await expect(what, isHeard(note), true);
+    await expect("and then it ends", isHeard(note), false);
+  }
+
+  for (const [name, link, place, note] of [
+    ["two loops", `${apple}${eightLayers}_l-220.-20_l-200.-20`, [30, -20], 74],
+    ["a crowd of loops", `${apple}${eightLayers}${"_l-220.-20".repeat(6)}`, [120, -20], 69],
+  ]) {
+    await playLoops(link);
+    await expect(`${name} play`, isHeard(60), true);
+    await tap(...place);
+    await expectOnce(`a tap on a busy page is heard among ${name}`, note);
+  }
+
+  for (const device of ["mouse", "finger"]) {
+    await loadAgain(apple + folds[0]);
+    await tap(-220, 0, device);
+    await expectOnce(`the very first tap is heard from a ${device}`, 64);
+  }
+
+  await ask(`(${stallWorkers})()`);
+  await click("Sour cherry");
+  await tap(-220, 0);
+  await click("Apple");
+  await tap(30, 0);
+  await ask("freeWorkers()");
+  await expect("a tap is heard once its phrase has been recorded", isHeard(74), true);
+  if (await ask(isHeard(60))) throw new Error("a tap on one phrase was played from the next");
+
+  // The last loop is over D5 for 70 ms of each lap, from x = -7 to 7, and its lap is 32 seconds.
+  const phrase = "n1500.60_n1500.60_n1500.60_n250.74_n1500.60_n1500.60_n1500.60";
+  const sweep = `_s2.-250.-20${".0.0".repeat(10)}${".40.0".repeat(12)}${".0.0".repeat(138)}`;
+  for (const resting of [1, 5]) {
+    await playLoops(phrase + eightLayers + "_l-220.-20".repeat(resting) + sweep);
+    await expect("the loops play", isHeard(60), true);
+    await ask(`(${stallBefore})(-10, 250)`);
+    await expectOnce(`one of ${resting + 1} loops sounds a note that it crossed while the page was busy`, 74);
+  }
+});
