@@ -4,7 +4,7 @@
 import { setTimeout as sleep } from "node:timers/promises";
 import { withPage } from "./support/chromium.mjs";
 import { stallWorkers, stepsFor, tapNotes } from "./support/ears.mjs";
-import { apple, eightLayers, folds } from "./support/pictures.mjs";
+import { apple, eightLayers } from "./support/pictures.mjs";
 
 // This runs in the page. It's busy for a while, so that the events that come meanwhile arrive together.
 function stall(length) {
@@ -55,8 +55,8 @@ await withPage(`() => { (${tapNotes})(); window.stall = ${stall}; }`, async (tab
   }
 
   for (const device of ["mouse", "finger"]) {
-    await loadAgain(apple + folds[0]);
-    await tap(-220, 0, device);
+    await loadAgain(apple);
+    await tap(220, 0, device);
     await expectOnce(`the very first tap is heard from a ${device}`, 64);
   }
 

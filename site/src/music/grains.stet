@@ -28,12 +28,17 @@ type Grain {
   right: F64,
 }
 
+// Grains start in rounds, and a voice can come and go between two of them. So `waiting` has those
+// of the `voices` that have had no grain yet, and any that leaves is kept in `passed` for one
+// round.
 pub type Granulator {
   rate: Int,
   swell: List<F64>,
   chance: Rng,
   takes: List<Take> = [],
   voices: List<Voice> = [],
+  waiting: List<Voice> = [],
+  passed: List<Voice> = [],
   grains: List<Grain> = [],
   until_sowing: Int = 0,
 }
@@ -50,9 +55,12 @@ pub fn Granulator.new(rate: Int) -> Granulator {
 // Changes the tape, and stops whatever was being played from the old one.
 pub fn Granulator.load(edit self, take takes: List<Take>) {
   claim identical(@takes, old takes) and @voices.is_empty() and @grains.is_empty()
+  claim @passed.is_empty()
 
   @takes = takes
   @voices.clear()
+  @waiting.clear()
+  @passed.clear()
   @grains.clear()
 }
 
@@ -60,14 +68,37 @@ pub fn Granulator.play(edit self, take voices: List<Voice>) {
   claim @voices == old voices
 
   if @voices.is_empty() { @until_sowing = 0 }
+  var arrivals = without(voices, @voices)
+  for gone in without(@voices, voices) {
+    // If another voice has come on the same beat, this one has only moved there.
+    moved = arrivals.find_where(it => it.cue.beat == gone.cue.beat).map(i => arrivals.remove(i))
+    at = @waiting.find(gone) else continue
+    match moved {
+      some(later) => @waiting[at] = later
+      none => @passed.push(@waiting.remove(at))
+    }
+  }
+
+  @waiting.append(arrivals)
   @voices = voices
+}
+
+// Takes out one of `voices` for each that's among the `others`.
+fn without(voices: [Voice], others: [Voice]) -> List<Voice> {
+  var rest: List<Voice> = voices
+  for other in others {
+    if rest.find(other) is some(at) { _ = rest.remove(at) }
+  }
+
+  rest
 }
 
 // Fills a block of stereo samples, which are left and right by turns.
 pub fn Granulator.fill(edit self, edit block: [F32]) {
   // However many voices there are, none is dropped, and no grain is passed over.
-  spec sown = if old @until_sowing <= 0 { old @voices.size } else { 0 }
+  spec sown = if old @until_sowing <= 0 { old @voices.size + old @passed.size } else { 0 }
   claim @voices == old @voices
+  claim if old @until_sowing > 0 { @waiting == old @waiting and @passed == old @passed }
   claim Grain.mix_into.calls.size == old @grains.size + sown
 
   // Each grain is played from its own beat's recording, and is kept until it has all been heard.
@@ -91,23 +122,27 @@ pub fn Granulator.fill(edit self, edit block: [F32]) {
 // Starts one grain for each voice, from that voice's own beat and from near its moment.
 fn Granulator.sow(edit self) {
   spec before = old @grains.size
-  claim @grains.size == before + @voices.size
-  claim every i in 0..@voices.size { @grains[before + i].beat == @voices[i].cue.beat }
-  claim every i in 0..@voices.size {
-    @is_cut_near(@grains[before + i].tone_start, @voices[i].cue)
-      and @is_cut_near(@grains[before + i].breath_start, @voices[i].cue)
+  spec due = old @voices + old @passed
+  claim @grains.size == before + due.size
+  claim every i in 0..due.size { @grains[before + i].beat == due[i].cue.beat }
+  claim every i in 0..due.size {
+    @is_cut_near(@grains[before + i].tone_start, due[i].cue)
+      and @is_cut_near(@grains[before + i].breath_start, due[i].cue)
   }
 
   // Each new grain has all of its sound still to come, and no earlier grain is cut short.
   claim every grain in @grains[before..] { -@swell.size < grain.age <= 0 }
   claim identical(@grains[..before], old @grains[..])
 
-  overlap = if @voices.size > crowd { 2 } else { 6 }
+  round = @voices + @passed
+  @waiting.clear()
+  @passed.clear()
+  overlap = if round.size > crowd { 2 } else { 6 }
   @until_sowing = @swell.size / overlap
 
   // A chord is a little louder than a note, but sixteen layers aren't deafening.
-  level = 0.45 / F64(overlap).sqrt() / F64(@voices.size).pow(0.4)
-  for sounding in @voices {
+  level = 0.45 / F64(overlap).sqrt() / F64(round.size).pow(0.4)
+  for sounding in round {
     moment = (sounding.cue.offset - grain_ms / 2) * @rate / 1000
     last_start = @takes[sounding.cue.beat].tone.size - @swell.size
     scatter = scatter_ms * @rate / 1000

@@ -41,6 +41,15 @@ fn voices_in(part: Part) -> List<Voice> {
   }
 }
 
+// A voice only makes sense on its own phrase's tape.
+type Change { part: Part, played: Phrase, voices: List<Voice> }
+
+// A tap can be over before a player has answered, so each change waits here for its turn.
+var changes: List<Change> = []
+
+// The phrase that each player has loaded, if it's ready to play.
+var tapes = Map<Part, Phrase>()
+
 // All that the two players are given.
 live voices = voices_in(:ahead) + voices_in(:at_once)
 
@@ -136,22 +145,43 @@ fn play_ahead(context: AudioContext, door: AudioNode) {
 }
 
 fn keep_playing(edit player: worker.Kept<Granulator>, rate: Int, part: Part) {
-  var loaded: Phrase? = none
   loop {
-    // These are read together, since a voice only makes sense on its own phrase's tape.
     played = kitchen.played
-    sounding = voices_in(part)
-    if loaded != played {
+    if @tapes.get(part) != played {
       // Recording takes a while, and the old phrase's dough has already gone.
+      _ = @tapes.swap_remove(part)
       await player.run((edit it) => it.play([]))
       takes = await worker.run(() => tape.record(played, rate)) else return
       await player.run((edit it) => it.load(takes))
-      loaded = played
+      @tapes[part] = played
+      note_change(part, voices_in(part))
       continue
     }
 
-    await player.run((edit it) => it.play(sounding))
+    due = @changes.filter(it => it.part == part and it.played == played).map(it => it.voices)
+    @changes.retain(it => it.part != part)
+    await player.run((edit it) => for sounding in due { it.play(sounding) })
+    await until @changes.any(it => it.part == part) or kitchen.played != played
+  }
+}
+
+fn note_change(part: Part, take voices: List<Voice>) {
+  @changes.push(Change { part, played: kitchen.played, voices })
+}
+
+task note_changes {
+  _ = await all(() => await watch(:at_once), () => await watch(:ahead))
+}
+
+// Until a player is ready, only presses and lifts are kept for it, or all the notes that fingers
+// and loops had slid over would come at once.
+fn watch(part: Part) {
+  loop {
+    (sounding, played, fingers) = (voices_in(part), kitchen.played, kitchen.touches.size)
     await until voices_in(part) != sounding or kitchen.played != played
+    if @tapes.get(part) == kitchen.played or kitchen.touches.size != fingers {
+      note_change(part, voices_in(part))
+    }
   }
 }
 
