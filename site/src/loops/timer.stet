@@ -8,6 +8,10 @@ import ./seats { Loop, Loops, Seat, most_loops }
 // number at every pace, so no change of pace has to round it.
 const eighths_per_ms = 8
 
+const longest_gap = 45
+const longest_catch_up = 1000
+pub const most_skipped_times = longest_catch_up / longest_gap
+
 // `began` is when the timer started, or would have if it had never been paused. A seat's head start
 // is the progress that its loop would have had then, if it had always gone at its present pace.
 pub type Timer { began: Int, paused_at: Int?, head_starts: [Int; most_loops] = [0; most_loops] }
@@ -89,6 +93,20 @@ pub fn Timer.follow(edit self, before: Loops, after: Loops, now: Int) {
     @head_starts[seat] += kept - @progress(seat, way.pace, now)
   }
 }
+
+// The times between two ticks at which to look at the loops too, so that no note of 50 ms goes by
+// unseen. Notes from over a second ago are too late to be worth hearing.
+pub fn skipped_times(last_tick: Int, now: Int) -> List<Int> {
+  claim every time in result { last_tick < time < now }
+  claim every start in max(last_tick + 1, now - 1000)..=now - 50 {
+    any time in result { start <= time < start + 50 }
+  }
+
+  count = (now - last_tick - 1).clamp(0, longest_catch_up) / longest_gap
+  List.filled_by(count, i => now - (count - i) * longest_gap)
+}
+
+expect skipped_times(100, 145) == [] and skipped_times(100, 200) == [110, 155]
 
 // However long it's left, a playing loop never gains or loses time, and a paused one never moves.
 pub proof fn keeps_time(timer: Timer, seat: Seat, speed: Pace, earlier: Int, later: Int) {

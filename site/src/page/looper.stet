@@ -1,9 +1,10 @@
 // Moves the kitchen's loops along their routes. Times are in milliseconds, on the page's clock.
 import browser
-import ../loops/seats { Loops }
-import ../loops/timer { Timer }
+import ../loops/seats { Loop, Loops }
+import ../loops/timer { Timer, skipped_times }
 import ../music/touch { Finger }
 import ./kitchen
+import ./speaker
 
 // These are timers and not frames, since a hidden window has no frames. There, only the sound has
 // to keep up.
@@ -17,8 +18,11 @@ pub live loops = kitchen.finished.loops.all()
 pub live is_paused = @stopwatch.is_paused()
 
 // Where each loop is. Its seat is its id.
-pub live fingers =
-  @loops.map(it => Finger { id: it.seat, point: @stopwatch.place_of(it, @latest_tick) })
+pub live fingers = fingers_at(@loops, @latest_tick)
+
+fn fingers_at(loops: [Loop], time: Int) -> List<Finger> {
+  loops.map(it => Finger { id: it.seat, point: @stopwatch.place_of(it, time) })
+}
 
 pub live playing = if @is_paused { List<Finger>() } else { @fingers }
 
@@ -30,8 +34,8 @@ pub fn time_of(stamp: F64) -> Int { stamp.round().to_int_clamped() }
 // Any loop that's there now, and wasn't before, began its lap at this time. Any new pace began then
 // too.
 pub fn follow(before: Loops, time: Int) {
+  advance(before.all())
   @stopwatch.follow(before, kitchen.finished.loops, time)
-  @latest_tick = now()
 }
 
 // Pauses each loop at its start.
@@ -40,15 +44,27 @@ pub fn rewind() { @stopwatch = Timer(now(), true) }
 pub fn pause() { @stopwatch.pause(now()) }
 
 pub fn play(time: Int) {
+  advance(@loops)
   @stopwatch.play(time)
-  @latest_tick = now()
+}
+
+fn are_moving(loops: [Loop]) -> Bool {
+  not @is_paused and loops.any(it => not it.route.is_resting())
+}
+
+// On a busy page, the loops may have crossed whole notes since the last tick.
+fn advance(loops: [Loop]) {
+  last_tick = replace(edit @latest_tick, now())
+  if are_moving(loops) and Window.is_visible() {
+    for time in skipped_times(last_tick, @latest_tick) { speaker.catch_up(fingers_at(loops, time)) }
+  }
 }
 
 task keep_moving {
-  run while not @is_paused and @loops.any(it => not it.route.is_resting())
+  run while are_moving(@loops)
 
   loop {
     await sleep(if Window.is_visible() { tick } else { hidden_tick })
-    @latest_tick = now()
+    advance(@loops)
   }
 }

@@ -3,11 +3,13 @@ import browser
 import random
 import sound
 import worker
+import ../loops/sounding { touches_after }
+import ../loops/timer { most_skipped_times }
 import ../music/grains { Granulator }
 import ../music/phrase { Phrase }
 import ../music/pitch { Pitch }
 import ../music/tape
-import ../music/touch { heard_voices }
+import ../music/touch { Finger, Touch, heard_voices }
 import ../music/voice { Voice, voices_at }
 import ./kitchen
 import ./looper
@@ -32,12 +34,14 @@ type Part = at_once | ahead
 // It goes by the folds and not the voices, so that the sound isn't handed to and fro as loops move.
 live is_crowded = looper.loops.size * 2.pow(kitchen.dough.folds()) > most_loop_voices_at_once
 
-fn voices_in(part: Part) -> List<Voice> {
+fn voices_in(part: Part) -> List<Voice> { voices_with(kitchen.loop_touches, part) }
+
+fn voices_with(loop_touches: [Touch], part: Part) -> List<Voice> {
   match (part, @is_crowded) {
-    (:at_once, false) => heard_voices(kitchen.loop_touches + kitchen.touches)
+    (:at_once, false) => heard_voices(loop_touches + kitchen.touches)
     (:at_once, true) => heard_voices(kitchen.touches)
     (:ahead, false) => []
-    (:ahead, true) => heard_voices(kitchen.loop_touches)
+    (:ahead, true) => heard_voices(loop_touches)
   }
 }
 
@@ -49,6 +53,9 @@ var changes: List<Change> = []
 
 // The phrase that each player has loaded, if it's ready to play.
 var tapes = Map<Part, Phrase>()
+
+// Where the loops were between ticks that came too far apart.
+var skipped: List<List<Finger>> = []
 
 // All that the two players are given.
 live voices = voices_in(:ahead) + voices_in(:at_once)
@@ -182,6 +189,25 @@ fn watch(part: Part) {
     if @tapes.get(part) == kitchen.played or kitchen.touches.size != fingers {
       note_change(part, voices_in(part))
     }
+  }
+}
+
+// Sounds what the loops passed over at a time when the page was too busy to look.
+pub fn catch_up(take loops: List<Finger>) {
+  @skipped.push(loops)
+  if @skipped.size > most_skipped_times { _ = @skipped.remove(0) }
+}
+
+// The layers are found in a worker, or catching up would make the next tick late too.
+task sound_what_was_skipped {
+  loop {
+    await until not @skipped.is_empty()
+    (played, moves, places) = (kitchen.played, kitchen.dough.moves, replace(edit @skipped, []))
+    found = await worker.run(() => places.map(it => touches_after(played, moves, it))) else return
+    part = if @is_crowded { Part.ahead } else { Part.at_once }
+    if looper.is_paused or kitchen.played != played or @tapes.get(part) != played { continue }
+    for loop_touches in found { note_change(part, voices_with(loop_touches, part)) }
+    note_change(part, voices_in(part))
   }
 }
 
