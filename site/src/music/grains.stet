@@ -28,6 +28,9 @@ type Grain {
   right: F64,
 }
 
+// A voice that's due a grain, and how many layers that has to stand for.
+type Seed { voice: Voice, layers: Int = 1 }
+
 // Grains start in rounds, and a voice can come and go between two of them. So `waiting` has those
 // of the `voices` that have had no grain yet, and any that leaves is kept in `passed` for one
 // round.
@@ -38,7 +41,7 @@ pub type Granulator {
   takes: List<Take> = [],
   voices: List<Voice> = [],
   waiting: List<Voice> = [],
-  passed: List<Voice> = [],
+  passed: List<Seed> = [],
   grains: List<Grain> = [],
   until_sowing: Int = 0,
 }
@@ -68,14 +71,21 @@ pub fn Granulator.play(edit self, take voices: List<Voice>) {
   claim @voices == old voices
 
   if @voices.is_empty() { @until_sowing = 0 }
+  is_sliding = voices.size >= @voices.size
   var arrivals = without(voices, @voices)
   for gone in without(@voices, voices) {
     // If another voice has come on the same beat, this one has only moved there.
     moved = arrivals.find_where(it => it.cue.beat == gone.cue.beat).map(i => arrivals.remove(i))
     at = @waiting.find(gone) else continue
-    match moved {
-      some(later) => @waiting[at] = later
-      none => @passed.push(@waiting.remove(at))
+    _ = @waiting.remove(at)
+    if moved is some(later) {
+      @waiting.push(later)
+    } else if is_sliding
+        and edit @passed.first_where(it => it.voice.cue.beat == gone.cue.beat) is some(seed) {
+      // Fast loops slide past so many voices that a grain for each would make the sound skip.
+      seed.layers += 1
+    } else {
+      @passed.push(Seed { voice: gone })
     }
   }
 
@@ -122,7 +132,7 @@ pub fn Granulator.fill(edit self, edit block: [F32]) {
 // Starts one grain for each voice, from that voice's own beat and from near its moment.
 fn Granulator.sow(edit self) {
   spec before = old @grains.size
-  spec due = old @voices + old @passed
+  spec due = old @voices + (old @passed).map(it => it.voice)
   claim @grains.size == before + due.size
   claim every i in 0..due.size { @grains[before + i].beat == due[i].cue.beat }
   claim every i in 0..due.size {
@@ -134,15 +144,16 @@ fn Granulator.sow(edit self) {
   claim every grain in @grains[before..] { -@swell.size < grain.age <= 0 }
   claim identical(@grains[..before], old @grains[..])
 
-  round = @voices + @passed
+  round = @voices.map(it => Seed { voice: it }) + @passed
   @waiting.clear()
   @passed.clear()
   overlap = if round.size > crowd { 2 } else { 6 }
   @until_sowing = @swell.size / overlap
 
   // A chord is a little louder than a note, but sixteen layers aren't deafening.
-  level = 0.45 / F64(overlap).sqrt() / F64(round.size).pow(0.4)
-  for sounding in round {
+  level = 0.45 / F64(overlap).sqrt() / F64(round.sum(it => it.layers)).pow(0.4)
+  for seed in round {
+    (sounding, gain) = (seed.voice, level * F64(seed.layers).sqrt())
     moment = (sounding.cue.offset - grain_ms / 2) * @rate / 1000
     last_start = @takes[sounding.cue.beat].tone.size - @swell.size
     scatter = scatter_ms * @rate / 1000
@@ -155,8 +166,8 @@ fn Granulator.sow(edit self) {
       breath_start: start + @chance.between(-scatter, scatter),
       age: -@chance.below(@until_sowing),
       air,
-      left: level * pan.cos(),
-      right: level * pan.sin(),
+      left: gain * pan.cos(),
+      right: gain * pan.sin(),
     })
   }
 }

@@ -93,8 +93,12 @@ test "in a crowd of voices, each one is heard at its fair share" {
 }
 
 // Each note has a twelfth of the sheet, which is 45 mm.
+fn twelve_notes() -> Phrase {
+  Phrase { beats: List.filled_by(12, i => Beat { pitches: [60 + i], length: 250 }) }
+}
+
 fn notes_under(dough: Sheet, spots: [(Int, Int)]) -> List<Int> {
-  scale = Phrase { beats: List.filled_by(12, i => Beat { pitches: [60 + i], length: 250 }) }
+  scale = twelve_notes()
   fingers = spots.map(((x, y)) => Finger { id: x, point: Spot { x, y }.point() })
   voices = heard_voices(touches_on(scale, dough, fingers))
   held = Held(tape.record(scale, test_rate), voices, test_rate)
@@ -208,6 +212,43 @@ test "whatever else comes and goes, each layer of any touch gets a grain soon, a
       if time == visit.to + 350 { expect visit.grains_in(player) == 0 }
     }
   }
+}
+
+test "loops that race over the notes sound each one, with few more grains than at rest" (
+  seed: u32,
+) {
+  set_time_limit(120s)
+  var chance = random.new(seed), player = Granulator(test_rate), last_heard = [-1; 12]
+  player.load(tape.record(twelve_notes(), test_rate))
+  beats = List.filled_by(40, _ => chance.below(12))
+  for tick, beat in beats + List.filled(6, beats[39]) {
+    player.play(List.filled(32, Voice { cue: Cue { beat, offset: tick }, thickness: 999_999 }))
+    for _ in 0..16 {
+      earlier = player.grains.count(it => it.age + test_rate / 1000 < player.swell.size)
+      pass_time(edit player, 1)
+      expect player.grains.size - earlier <= 32 + 6
+      for grain in player.grains[earlier..] { last_heard[grain.beat] = tick }
+    }
+
+    // A round comes within six ticks of each new note.
+    began = tick - 6
+    if began > 0 and beats[began] != beats[began - 1] { expect last_heard[beats[began]] >= began }
+  }
+}
+
+test "a short note that a loop slides past is as loud as all of its layers" {
+  var player = touching(three_notes(65), Sheet(), -150)
+  (staying, layers) = (List.filled(32, player.voices[0]), each(1, 4, 16))
+  player.play(staying)
+  pass_time(edit player, 10)
+  player.play(
+    staying[layers..] + List.filled(layers, touching(three_notes(65), Sheet(), 0).voices[0])
+  )
+  player.play(staying)
+  pass_time(edit player, 80)
+  powers = player.grains[32..].map(it => (it.beat, it.left * it.left + it.right * it.right))
+  short_note = powers.filter(it => it.0 == 1).sum(it => it.1)
+  expect short_note.is_near(F64(layers) * powers[0].1, 0.000001)
 }
 
 fn pass_time(edit player: Granulator, milliseconds: Int) {
