@@ -40,15 +40,16 @@ function connect(browser) {
   };
 }
 
-// `prelude` runs in the page before its own scripts. `use` is given the tab's DevTools calls.
-export async function withPage(prelude, use) {
+// `prelude` runs in the page before its own scripts. `use` is given the tab's DevTools calls, and
+// a function that hides the tab behind another. The browser is ended after this many `seconds`.
+export async function withPage(prelude, use, { seconds = 180 } = {}) {
   const server = await serve(process.env.SITE);
   const profile = mkdtempSync(join(tmpdir(), "dough-"));
   const flags = ["--headless", "--mute-audio", "--remote-debugging-pipe", `--user-data-dir=${profile}`];
   if (process.getuid?.() === 0) flags.push("--no-sandbox");
   const browser = spawn(process.env.CHROME_PATH ?? "chromium", flags, {
     stdio: ["ignore", "ignore", "ignore", "pipe", "pipe"],
-    timeout: 180_000,
+    timeout: 1000 * seconds,
   });
   const exited = once(browser, "exit");
   const send = connect(browser);
@@ -62,7 +63,7 @@ export async function withPage(prelude, use) {
     await tab("Page.enable");
     await tab("Page.addScriptToEvaluateOnNewDocument", { source: `(${prelude})()` });
     await tab("Page.navigate", { url: `http://127.0.0.1:${server.address().port}/` });
-    await use(tab);
+    await use(tab, () => send("Target.createTarget", { url: "about:blank" }));
   } finally {
     send("Browser.close");
     await exited;

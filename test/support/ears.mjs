@@ -142,11 +142,12 @@ export function stepsFor(tab) {
     await expect("the page loads again", `!window.isOld && "hands" in window`, true);
   }
 
-  // Opens a link, and plays its loops. It gives the page's time at that press.
-  async function playLoops(link) {
+  // Opens a link, and plays its loops after a pause. It gives the page's time at that press.
+  async function playLoops(link, pause = 0) {
     await expect("the page loads", `"hands" in window`, true);
     await loadAgain(link);
     await expect("its loops are waiting", `document.body.innerText.includes("Play loops")`, true);
+    await sleep(pause);
     const expression = `document.querySelector(".toggle").click(); performance.now()`;
     return (await tab("Runtime.evaluate", { expression, userGesture: true })).result.value;
   }
