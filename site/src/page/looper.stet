@@ -64,7 +64,17 @@ task keep_moving {
   run while are_moving(@loops)
 
   loop {
-    await sleep(if Window.is_visible() { tick } else { hidden_tick })
+    await next_tick()
     advance(@loops)
+  }
+}
+
+// Once a hidden tab is quiet, a browser may hold its timers for a minute. So there the audio's
+// clock brings the ticks too, from the moment that it's hidden.
+fn next_tick() {
+  if Window.is_visible() {
+    _ = await race(() => await sleep(tick), () => await Window.wait_for(["visibilitychange"]))
+  } else {
+    _ = await race(() => await sleep(hidden_tick), () => await speaker.count_out(hidden_tick))
   }
 }

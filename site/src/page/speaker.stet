@@ -113,6 +113,17 @@ pub fn strike(note: Pitch) {
   tone.stop(now + 2.5)
 }
 
+// Waits by the audio's own clock, with a note that makes no sound.
+pub fn count_out(time: Duration) {
+  context = @audio else return await sleep(time)
+  if context.state != :running { return await sleep(time) }
+  rest = ConstantSourceNode(context, offset: 0)
+  rest.connect(context.destination)
+  rest.start()
+  rest.stop(context.current_time + F64(time.ms()) / 1000.0)
+  _ = await rest.next_ended()
+}
+
 task play_touches {
   run while @audio is not none
 
