@@ -152,7 +152,13 @@ fn Granulator.sow(edit self) {
 
   // A chord is a little louder than a note, but sixteen layers aren't deafening.
   level = 0.45 / F64(overlap).sqrt() / F64(round.sum(it => it.layers)).pow(0.4)
-  for seed in round {
+  for done, seed in round {
+    invariant @grains.size == before + done
+    invariant every i in 0..done {
+      @is_cut_near(@grains[before + i].tone_start, round[i].voice.cue)
+        and @is_cut_near(@grains[before + i].breath_start, round[i].voice.cue)
+    }
+
     (sounding, gain) = (seed.voice, level * F64(seed.layers).sqrt())
     moment = (sounding.cue.offset - grain_ms / 2) * @rate / 1000
     last_start = @takes[sounding.cue.beat].tone.size - @swell.size
