@@ -1,0 +1,61 @@
+#!/usr/bin/env node
+// Loops wait for whatever the page's own thread is doing. So this takes that thread's time for each
+// thing that gives a drifting finger a new course, on a bare row of a worked sheet, with and without
+// one. Other programs don't add to that time. slow/drift.mjs goes by the clock.
+import { setTimeout as sleep } from "node:timers/promises";
+import { withPage } from "./support/chromium.mjs";
+import { stallWorkers, stepsFor } from "./support/ears.mjs";
+import { apple, folds } from "./support/pictures.mjs";
+
+const worked = (pairs) => `${apple}_p0.0${".1.0.-1.0".repeat(pairs)}${folds.join("")}`;
+
+await withPage(() => {}, async (tab) => {
+  const { ask, expect, click, mouse, loadAgain } = stepsFor(tab);
+  await expect("the page loads", `"hands" in window`, true);
+  await tab("Performance.enable");
+  const threadTime = async () =>
+    1000 * (await tab("Performance.getMetrics")).metrics.find((it) => it.name === "ThreadTime").value;
+
+  async function drag(from, to) {
+    await mouse("Pressed", ...from);
+    await mouse("Moved", ...to);
+    await mouse("Released", ...to);
+  }
+
+  // The workers are held, so that the time has none of the picture, or of the finger's small steps.
+  async function timeEach(isDrifting) {
+    await loadAgain(worked(950));
+    await drag([0, 290], [0, 290]);
+    await ask(`(${stallWorkers})()`);
+    const times = new Map();
+    for (const [name, act] of [
+      ["its button", () => isDrifting && click("Let a finger drift")],
+      ["a pull", () => drag([-90, -60], [-75, -60])],
+      ["Undo", () => click("Undo")],
+      ["Redo", () => click("Redo")],
+      ["a link", () => ask(`location.hash = "${worked(990)}"`)],
+    ]) {
+      await sleep(500);
+      const before = await threadTime();
+      await act();
+      await sleep(300);
+      times.set(name, (await threadTime()) - before);
+    }
+    await ask("freeWorkers()");
+    return times;
+  }
+
+  // Even a thread's own time varies, so each is the better of two.
+  async function bestTimes(isDrifting) {
+    const [first, second] = [await timeEach(isDrifting), await timeEach(isDrifting)];
+    return new Map([...first].map(([name, time]) => [name, Math.min(time, second.get(name))]));
+  }
+
+  const plain = await bestTimes(false);
+  for (const [name, time] of await bestTimes(true)) {
+    const report = `drifting added ${(time - plain.get(name)).toFixed()} ms to ${name}`;
+    if (time - plain.get(name) > 100) throw new Error(report);
+    console.log(`ok: ${report}`);
+  }
+  await expect("a finger drifts on the dough", `document.querySelectorAll(".touch:not(.silent)").length`, 1);
+});
