@@ -82,9 +82,7 @@ spec fn has_its_own_moment(moves: [Move], point: Point, along: Int) -> Bool {
 }
 
 proof fn keeps_its_moment(moves: [Move], point: Point) {
-  claim if layers_after(moves, point) returns layers {
-    every layer in layers { has_its_own_moment(moves, point, layer.along) }
-  }
+  claim every layer in layers_after(moves, point) { has_its_own_moment(moves, point, layer.along) }
 
   latest = moves.last() else {
     prove is_from(moves, 0, point, point.x + 270_000)
@@ -140,9 +138,7 @@ pub proof fn lies_only_where_it_spread(dough: Sheet, point: Point) {
 }
 
 proof fn came_from_the_oblong(moves: [Move], point: Point) {
-  claim if layers_after(moves, point) returns layers {
-    layers.is_empty() or spreads_to(moves, point)
-  }
+  claim layers_after(moves, point).is_empty() or spreads_to(moves, point)
 
   latest = moves.last() else return
   earlier = moves[..moves.size - 1]

@@ -58,21 +58,69 @@ pub fn Sheet.make(edit self, move: Move) -> Bool {
 pub fn Sheet.layers_at(self, point: Point) -> List<Layer> {
   claim every layer in result { layer.thickness >= tearing_limit }
 
-  layers_after(@moves, point)
+  find_layers(@moves, point)
 }
 
 pub fn Sheet.covers(self, spot: Spot) -> Bool { not @layers_at(spot.point()).is_empty() }
 
-fn layers_after(moves: [Move], point: Point) -> List<Layer> {
+// It calls itself only at a fold, since a worker's stack has no room for a call at each tug.
+fn find_layers(moves: [Move], point: Point) -> List<Layer> {
+  claim result == layers_after(moves, point)
   claim every layer in result { tearing_limit <= layer.thickness <= thickest }
 
-  latest = moves.last() else return fresh_layers(point)
+  // Where each tug since the last fold left this bit of dough, from the latest back.
+  var places = List<Point>(), here = point, first = moves.size
+  while first > 0 and moves[first - 1] is :tug(pull) {
+    invariant 0 <= first and first + places.size == moves.size
+    invariant (places.first() else here) == point
+    invariant every i in 0..places.size {
+      moves[moves.size - 1 - i] is :tug(it)
+        and it.source(places[i]) returns _
+        and it.source(places[i]) == if i + 1 < places.size { places[i + 1] } else { here }
+    }
+
+    places.push(here)
+    here = pull.source(here)
+    first -= 1
+  }
+
+  var layers = find_folded_layers(moves[..first], here)
+  for at in first..moves.size {
+    invariant layers
+      == layers_after(moves[..at], if at == first { here } else { places[moves.size - at] })
+
+    if not layers.is_empty() and moves[at] is :tug(pull) {
+      layers = survivors(layers, pull.squeeze(places[moves.size - 1 - at]))
+    }
+  }
+
+  layers
+}
+
+// The same, for moves that don't end with a tug.
+fn find_folded_layers(moves: [Move], point: Point) -> List<Layer> {
+  require moves.last() is none | some(:fold(_))
+  claim result == layers_after(moves, point)
+  claim every layer in result { tearing_limit <= layer.thickness <= thickest }
+
+  some(:fold(line)) = moves.last() else return fresh_layers(point)
+  if line.lifts(point) { return [] }
   earlier = moves[..moves.size - 1]
+  find_layers(earlier, point) + find_layers(earlier, line.mirror(point)).reversed()
+}
+
+// What those two find, a move at a time. A calculation that overflows finds nothing.
+spec fn layers_after(moves: [Move], point: Point) -> [Layer] {
+  latest = moves.last()
+    else return if fresh_layers(point) returns _ { fresh_layers(point) } else { [] }
+  earlier = moves[..moves.size - 1]
+  source = step_back(latest, 0, point) else return []
   match latest {
-    :tug(pull) => survivors(layers_after(earlier, pull.source(point)), pull.squeeze(point))
-    :fold(line) if line.lifts(point) => []
-    :fold(line) =>
-      layers_after(earlier, point) + layers_after(earlier, line.mirror(point)).reversed()
+    :tug(pull) => still_whole(layers_after(earlier, source), pull.squeeze(point))
+    :fold(_) => {
+      image = step_back(latest, 1, point) else return []
+      layers_after(earlier, source) + layers_after(earlier, image).reversed()
+    }
   }
 }
 
