@@ -12,7 +12,10 @@ import ./page/readout { Readout }
 import ./page/tabletop { Tabletop }
 
 const config = site.Config {
-  wasm: ["site/src/picture/painter", "site/src/music/tape", "site/src/loops/sounding"],
+  wasm: [
+    "site/src/picture/painter", "site/src/music/tape", "site/src/loops/sounding",
+    "site/src/dough/course",
+  ],
 }
 
 view Page() {

@@ -1,7 +1,7 @@
 // The way that a finger drifts across the dough by itself: along one row, from left to right.
 import ./outline
 import ./places { Millimeters, Spot, microns_per_mm, table_edge }
-import ./sheet { Sheet }
+import ./sheet { Move, Sheet }
 import ./flour { specks }
 
 pub data Course { y: Millimeters, left: Millimeters, right: Millimeters }
@@ -15,6 +15,16 @@ pub fn Course.across(dough: Sheet, y: Millimeters) -> Course? {
   }
 
   along(dough, y) else through_the_middle(dough)
+}
+
+// A bare row can take thousands of touches to search, so the page runs this as Wasm, in a worker.
+// It takes a sheet's moves, since a sheet itself can't be handed to Wasm.
+export fn course_after(moves: List<Move>, y: Millimeters) -> Course? {
+  claim every dough: Sheet {
+    if dough.moves == moves { result == Course.across(dough, y) }
+  }
+
+  Course.across(Sheet.of(moves), y)
 }
 
 fn along(dough: Sheet, y: Millimeters) -> Course? {

@@ -1,6 +1,7 @@
 // The page's state: the dough, and the fingers and loops that are on it.
+import worker
 import extra/undo
-import ../dough/course { Course }
+import ../dough/course { course_after }
 import ../dough/grip { Grip, Intent }
 import ../dough/places { Millimeters, Point }
 import ../dough/sheet { Sheet }
@@ -274,7 +275,11 @@ task drift {
   run while @is_drifting
   restart on @finished.dough
 
-  way = Course.across(@finished.dough, @drift_row) else {
+  // A finger that's already drifting waits where it is until its new course has been found.
+  (moves, row) = (@finished.dough.moves, @drift_row)
+  found =
+    await worker.run(() => course_after(moves, row)) else panic("the course couldn't be loaded")
+  way = found else {
     abandon(drifting_finger)
     return
   }
