@@ -1,0 +1,52 @@
+import test_tabs { BoundingBox, BrowserTab, css }
+import ./hands { count, hold, notes_at, open_window, point }
+
+with test_tabs
+
+const four = "_f250.0.-200.0_f-100.150.-100.-120"
+const sixteen = "{four}_f-260.-60.0.-60_f-60.-150.-60.0"
+
+fn is_inside(part: BoundingBox, whole: BoundingBox) -> Bool {
+  whole.x <= part.x
+    and part.x + part.width <= whole.x + whole.width + 0.5
+    and whole.y <= part.y
+    and part.y + part.height <= whole.y + whole.height + 0.5
+}
+
+fn expect_to_show_it_all(tab: BrowserTab) {
+  readout = tab.bounding_box(css("#readout"))
+  expect tab.bounding_boxes(css("#readout li, #readout li *"))
+      .filter(it => not is_inside(it, readout))
+    == []
+  expect not tab.overflows_horizontally(css("#readout"))
+}
+
+test "four layers of triads can be read in full in a small window" {
+  tab = open_window(1024, 768, address: "/#n800.60.64.67_n800.62.65.69{four}")
+  point(tab, -100, -70)
+  expect tab.texts(css("#readout li")) == [
+    "C4 E4 G4 at 0.50 s 2.01 mm plain",
+    "D4 F4 A4 at 1.24 s 2.18 mm plain",
+    "D4 F4 A4 at 1.24 s 1.89 mm plain",
+    "C4 E4 G4 at 0.50 s 1.99 mm plain",
+  ]
+  expect_to_show_it_all(tab)
+}
+
+test "sixteen layers of four-note chords all show, and don't move the table" {
+  set_time_limit(120s)
+  (width, height) = each((1280, 800), (1024, 768), (800, 390), (390, 800), (320, 640))
+  tab = open_window(width, height, address: "/#n800.61.63.66.68_n800.66.70.73.75{sixteen}")
+  tab.click("Touch")
+  hold(tab, -100, -70)
+  chords = tab.texts(css("#readout b"))
+  expect count(tab) == "16 layers" and chords.size == 16
+  for chord in ["C♯4 E♭4 F♯4 A♭4", "F♯4 B♭4 C♯5 E♭5"] {
+    expect chords.count(it => it == chord) == 8
+  }
+
+  expect_to_show_it_all(tab)
+
+  cloth = tab.bounding_box(css("#table"))
+  expect notes_at(tab, 200, 200) == [] and tab.bounding_box(css("#table")) == cloth
+}
