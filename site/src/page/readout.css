@@ -1,5 +1,5 @@
 /* Its height is fixed, so that the table doesn't move under a finger as the layers change. */
-section { height: 9.6rem; overflow: auto; }
+section { height: 9.6rem; overflow: auto; container-type: inline-size; }
 
 header {
   display: flex;
@@ -11,26 +11,48 @@ header {
 
 header p { margin: 0; font: 600 1.15rem/1.2 var(--font-heading); }
 .silence { margin: 0.6rem 0 0; color: var(--faint); }
-ol { margin: 0.3rem 0 0; padding: 0; list-style: none; }
+ol { --slice-width: 2.6rem; --detail-size: 0.85rem; margin: 0.3rem 0 0; padding: 0; list-style: none; }
 
 li {
   display: grid;
-  grid-template-columns: 2.6rem 1fr 4.4rem 4.4rem 5.6rem;
+  grid-template-columns:
+    var(--slice-width) 1fr
+    calc(5.2 * var(--detail-size)) calc(6 * var(--detail-size)) calc(6.6 * var(--detail-size));
   align-items: center;
   min-height: 1.75rem;
   margin: 0;
 }
 
+b { white-space: nowrap; }
 .slice { margin-right: 0.6rem; border-radius: 4px; }
 
 .detail {
   color: var(--faint);
-  font-size: 0.85rem;
+  font-size: var(--detail-size);
   font-variant-numeric: tabular-nums;
   text-align: end;
   white-space: nowrap;
 }
 
-.crowded { display: grid; grid: repeat(4, auto) / auto-flow 1fr; }
-.crowded li { grid-template-columns: 2.2rem 1fr; }
+/* A chord's notes take a line of their own, above its details. */
+.chords { --detail-size: 0.75rem; line-height: 1.05; }
+.chords li { grid-template-columns: var(--slice-width) 4.2rem 4.8rem 1fr; align-content: center; height: 1.8rem; }
+.chords b { grid-column: 2 / -1; font-size: 0.85rem; }
+.chords .slice { grid-row: span 2; }
+.chords .detail { text-align: start; }
+
+.crowded { --slice-width: 2.2rem; display: grid; grid: repeat(4, auto) / auto-flow 1fr; }
+.crowded li { grid-template-columns: var(--slice-width) 1fr; }
 .crowded .detail { display: none; }
+
+/* There's room for two columns of chords, so past eight layers the rows are half as high. */
+.crowded.chords { --slice-width: 1.4rem; }
+.crowded.chords b { font-size: 0.75rem; }
+.crowded.chords .slice { grid-row: auto; }
+.crowded.chords:has(li:nth-child(9)) { grid-template-rows: repeat(8, auto); }
+.crowded.chords:has(li:nth-child(9)) li { height: 0.9rem; min-height: 0; }
+.crowded.chords:has(li:nth-child(9)) .slice { max-height: 0.75rem; }
+
+@container (max-width: 21rem) {
+  ol, .crowded { --slice-width: 1.4rem; --detail-size: 0.75rem; }
+}

@@ -19,6 +19,9 @@ table feel(microns: Int) -> Str {
 
 fn millimeters(thickness: Int) -> F64 { F64(thickness) / F64(fresh.nanometers_per_mm) }
 
+// It goes by the whole phrase, so that the list keeps its shape as a finger slides.
+live has_chords = kitchen.played.beats.any(it => it.pitches.size > 1)
+
 pub view Readout() {
   <section id="readout">
     <header>
@@ -30,7 +33,7 @@ pub view Readout() {
         "Bare cloth, and silence. Dough tears below {millimeters(sheet.tearing_limit).to_fixed(2)} mm."
       </p>
     }
-    <ol class.crowded={kitchen.beneath.size > most_in_full}>
+    <ol class.crowded={kitchen.beneath.size > most_in_full} class.chords={@has_chords}>
       for i, layer in kitchen.beneath.reversed() key i { <Layer layer={layer}/> }
     </ol>
   </section>
