@@ -1,0 +1,32 @@
+#!/usr/bin/env node
+// Copies a link after so quick a run of Undo and Redo that the built page's address lags.
+//
+//     stet build && SITE=site/tmp/site slow/copy.mjs
+import { setTimeout as sleep } from "node:timers/promises";
+import { withPage } from "../test/support/chromium.mjs";
+import { stepsFor } from "../test/support/ears.mjs";
+import { apple } from "../test/support/pictures.mjs";
+
+// This runs in the page, and presses a button this many times.
+async function press(selector, times) {
+  for (let i = 0; i < times; i++) {
+    document.querySelector(selector).click();
+    await new Promise((resolve) => setTimeout(resolve, 5));
+  }
+}
+
+await withPage(() => (navigator.clipboard.writeText = async (text) => (window.copied = text)), async (tab) => {
+  const { ask, expect, loadAgain } = stepsFor(tab);
+  const sweep = `-200.0${".20.0".repeat(20)}`;
+  await expect("the page loads", `"hands" in window`, true);
+  for (let tries = 0; tries < 3; tries++) {
+    await loadAgain(`${apple}_l${sweep}`);
+    await ask(`(${press})(".pace", 200)`);
+    await sleep(11_000);
+    for (const [label, times] of [["Undo", 200], ["Redo", 22], ["Copy link", 1]]) {
+      await ask(`(${press})("[aria-label='${label}']", ${times})`);
+    }
+    await expect("the list says a quarter speed", `document.querySelector(".pace").textContent`, "1/4 speed");
+    await expect("and so does the link", "copied", `${await ask("location.origin")}/#${apple}_s4.${sweep}`);
+  }
+});
