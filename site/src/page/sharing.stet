@@ -2,6 +2,7 @@
 import browser
 import router
 import widgets/toasts
+import ../music/batch { Batch }
 import ../music/link
 import ./kitchen
 
@@ -27,11 +28,15 @@ fn open(fragment: Str) {
   }
 }
 
+// The link is written afresh, since a browser lets the address lag after many quick changes. It has
+// any drag that's under way too, as the table does.
 pub action copy_link() {
-  skip if running
+  restart if running
 
   router.replace("#{@written}")
-  if await Clipboard.write(window.location.href) {
+  (page, _) = window.location.href.cut('#')
+  on_the_table = Batch { ..kitchen.finished, dough: kitchen.dough }
+  if await Clipboard.write("{page}#{link.write(on_the_table)}") {
     toasts.show("Copied a link to this dough.")
   } else {
     toasts.show("This browser wouldn't copy it. The link is in the address bar.", kind: :warning)
