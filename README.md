@@ -20,12 +20,16 @@ It's written in Stet, whose pages are experimental, and it has been tried only i
   press that stays within 5 mm of where it began is only a touch. While your hand wavers in
   mid-pull, the dough waits for it, up to 5 mm away.
 - **Fold** (2) lays the place where your drag began on the place where it ends.
-- **Touch** (3) listens without moving anything. Several fingers can touch at once.
+- **Touch** (3) listens without moving anything. Several fingers can touch at once, and even the
+  quickest tap sounds. One that comes before the sound is ready is heard as soon as it is.
 - **Loop** (4) sounds like Touch, and leaves a finger behind when you lift. See below.
 - **Let a finger drift** plays slowly along the row that you last touched, while you go on working.
-  If that row is bare, it goes through the middle of the dough.
-- **Copy link** shares the dough and its loops. They're kept in the address, so they also outlast a
-  reload.
+  If that row is bare, it goes through the middle of the dough. On a worked sheet it may take up to
+  two seconds to set off, and it waits where it is for as long after each change to the dough.
+- **Copy link** shares the dough and its loops as they stand, with any drag as far as it has got.
+  They're kept in the address too, so they outlast a reload.
+- **The readout** lists every layer under your finger, from the top. Up to four give their moment,
+  thickness and feel, and more give just their notes.
 
 Ctrl+Z or ⌘Z undoes. With the focus on the table, the arrow keys move a finger, Space puts it down
 or lifts it, and Escape drops what it was doing. An arrow goes 15 mm, or 1 mm with Shift, and stops
@@ -59,8 +63,10 @@ and Undo brings it back.
 - **Six is the most,** and another stroke is only a touch. If two fingers are after the last place,
   the first to lift gets it. The notice of a seventh has its own line, under the list.
 - **Loops lie on the table,** and the dough moves under them. They and their paces outlast a fresh
-  sheet and a new phrase, and they play on in a window that you've left. Over a tear or bare cloth, a
-  loop counts 0.
+  sheet and a new phrase, and they play on in a window that you've left, however long their silences
+  are. Over a tear or bare cloth, a loop counts 0.
+- **A loop in view sounds each note that it's over for 50 ms or more.** If the page was too busy just
+  then, the note comes late, unless it was over a second ago.
 - **Each has a color and a numeral,** on its ring and in the list under the table. It keeps them when
   others are removed, but a link numbers its loops afresh. A playing loop has its count inside its
   ring, and lights its keys. The readout never lists a loop.
@@ -83,6 +89,12 @@ and Undo brings it back.
   loops, with no warning.
 - If the loops could have more than 32 layers between them, as three can on a sheet with four folds,
   their sound is made a tenth of a second ahead so that it doesn't skip. It's heard that much later.
+- Undo keeps 200 steps. Under a still press with Pull, the first Undo only drops that press.
+- A chord keeps its first four notes.
+- Escape doesn't drop a pull or a fold that's made with a pointer.
+- A stroke that begins while there are six loops leaves none.
+- Chords played over six loops can clip briefly, and loops drop out at each new chord.
+- High contrast mode loses the piano's outlines and lights.
 
 ## The rules, and how they're checked
 
@@ -94,9 +106,8 @@ of one layer under one finger, and it's played as grains, which are short pieces
 The proofs share three gaps:
 - They cover the rules, and not the page around them. It's only tested that the page gives the rules
   the right keys, places and times, and that it shows and plays their answers.
-- They say what should sound at a given time, and not that the page keeps up. REVIEWS.md has two cases
-  where it doesn't: a slowed loop with a long rest misses laps in a hidden tab, and drifting on a bare
-  row of a worked sheet stalls the loops.
+- They say what should sound at a given time, and not that the page keeps up. Scripts test that, on
+  the built page.
 - They say nothing of a calculation that stops with an error. That none does is only tested.
 
 **Stretching never reorders the moments within a layer.**
@@ -128,13 +139,18 @@ The proofs share three gaps:
   key, at a sample of moments and of thicknesses down to the limit, the note is at least 3 dB stronger
   than each overtone. It softens gradually as it thins, and doesn't sink in patches.
 
-**A touch sounds exactly the layers beneath it, and the displayed count agrees.**
+**A touch sounds exactly the layers beneath it, whatever else is playing, and they can all be read.**
 - Proved: each finger has one voice for each layer beneath it, with that layer's moment and
   thickness. Putting the fingers' voices together adds none and loses none, and the readout's are
   just the newest finger's.
 - Proved: whenever grains start, every voice gets one, however many there are. It's cut from that
   voice's own note, and its middle is within 30 ms of that voice's moment, give or take three
   samples. A moment within 115 ms of either end of its note is played from 115 ms in.
+- Only tested: that a voice which comes and goes between two such starts gets a grain at the next.
+  For random fingers that are down for any time, each layer gets one within 90 ms, and they've ended
+  350 ms after the lift. Layers that slide right past a note in that time share one grain, as loud as
+  all of them. On the built page, a tap is heard while that's busy, or before its sound is ready, and
+  slow/taps.mjs listens for 80 taps of 20 and 60 ms among loops.
 - Proved: a fold lifts the dough that's nearer to the drag's start than to its end, and mirrors every
   point of it, to within two microns. It lays each lifted layer upside down on those that stay, and
   loses none. The place that was picked up lands exactly where it was put down.
@@ -142,6 +158,8 @@ The proofs share three gaps:
   that a fresh sheet is whole.
 - Tested: the readout, the count at each finger and the lit keys show those voices. The page's tests
   compare the speaker's voices with the layers and the readout after every event.
+- Tested: the readout shows 1 to 16 layers of up to four notes each, uncut and without scrolling, in
+  type of at least 11 pixels, at 17 widths from 320 pixels up. The table doesn't move as they change.
 - Only tested: that each voice can be heard, in crowds of up to 160. On the built page, the right
   notes reach the loudspeaker from 16 layers, and from three fingers on 8 layers each. An echo lingers
   for about two seconds after a finger leaves. A new phrase is silent while it's recorded, which takes
@@ -192,6 +210,11 @@ The proofs share three gaps:
 - Only tested: that loops leave the dough alone and outlast changes to it, and Undo. One loop is
   followed for ten minutes, mostly in a hidden window, but in a simulated browser. slow/crowd.mjs
   checks that six never wait a tenth of a second on the most worked sheet, while no hand is on it.
+- Only tested: that loops keep their time in a hidden tab. On the built page, they go on there with
+  every timer stopped. slow/hidden.mjs listens for up to twelve minutes, and checks that laps of 48
+  seconds and 4 minutes each come in within half a second.
+- Only tested: that drifting adds under a tenth of a second to a loop's wait, on sheets of up to 1,994
+  moves. slow/drift.mjs also checks that the finger sets off within two seconds.
 
 **A slowed loop follows just the path that it had as drawn, and takes the lap that the list shows.**
 - Proved: a new loop plays as drawn. Each press gives a moving loop the next of the four paces, and
@@ -212,11 +235,16 @@ The proofs share three gaps:
 - Tested: a loop's count and the lit keys show those voices. The page's tests compare the speaker's
   voices with the layers under the loops after every event. On the built page, the right notes reach
   the loudspeaker, and six loops on 16 layers each neither clip nor leave a gap.
+- Proved: if two ticks are far apart, the times that are chosen to look at between them take in every
+  50 ms of the last second. Only tested: that a note that's found at one of those is heard, and that
+  a short note sounds in each of 30 laps.
 
-**A link gives back exactly the loops that it was made from.**
-- Only tested, on random paths of up to 30 seconds at every pace, and on the page. A link with seven
-  loops, a lap that's too short or too long, a place that's off the table, a pace that isn't one of
-  the four, or a slowed loop that rests, is refused.
+**A copied link gives back exactly the dough and the loops that were on the table.**
+- Only tested: that it's copied from the table as that stands, after random steps, in mid-drag, and
+  while the address lags.
+- Only tested: that it gives back its loops, on random paths of up to 30 seconds at every pace, and on
+  the page. A link with seven loops, a lap that's too short or too long, a place that's off the table,
+  a pace that isn't one of the four, or a slowed loop that rests, is refused.
 
 **Once the view has settled, every loop can be seen.**
 - Proved: the view's frame takes in every loop's whole path, with a tenth of the frame to spare on each
@@ -241,13 +269,13 @@ links are only tested too.
 
 | Folder | What's in it |
 |-|-|
-| site/src/dough | The rules of the sheet: tugs, creases, tears, its outline, and how a drag becomes moves. history.stet has the proofs about many moves |
+| site/src/dough | The rules of the sheet: tugs, creases, tears, its outline, and how a drag becomes moves. history.stet has the proofs about many moves. course.stet runs as Wasm in a worker |
 | site/src/music | Phrases, touches, the synthesizer, the grains, and links |
 | site/src/loops | A loop's route and pace, how a stroke becomes one, the six seats, and their timer. sounding.stet runs as Wasm |
 | site/src/picture | The meshes and the painter, which runs as Wasm in a worker |
 | site/src/page | The state, the views and the speaker |
-| test | Scripts that listen to the built page, and time its pictures |
-| slow | Scripts that time the pictures and the loops of the most worked sheets. The gate doesn't run them, and their tops say how to |
+| test | Scripts that listen to the built page, read its readout and links, and time it |
+| slow | Scripts that go by real time: taps, hidden tabs, quick Undo, and the most worked sheets. The gate doesn't run them, and their tops say how to |
 
 The page uses Stet's look, icons, toasts, shortcuts and extra/undo. It leaves out extra/gestures and
 extra/zoomable, which turn all the fingers into one pan or zoom, since here each finger is a voice.

@@ -32,8 +32,7 @@ type Grain {
 type Seed { voice: Voice, layers: Int = 1 }
 
 // Grains start in rounds, and a voice can come and go between two of them. So `waiting` has those
-// of the `voices` that have had no grain yet, and any that leaves is kept in `passed` for one
-// round.
+// of the `voices` that have had no grain yet. If one leaves, it's kept in `passed` until it has.
 pub type Granulator {
   rate: Int,
   swell: List<F64>,
@@ -129,7 +128,7 @@ pub fn Granulator.fill(edit self, edit block: [F32]) {
   @grains.retain(grain => grain.age < size)
 }
 
-// Starts one grain for each voice, from that voice's own beat and from near its moment.
+// Starts one grain for each voice that's here or has passed, from its own beat and near its moment.
 fn Granulator.sow(edit self) {
   spec before = old @grains.size
   spec due = old @voices + (old @passed).map(it => it.voice)
