@@ -89,10 +89,14 @@ pub fn stroke_a_loop(tab: BrowserTab, from: Int, to: Int, time: Duration, steps:
   tab.pointer_up()
 }
 
-// Where each loop's ring is drawn, to the nearest millimeter.
-pub fn loop_places(tab: BrowserTab) -> List<(Int, Int)> {
-  List.filled_by(tab.count(css(".loop")), i => {
-    moved = tab.attribute(css(":nth-child({i + 1} of .loop)"), "transform") else ""
+pub fn loop_places(tab: BrowserTab) -> List<(Int, Int)> { places_of(tab, ".loop") }
+
+pub fn finger_places(tab: BrowserTab) -> List<(Int, Int)> { places_of(tab, ".touch") }
+
+// Where each ring of this kind is drawn, to the nearest millimeter.
+fn places_of(tab: BrowserTab, ring: Str) -> List<(Int, Int)> {
+  List.filled_by(tab.count(css(ring)), i => {
+    moved = tab.attribute(css(":nth-child({i + 1} of {ring})"), "transform") else ""
     numbers = moved.replace("translate(", "").cut(')').0.words().list()
     place = numbers.filter_map(word => word.to_float()?.round().to_int())
     (place[0], place[1])

@@ -1,5 +1,8 @@
 import test_tabs { BrowserTab, css, open_tab, wait }
-import ./hands { batch_in, count, drag, hold, notes_at, opacity_at, open_window, point, rings }
+import ./hands {
+  batch_in, count, drag, finger_places, hold, is_near, notes_at, opacity_at, open_window, paces,
+  point, press_pace, rings,
+}
 
 with test_tabs
 
@@ -256,4 +259,60 @@ test "Escape drops a pull" {
   expect not tab.is_disabled("Fresh sheet")
   tab.press("escape")
   expect tab.is_disabled("Fresh sheet") and tab.is_disabled("Undo") and rings(tab).is_empty()
+}
+
+test "a finger drifts at a steady pace, starts over at the far end, and is no step" {
+  set_time_limit(120s)
+  tab = open_window(1280, 800)
+  tab.click("Let a finger drift")
+  for (time, x) in [(9s, 38), (6500ms, 255), (1500ms, -221)] {
+    wait(time)
+    expect is_near(finger_places(tab)[0], x)
+  }
+
+  expect tab.texts(css("#readout b")) == ["C4"] and tab.is_disabled("Undo")
+}
+
+test "Escape doesn't drop the mouse's pull, and under a still press Undo drops only that press" {
+  tab = open_window(1280, 800)
+  hold(tab, 0, 0)
+  point(tab, 100, 0)
+  tab.press("escape")
+  tab.pointer_up()
+  pulled = tab.address()
+  expect pulled.ends_with("_p0.0" + ".20.0".repeat(5))
+
+  hold(tab, 0, 0)
+  tab.press("ctrl+z")
+  expect tab.address() == pulled and rings(tab) == ["1"]
+  point(tab, -60, 0)
+  tab.pointer_up()
+  expect tab.address() == pulled
+  tab.press("ctrl+z")
+  expect batch_in(tab).dough == Sheet() and tab.is_disabled("Undo")
+}
+
+test "Undo keeps 200 steps" {
+  set_time_limit(240s)
+  tab = open_tab("/#n700.60_l-200.0" + ".20.0".repeat(20))
+  press_pace(tab, "I", times: 201)
+  for _ in 0..200 {
+    expect tab.is_enabled("Undo")
+    tab.click("Undo")
+  }
+
+  expect tab.is_disabled("Undo") and paces(tab) == ["1/2 speed"]
+}
+
+test "a new phrase is a step, even if it's just like the last" {
+  tab = open_tab("/")
+  for _ in 0..2 {
+    tab.press("a")
+    wait(3s)
+  }
+
+  for notes in [1, 6] {
+    tab.click("Undo")
+    expect batch_in(tab).played.beats.size == notes
+  }
 }

@@ -103,3 +103,22 @@ test "a phrase carries on past a loop's removal, which is still a step of its ow
     tab.click("Undo")
   }
 }
+
+test "the notice of a seventh loop lasts five seconds, or until there's room" {
+  set_time_limit(120s)
+  tab = open_window(1280, 800, address: "/#n700.60" + "_l0.0".repeat(6))
+  rest_a_loop(tab, 0, 60)
+  wait(4800ms)
+  expect tab.is_visible(css(".refusal"))
+  wait(400ms)
+  expect not tab.is_visible(css(".refusal"))
+
+  // A stroke that began while there were six leaves none.
+  hold(tab, 0, 60)
+  point(tab, 80, 60)
+  expect tab.is_visible(css(".refusal"))
+  tab.press_in("Remove loop I", "enter")
+  expect not tab.is_visible(css(".refusal"))
+  tab.pointer_up()
+  expect laps(tab).size == 5 and tab.is_visible("Play loops")
+}

@@ -1,5 +1,5 @@
-import test_tabs { BoundingBox, BrowserTab, css }
-import ./hands { count, hold, notes_at, open_window, point }
+import test_tabs { BoundingBox, BrowserTab, css, wait }
+import ./hands { count, drag, hold, notes_at, open_window, point }
 
 with test_tabs
 
@@ -49,4 +49,16 @@ test "sixteen layers of four-note chords all show, and don't move the table" {
 
   cloth = tab.bounding_box(css("#table"))
   expect notes_at(tab, 200, 200) == [] and tab.bounding_box(css("#table")) == cloth
+}
+
+test "the readout says when dough is bunched, and when it's about to tear" {
+  (from, to, x, said) = each(
+    (0, 100, 200, "A4 at 3.09 s 4.01 mm bunched"),
+    (220, 540, 370, "E4 at 3.21 s 0.29 mm about to tear"),
+  )
+  tab = open_window(1280, 800)
+  drag(tab, "Pull", (from, 0), (to, 0))
+  wait(1s)
+  point(tab, x, 0)
+  expect tab.texts(css("#readout li")) == [said]
 }

@@ -1,6 +1,6 @@
 import random
 import test_tabs { BrowserTab, css, open_tab, wait }
-import ./hands { frame_size, open_window }
+import ./hands { drag, frame_size, open_window }
 
 with test_tabs
 
@@ -50,4 +50,18 @@ test "the keyboard can go to any spot in the view, and touches where its dot is 
   expect F64(2 * seen.0.abs()) <= width and F64(2 * seen.1.abs()) <= height
   tab.press("space")
   expect tab.attribute(css(".touch"), "transform") == "translate({seen.0} {seen.1})"
+}
+
+test "the invitation to pull shows only with Pull, on a fresh sheet" {
+  tab = open_window(1280, 800)
+  invitation = "take hold here, and pull"
+  expect tab.is_visible(invitation)
+  tab.click("Fold")
+  expect not tab.is_visible(invitation)
+  tab.click("Pull")
+  expect tab.is_visible(invitation)
+  drag(tab, "Pull", (0, 0), (100, 0))
+  expect not tab.is_visible(invitation)
+  tab.click("Fresh sheet")
+  expect tab.is_visible(invitation)
 }
