@@ -1,12 +1,13 @@
 import icons { Icon }
 import site
 import widgets/toasts
+import ./page/audio
 import ./page/sharing
 import ./page/keys
 import ./page/kitchen
 import ./page/loop_list { LoopList }
 import ./page/piano { Piano }
-import ./page/speaker
+import ./page/speaker  // Nothing calls it, but its tasks make the sound.
 import ./page/tools { Tools }
 import ./page/readout { Readout }
 import ./page/tabletop { Tabletop }
@@ -21,10 +22,10 @@ const config = site.Config {
 view Page() {
   <main
     class="dark"
-    on.pointerdown={speaker.wake_at_press(event)}
-    on.pointerup={speaker.wake()}
+    on.pointerdown={audio.wake_at_press(event)}
+    on.pointerup={audio.wake()}
     on.keydown={
-      speaker.wake()
+      audio.wake()
       keys.press(event)
     }
   >
@@ -34,7 +35,7 @@ view Page() {
         <p>"Pull a phrase out like strudel dough, and run your fingers through it."</p>
       </hgroup>
       <Actions/>
-      if speaker.is_broken {
+      if audio.is_broken {
         <p class="alert warning" role="alert">
           "This browser wouldn't start the sound. The page needs Web Audio, and an https address."
         </p>

@@ -1,10 +1,10 @@
 // The strip under the table, where loops are paused, slowed and removed.
 import icons { Icon }
 import ../loops/route { Route }
+import ./audio
 import ./kitchen
 import ./loop_marks { hue, numeral }
 import ./looper
-import ./speaker
 
 fn lap_label(way: Route) -> Text {
   if way.is_resting() { "resting" } else { "{(F64(way.lap()) / 1000.0).to_fixed(1)} s" }
@@ -12,7 +12,7 @@ fn lap_label(way: Route) -> Text {
 
 // A screen reader's click comes with no press, which is what would otherwise start the sound.
 fn toggle() {
-  speaker.wake()
+  audio.wake()
   if looper.is_paused { looper.play(looper.now()) } else { looper.pause() }
 }
 

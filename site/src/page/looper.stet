@@ -3,6 +3,7 @@ import browser
 import ../loops/seats { Loop, Loops }
 import ../loops/timer { Timer, skipped_times }
 import ../music/touch { Finger }
+import ./audio
 import ./kitchen
 import ./speaker
 
@@ -75,6 +76,6 @@ fn next_tick() {
   if Window.is_visible() {
     _ = await race(() => await sleep(tick), () => await Window.wait_for(["visibilitychange"]))
   } else {
-    _ = await race(() => await sleep(hidden_tick), () => await speaker.count_out(hidden_tick))
+    _ = await race(() => await sleep(hidden_tick), () => await audio.count_out(hidden_tick))
   }
 }

@@ -3,8 +3,8 @@ import ../music/phrase { most_beats }
 import ../music/pitch { Pitch }
 import ../music/recipes { Recipe }
 import ../picture/color
+import ./bell
 import ./kitchen
-import ./speaker
 
 // The computer's keys for each note from the lowest up, which lie as a piano's do.
 const letters: List<Text> = [
@@ -14,7 +14,7 @@ const letters: List<Text> = [
 fn is_black(note: Pitch) -> Bool { note % 12 is 1 | 3 | 6 | 8 | 10 }
 
 fn play(note: Pitch, time: F64) {
-  speaker.strike(note)
+  bell.strike(note)
   kitchen.add_note(note, time)
 }
 

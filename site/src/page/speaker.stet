@@ -1,30 +1,23 @@
 // Plays the kitchen's touches and loops through the browser's audio.
 import browser
-import random
 import sound
 import worker
 import ../loops/sounding { touches_after }
 import ../loops/timer { most_skipped_times }
 import ../music/grains { Granulator }
 import ../music/phrase { Phrase }
-import ../music/pitch { Pitch }
 import ../music/tape
 import ../music/touch { Finger, Touch, heard_voices }
 import ../music/voice { Voice, voices_at }
+import ./audio
+import ./hall
 import ./kitchen
 import ./looper
-
-const echo_seconds = 2.4
 
 // Six loops can have 96 voices, which would make the audio thread skip. So if they might have more
 // than this many, theirs are made in a worker, which stays ahead of the ear.
 const most_loop_voices_at_once = 32
 const crowd_lead = 100ms
-
-// A browser allows sound only after a press, so this is made at the first one.
-var audio: AudioContext? = none
-pub var is_broken = false
-pub live is_awake = @audio is not none
 
 // The way in to the hall, once that has been built.
 var entrance: AudioNode? = none
@@ -74,68 +67,18 @@ tested claim if not kitchen.touches.is_empty() {
   @voices[@voices.size - kitchen.beneath.size..] == kitchen.beneath
 }
 
-pub action wake() {
-  overlap if running
-
-  if not window.supports("AudioContext") {
-    @is_broken = true
-    return
-  }
-
-  context = @audio else AudioContext()
-  @audio = context
-  await context.resume() catch _ { @is_broken = true }
-}
-
-// A browser lets a mouse start the sound as it goes down, but a finger only as it's lifted.
-pub fn wake_at_press(event: PointerEvent) {
-  if not event.touch { wake() }
-}
-
-// Plays a piano key's own sound, which is the tape's bell. If the browser doesn't allow sound yet,
-// the note waits until it does.
-pub fn strike(note: Pitch) {
-  wake()
-  context = @audio else return
-  now = context.current_time
-  bell = PeriodicWave(context, imag: Float32Array([F32(0.0)] + tape.harmonics.map(it => F32(it))))
-  tone = OscillatorNode(context, frequency: pitch.hertz(note))
-  tone.set_periodic_wave(bell)
-
-  // These have a node each. On one, the fade would replace an attack that a busy page began late.
-  (attack, fade) = (GainNode(context, gain: 0), GainNode(context))
-  attack.gain.set_target_at_time(0.18, now, 0.004)
-  fade.gain.set_target_at_time(0, now + 0.03, 0.3)
-  tone.connect(attack)
-  attack.connect(fade)
-  fade.connect(context.destination)
-  tone.start(now)
-  tone.stop(now + 2.5)
-}
-
-// Waits by the audio's own clock, with a note that makes no sound.
-pub fn count_out(time: Duration) {
-  context = @audio else return await sleep(time)
-  if context.state != :running { return await sleep(time) }
-  rest = ConstantSourceNode(context, offset: 0)
-  rest.connect(context.destination)
-  rest.start()
-  rest.stop(context.current_time + F64(time.ms()) / 1000.0)
-  _ = await rest.next_ended()
-}
-
 task play_touches {
-  run while @audio is not none
+  run while audio.is_awake
 
-  if @audio is some(context) { await play_at_once(context) }
-  @is_broken = true
+  if audio.context is some(context) { await play_at_once(context) }
+  audio.give_up()
 }
 
 // It gets ready at the first loop, so that a crowd doesn't have to wait for it.
 task play_crowds {
   await until @entrance is not none and not looper.loops.is_empty()
-  if (@audio, @entrance) is (some(context), some(door)) { await play_ahead(context, door) }
-  @is_broken = true
+  if (audio.context, @entrance) is (some(context), some(door)) { await play_ahead(context, door) }
+  audio.give_up()
 }
 
 // This and the next two return only if part of the audio can't be loaded.
@@ -143,7 +86,7 @@ fn play_at_once(context: AudioContext) {
   rate = context.sample_rate.to_int_clamped()
   var (node, player) =
     await sound.keep(context, () => Granulator(rate), Granulator.fill, channels: 2) else return
-  door = room(context)
+  door = hall.build(context)
   node.connect(door)
   @entrance = door
   await keep_playing(edit player, rate, :at_once)
@@ -220,30 +163,4 @@ task sound_what_was_skipped {
     for loop_touches in found { note_change(part, voices_with(loop_touches, part)) }
     note_change(part, voices_in(part))
   }
-}
-
-// Gives the way in to a small, soft hall, whose way out is the loudspeaker.
-fn room(context: AudioContext) -> AudioNode {
-  door = GainNode(context)
-  echo = ConvolverNode(context, buffer: echoes(context))
-  limiter = DynamicsCompressorNode(context, threshold: -10, knee: 8, ratio: 12)
-  door.connect(limiter)
-  door.connect(echo)
-  echo.connect(limiter)
-  limiter.connect(context.destination)
-  door
-}
-
-// A hall's answer to a clap is close to noise that dies away.
-fn echoes(context: AudioContext) -> AudioBuffer {
-  size = (echo_seconds * context.sample_rate).to_int_clamped(1)
-  buffer = AudioBuffer(length: size, number_of_channels: 2, sample_rate: context.sample_rate)
-  for channel in 0..2 {
-    var noise = random.new(channel)
-    samples =
-      List.filled_by(size, i => F32((noise.float() - 0.5) * (1.0 - F64(i) / F64(size)).powi(4)))
-    buffer.copy_to_channel(Float32Array(samples), channel)
-  }
-
-  buffer
 }

@@ -2,11 +2,11 @@
 import ../dough/places { Point, in_mm }
 import ../music/touch { Touch }
 import ../picture/camera { Camera }
+import ./audio
 import ./easel { Easel }
 import ./kitchen { keyboard_finger }
 import ./loop_marks { LoopMarks, LoopTracks }
 import ./looper { time_of }
-import ./speaker
 
 live frame = easel.frame
 live view_box = "{-@frame.width / 2.0} {-@frame.height / 2.0} {@frame.width} {@frame.height}"
@@ -125,7 +125,7 @@ pub view Tabletop() {
       <circle class="aim" cx={in_mm(@aim.x)} cy={in_mm(@aim.y)} r="7"/>
       for touch in kitchen.touches { <Ring touch={touch}/> }
     </svg>
-    if not speaker.is_awake and not kitchen.touches.is_empty() {
+    if not audio.is_awake and not kitchen.touches.is_empty() {
       <p class="notice">"Lift your finger once, and the sound will start."</p>
     } else if kitchen.is_turning_away {
       <p class="notice refusal" role="alert">"Six loops is the most, so that's only a touch."</p>
