@@ -1,11 +1,10 @@
 // Moves the kitchen's loops along their routes. Times are in milliseconds, on the page's clock.
 import browser
 import ../loops/seats { Loop, Loops }
-import ../loops/timer { Timer, skipped_times }
+import ../loops/timer { Timer, most_skipped_times, skipped_times }
 import ../music/touch { Finger }
 import ./audio
 import ./kitchen
-import ./speaker
 
 // These are timers and not frames, since a hidden window has no frames. There, only the sound has
 // to keep up.
@@ -14,6 +13,10 @@ const hidden_tick = 50ms
 
 var stopwatch = Timer(0, false)
 var latest_tick = 0
+
+// Where the loops were between ticks that came too far apart, until the speaker has caught up.
+var skipped: List<List<Finger>> = []
+pub live has_skipped = not @skipped.is_empty()
 
 pub live loops = kitchen.finished.loops.all()
 pub live is_paused = @stopwatch.is_paused()
@@ -57,9 +60,14 @@ fn are_moving(loops: [Loop]) -> Bool {
 fn advance(loops: [Loop]) {
   last_tick = replace(edit @latest_tick, now())
   if are_moving(loops) and Window.is_visible() {
-    for time in skipped_times(last_tick, @latest_tick) { speaker.catch_up(fingers_at(loops, time)) }
+    for time in skipped_times(last_tick, @latest_tick) {
+      @skipped.push(fingers_at(loops, time))
+      if @skipped.size > most_skipped_times { _ = @skipped.remove(0) }
+    }
   }
 }
+
+pub fn take_skipped() -> List<List<Finger>> { replace(edit @skipped, []) }
 
 task keep_moving {
   run while are_moving(@loops)

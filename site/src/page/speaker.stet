@@ -1,70 +1,59 @@
-// Plays the kitchen's touches and loops through the browser's audio.
+// Plays the fingers and the loops. Each part has a player and a queue, and a tap goes from one to
+// the other in two steps: `queue_changes` sees that the part's voices have changed and queues them,
+// and `keep_playing` hands them to the player.
 import browser
 import sound
 import worker
 import ../loops/sounding { touches_after }
-import ../loops/timer { most_skipped_times }
 import ../music/grains { Granulator }
-import ../music/phrase { Phrase }
+import ../music/queue { Queue }
 import ../music/tape
-import ../music/touch { Finger, Touch, heard_voices }
-import ../music/voice { Voice, voices_at }
 import ./audio
 import ./hall
 import ./kitchen
 import ./looper
+import ./parts { Part, voices_in, voices_with }
 
-// Six loops can have 96 voices, which would make the audio thread skip. So if they might have more
-// than this many, theirs are made in a worker, which stays ahead of the ear.
-const most_loop_voices_at_once = 32
 const crowd_lead = 100ms
 
 // The way in to the hall, once that has been built.
 var entrance: AudioNode? = none
 
-type Part = at_once | ahead
+// There's one for each part.
+var queues = [Queue(), Queue()]
 
-// It goes by the folds and not the voices, so that the sound isn't handed to and fro as loops move.
-live is_crowded = looper.loops.size * 2.pow(kitchen.dough.folds()) > most_loop_voices_at_once
+task watch_the_table {
+  _ = await all(() => await queue_changes(:at_once), () => await queue_changes(:ahead))
+}
 
-fn voices_in(part: Part) -> List<Voice> { voices_with(kitchen.loop_touches, part) }
-
-fn voices_with(loop_touches: [Touch], part: Part) -> List<Voice> {
-  match (part, @is_crowded) {
-    (:at_once, false) => heard_voices(loop_touches + kitchen.touches)
-    (:at_once, true) => heard_voices(kitchen.touches)
-    (:ahead, false) => []
-    (:ahead, true) => heard_voices(loop_touches)
+// Only a press or a lift is worth waiting for a tape.
+fn queue_changes(part: Part) {
+  loop {
+    (sounding, played, finger_count) = (voices_in(part), kitchen.played, kitchen.touches.size)
+    await until voices_in(part) != sounding or kitchen.played != played
+    if kitchen.touches.size != finger_count {
+      @queues[Int(part)].add(kitchen.played, voices_in(part))
+    } else {
+      @queues[Int(part)].add_if_ready(kitchen.played, voices_in(part))
+    }
   }
 }
 
-// A voice only makes sense on its own phrase's tape.
-type Change { part: Part, played: Phrase, voices: List<Voice> }
+// Sounds what the loops passed over while the page was too busy to look. The layers are found in a
+// worker, or catching up would make the next tick late too.
+task queue_what_loops_skipped {
+  loop {
+    await until looper.has_skipped
+    (played, moves, places) = (kitchen.played, kitchen.dough.moves, looper.take_skipped())
+    found = await worker.run(() => places.map(it => touches_after(played, moves, it))) else return
+    if looper.is_paused or kitchen.played != played { continue }
 
-// A tap can be over before a player has answered, so each change waits here for its turn.
-var changes: List<Change> = []
-
-// The phrase that each player has loaded, if it's ready to play.
-var tapes = Map<Part, Phrase>()
-
-// Where the loops were between ticks that came too far apart.
-var skipped: List<List<Finger>> = []
-
-// All that the two players are given.
-live voices = voices_in(:ahead) + voices_in(:at_once)
-
-// A proof can't follow live values, so the page's tests check these after every event.
-tested claim @voices.size
-  == (looper.playing.map(it => it.point) + kitchen.touches.map(it => it.point)).sum(
-    point => kitchen.dough.layers_at(point).size
-  )
-
-tested claim @voices
-  == looper.playing.flat_map(it => voices_at(kitchen.played, kitchen.dough, it.point))
-    + heard_voices(kitchen.touches)
-
-tested claim if not kitchen.touches.is_empty() {
-  @voices[@voices.size - kitchen.beneath.size..] == kitchen.beneath
+    // It ends with where the loops are now.
+    part = parts.loops_part
+    for loop_touches in found + [kitchen.loop_touches] {
+      @queues[Int(part)].add_if_ready(played, voices_with(loop_touches, part))
+    }
+  }
 }
 
 task play_touches {
@@ -105,62 +94,22 @@ fn play_ahead(context: AudioContext, door: AudioNode) {
   await keep_playing(edit player, rate, :ahead)
 }
 
+// Gives the player each phrase's tape, and then its queue for as long as that phrase lasts.
 fn keep_playing(edit player: worker.Kept<Granulator>, rate: Int, part: Part) {
   loop {
+    // Recording takes a while, and the old phrase's dough has already gone.
     played = kitchen.played
-    if @tapes.get(part) != played {
-      // Recording takes a while, and the old phrase's dough has already gone.
-      _ = @tapes.swap_remove(part)
-      await player.run((edit it) => it.play([]))
-      takes = await worker.run(() => tape.record(played, rate)) else return
-      await player.run((edit it) => it.load(takes))
-      @tapes[part] = played
-      note_change(part, voices_in(part))
-      continue
+    @queues[Int(part)].set_loaded(none)
+    await player.run((edit it) => it.play([]))
+    takes = await worker.run(() => tape.record(played, rate)) else return
+    await player.run((edit it) => it.load(takes))
+    @queues[Int(part)].set_loaded(played)
+    @queues[Int(part)].add(kitchen.played, voices_in(part))
+
+    while kitchen.played == played {
+      due = @queues[Int(part)].take_due()
+      await player.run((edit it) => for sounding in due { it.play(sounding) })
+      await until not @queues[Int(part)].is_empty() or kitchen.played != played
     }
-
-    due = @changes.filter(it => it.part == part and it.played == played).map(it => it.voices)
-    @changes.retain(it => it.part != part)
-    await player.run((edit it) => for sounding in due { it.play(sounding) })
-    await until @changes.any(it => it.part == part) or kitchen.played != played
-  }
-}
-
-fn note_change(part: Part, take voices: List<Voice>) {
-  @changes.push(Change { part, played: kitchen.played, voices })
-}
-
-task note_changes {
-  _ = await all(() => await watch(:at_once), () => await watch(:ahead))
-}
-
-// Until a player is ready, only presses and lifts are kept for it, or all the notes that fingers
-// and loops had slid over would come at once.
-fn watch(part: Part) {
-  loop {
-    (sounding, played, fingers) = (voices_in(part), kitchen.played, kitchen.touches.size)
-    await until voices_in(part) != sounding or kitchen.played != played
-    if @tapes.get(part) == kitchen.played or kitchen.touches.size != fingers {
-      note_change(part, voices_in(part))
-    }
-  }
-}
-
-// Sounds what the loops passed over at a time when the page was too busy to look.
-pub fn catch_up(take loops: List<Finger>) {
-  @skipped.push(loops)
-  if @skipped.size > most_skipped_times { _ = @skipped.remove(0) }
-}
-
-// The layers are found in a worker, or catching up would make the next tick late too.
-task sound_what_was_skipped {
-  loop {
-    await until not @skipped.is_empty()
-    (played, moves, places) = (kitchen.played, kitchen.dough.moves, replace(edit @skipped, []))
-    found = await worker.run(() => places.map(it => touches_after(played, moves, it))) else return
-    part = if @is_crowded { Part.ahead } else { Part.at_once }
-    if looper.is_paused or kitchen.played != played or @tapes.get(part) != played { continue }
-    for loop_touches in found { note_change(part, voices_with(loop_touches, part)) }
-    note_change(part, voices_in(part))
   }
 }
