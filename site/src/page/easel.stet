@@ -4,6 +4,7 @@ import worker
 import ../picture/bitmap { Bitmap }
 import ../picture/camera { Camera, Frame }
 import ../picture/painter { Painter, Scene }
+import ./history
 import ./kitchen
 import ./looper
 
@@ -19,7 +20,7 @@ var pixel_ratio = 1.0
 var is_still = true
 
 pub var frame = Frame {}
-live dough_frame = Frame.around(kitchen.finished.dough.moves)
+live dough_frame = Frame.around(history.finished.dough.moves)
 live needed_frame = @dough_frame.with_room_for(looper.loops)
 
 // How much of the table one of the page's pixels covers.
@@ -33,7 +34,7 @@ fn scene_within(most_pixels: F64) -> Scene {
   scale = min(1.0, (most_pixels / max(1.0, width * height)).sqrt())
   Scene {
     moves: kitchen.dough.moves,
-    played: kitchen.played,
+    played: history.played,
     frame: @frame,
     width: (width * scale).round().to_int_clamped(1, 8192),
     height: (height * scale).round().to_int_clamped(1, 8192),

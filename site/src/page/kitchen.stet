@@ -1,6 +1,5 @@
 // The page's state: the dough, and the fingers and loops that are on it.
 import worker
-import extra/undo
 import ../dough/course { course_after }
 import ../dough/grip { Grip, Intent }
 import ../dough/places { Millimeters, Point }
@@ -12,9 +11,9 @@ import ../loops/stroke { Stroke }
 import ../music/batch { Batch }
 import ../music/phrase { Phrase }
 import ../music/pitch { Pitch }
-import ../music/recipes { Recipe }
 import ../music/touch { Finger, Touch, listed_voices, touches_on }
 import ../music/voice { voices_at }
+import ./history
 import ./looper
 
 // After this long with no note, the next one begins a new phrase.
@@ -36,14 +35,11 @@ const drift_per_mm = 30ms
 // Only one finger works the dough at a time. Any others just touch it.
 type Hold { finger: Int, grip: Grip }
 
-// The batch, apart from any drag that's under way.
-pub var finished = Batch { played: Recipe.apple.phrase() }
 var hold: Hold? = none
 var fingers: List<Finger> = []
 
 // What each finger that will leave a loop has done so far, by its id.
 var strokes = Map<Int, Stroke>()
-var history = undo.History<Batch>.new(max_steps: 200)
 var links_opened = 0
 pub var tool = Tool.pull
 
@@ -58,30 +54,31 @@ var drift_row: Millimeters = 0
 var last_note_time: F64? = none
 pub live is_listening = @last_note_time is not none
 
-// Whether Undo's latest step is the one that notes are joining.
-var is_phrase_latest = false
-
-pub live played = @finished.played
-pub live dough = @hold?.grip.outcome() else @finished.dough
+pub live dough = @hold?.grip.outcome() else history.finished.dough
+pub live on_the_table = Batch { ..history.finished, dough: @dough }
 pub live is_dragging = @hold is not none or not @strokes.is_empty()
 
 // Everything that's sounding. The speaker and the rings go by both, and the readout by the first.
-pub live touches = touches_on(@played, @dough, @fingers)
+pub live touches = touches_on(history.played, @dough, @fingers)
 
 pub live loop_touches = if looper.playing.is_empty() {
   List<Touch>()
 } else {
-  touches_after(@played, @dough.moves, looper.playing)
+  touches_after(history.played, @dough.moves, looper.playing)
 }
 
 // The layers of the newest touch, or with none, those that a touch at the pointer would play.
-pub live beneath = listed_voices(@touches) else voices_at(@played, @dough, @pointer)
+pub live beneath = listed_voices(@touches) else voices_at(history.played, @dough, @pointer)
 
 pub live sounding_notes = notes_of(@loop_touches)
-  + if @is_listening { @played.beats[@played.beats.size - 1].pitches } else { notes_of(@touches) }
+  + if @is_listening {
+    history.played.beats[history.played.beats.size - 1].pitches
+  } else {
+    notes_of(@touches)
+  }
 
 fn notes_of(rings: [Touch]) -> List<Pitch> {
-  rings.flat_map(it => it.voices).flat_map(it => @played.beats[it.cue.beat].pitches)
+  rings.flat_map(it => it.voices).flat_map(it => history.played.beats[it.cue.beat].pitches)
 }
 
 pub fn choose(chosen: Tool) { @tool = chosen }
@@ -92,11 +89,11 @@ pub fn press(id: Int, point: Point, time: Int) {
   @pointer = point
   @fingers.push(Finger { id, point })
   if @hold is none and point.is_on_table() and @tool.intent is some(intent) {
-    @hold = Hold { finger: id, grip: Grip(intent, @finished.dough, point.nearest_spot()) }
+    @hold = Hold { finger: id, grip: Grip(intent, history.finished.dough, point.nearest_spot()) }
   }
 
   if @tool != :loop { return }
-  if @finished.loops.is_full() { turn_away() } else { @strokes[id] = Stroke(point, time) }
+  if history.finished.loops.is_full() { turn_away() } else { @strokes[id] = Stroke(point, time) }
 }
 
 pub fn slide(id: Int, point: Point, time: Int) {
@@ -137,15 +134,13 @@ pub fn abandon(id: Int) {
 pub fn drop_strokes() { @strokes.clear() }
 
 fn leave_loop(way: Route, time: Int) {
-  before = @finished.loops
-  var loops = before
+  var loops = history.finished.loops
   if loops.add(way) is none {
     turn_away()
     return
   }
 
-  change_to(Batch { ..@finished, loops })
-  looper.follow(before, time)
+  history.take_step(Batch { ..history.finished, loops }, time)
   looper.play(time)
 }
 
@@ -156,23 +151,23 @@ action turn_away() {
   await sleep(5s)
 }
 
-pub live is_turning_away = turn_away.running and @finished.loops.is_full()
+pub live is_turning_away = turn_away.running and history.finished.loops.is_full()
 
 pub fn remove_loop(seat: Seat) {
-  var loops = @finished.loops
+  var loops = history.finished.loops
   loops.remove(seat)
-  change_to(Batch { ..@finished, loops })
+  history.take_step(Batch { ..history.finished, loops }, looper.now())
 }
 
 pub fn change_pace(seat: Seat) {
-  before = @finished.loops
-  var loops = before
+  var loops = history.finished.loops
   loops.change_pace(seat)
-  change_to(Batch { ..@finished, loops })
-  looper.follow(before, looper.now())
+  history.take_step(Batch { ..history.finished, loops }, looper.now())
 }
 
-pub fn roll_out(notes: Phrase) { serve(Batch { played: notes, loops: @finished.loops }) }
+pub fn roll_out(notes: Phrase) {
+  serve(Batch { played: notes, loops: history.finished.loops })
+}
 
 // A link's own loops take the place of any others, and wait to be played.
 pub fn open(made: Batch) {
@@ -182,14 +177,14 @@ pub fn open(made: Batch) {
   }
 
   @links_opened += 1
-  serve(Batch { ..made, loops: Loops { ..made.loops, edition: @links_opened } })
   looper.rewind()
+  serve(Batch { ..made, loops: Loops { ..made.loops, edition: @links_opened } })
 }
 
 fn serve(made: Batch) {
   end_phrase()
   finish_drag()
-  change_to(made)
+  history.take_step(made, looper.now())
 }
 
 // The first note of a phrase rolls out a new sheet, and the rest join it as part of the same step.
@@ -198,17 +193,13 @@ pub action add_note(note: Pitch, time: F64) {
   restart if running
 
   if @last_note_time is some(last) {
-    before = @finished
-    if @finished.played.add(note, (time - last).to_int_clamped()) { @last_note_time = time }
-    if not @is_phrase_latest and @finished != before {
-      @history.record(before)
-      @is_phrase_latest = true
-    }
+    var next = history.finished
+    if next.played.add(note, (time - last).to_int_clamped()) { @last_note_time = time }
+    history.add_to_step(next)
   } else {
     finish_drag()
-    @history.record(replace(edit @finished, Batch { played: Phrase(note), loops: @finished.loops }))
+    history.open_step(Batch { played: Phrase(note), loops: history.finished.loops })
     @last_note_time = time
-    @is_phrase_latest = true
   }
 
   await sleep(pause_between_phrases)
@@ -219,17 +210,11 @@ fn end_phrase() { @last_note_time = none }
 
 // Makes any drag that's under way a step of its own, which Undo can come back to.
 fn finish_drag() {
-  change_to(Batch { ..@finished, dough: @dough })
+  history.take_step(@on_the_table, looper.now())
   @hold = none
 }
 
-fn change_to(take next: Batch) {
-  if next == @finished { return }
-  @history.record(replace(edit @finished, next))
-  @is_phrase_latest = false
-}
-
-pub live can_undo = @history.can_undo() or not @strokes.is_empty()
+pub live can_undo = history.can_go_back or not @strokes.is_empty()
 
 // In the middle of a drag or a stroke, that's the thing to undo.
 pub fn undo_change() {
@@ -240,18 +225,16 @@ pub fn undo_change() {
     return
   }
 
-  before = @finished.loops
-  @history.undo(edit @finished)
-  looper.follow(before, looper.now())
+  history.go_back()
 }
 
 // Like any other change, a drag that has moved the dough leaves nothing to redo.
-pub live can_redo = @history.can_redo() and @dough == @finished.dough
+pub live can_redo = history.can_go_forward and @dough == history.finished.dough
 
 pub fn redo_change() {
-  before = @finished.loops
-  if @can_redo and @history.redo(edit @finished) { @hold = none }
-  looper.follow(before, looper.now())
+  if not @can_redo { return }
+  history.go_forward()
+  @hold = none
 }
 
 // A pointer that's let go in another window is never reported, and would sound forever.
@@ -273,10 +256,10 @@ pub fn toggle_drift() {
 
 task drift {
   run while @is_drifting
-  restart on @finished.dough
+  restart on history.finished.dough
 
   // A finger that's already drifting waits where it is until its new course has been found.
-  (moves, row) = (@finished.dough.moves, @drift_row)
+  (moves, row) = (history.finished.dough.moves, @drift_row)
   found =
     await worker.run(() => course_after(moves, row)) else panic("the course couldn't be loaded")
   way = found else {

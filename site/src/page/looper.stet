@@ -1,16 +1,17 @@
-// Moves the kitchen's loops along their routes. Times are in milliseconds, on the page's clock.
+// Moves the loops along their routes. Times are in milliseconds, on the page's clock.
 import browser
-import ../loops/seats { Loop, Loops }
+import ../loops/seats { Loops }
 import ../loops/timer { Timer, most_skipped_times, skipped_times }
 import ../music/touch { Finger }
 import ./audio
-import ./kitchen
 
 // These are timers and not frames, since a hidden window has no frames. There, only the sound has
 // to keep up.
 const tick = 16ms
 const hidden_tick = 50ms
 
+// The loops that the stopwatch is timing.
+var timed = Loops {}
 var stopwatch = Timer(0, false)
 var latest_tick = 0
 
@@ -18,14 +19,15 @@ var latest_tick = 0
 var skipped: List<List<Finger>> = []
 pub live has_skipped = not @skipped.is_empty()
 
-pub live loops = kitchen.finished.loops.all()
+pub live loops = @timed.all()
 pub live is_paused = @stopwatch.is_paused()
+live are_moving = not @is_paused and @loops.any(it => not it.route.is_resting())
 
 // Where each loop is. Its seat is its id.
-pub live fingers = fingers_at(@loops, @latest_tick)
+pub live fingers = fingers_at(@latest_tick)
 
-fn fingers_at(loops: [Loop], time: Int) -> List<Finger> {
-  loops.map(it => Finger { id: it.seat, point: @stopwatch.place_of(it, time) })
+fn fingers_at(time: Int) -> List<Finger> {
+  @loops.map(it => Finger { id: it.seat, point: @stopwatch.place_of(it, time) })
 }
 
 pub live playing = if @is_paused { List<Finger>() } else { @fingers }
@@ -35,11 +37,16 @@ pub fn now() -> Int { time_of(window.performance.now()) }
 
 pub fn time_of(stamp: F64) -> Int { stamp.round().to_int_clamped() }
 
-// Any loop that's there now, and wasn't before, began its lap at this time. Any new pace began then
-// too.
-pub fn follow(before: Loops, time: Int) {
-  advance(before.all())
-  @stopwatch.follow(before, kitchen.finished.loops, time)
+// The table now has these loops. Any that's new began its lap at this time, and so did any new
+// pace.
+pub fn follow(after: Loops, time: Int) {
+  // Loops that stay as they are, or leave, need no change to the stopwatch.
+  if after.all().any(it => after.edition != @timed.edition or @timed.seats[it.seat] != it.route) {
+    advance()
+    @stopwatch.follow(@timed, after, time)
+  }
+
+  @timed = after
 }
 
 // Pauses each loop at its start.
@@ -48,20 +55,16 @@ pub fn rewind() { @stopwatch = Timer(now(), true) }
 pub fn pause() { @stopwatch.pause(now()) }
 
 pub fn play(time: Int) {
-  advance(@loops)
+  advance()
   @stopwatch.play(time)
 }
 
-fn are_moving(loops: [Loop]) -> Bool {
-  not @is_paused and loops.any(it => not it.route.is_resting())
-}
-
 // On a busy page, the loops may have crossed whole notes since the last tick.
-fn advance(loops: [Loop]) {
+fn advance() {
   last_tick = replace(edit @latest_tick, now())
-  if are_moving(loops) and Window.is_visible() {
+  if @are_moving and Window.is_visible() {
     for time in skipped_times(last_tick, @latest_tick) {
-      @skipped.push(fingers_at(loops, time))
+      @skipped.push(fingers_at(time))
       if @skipped.size > most_skipped_times { _ = @skipped.remove(0) }
     }
   }
@@ -70,11 +73,11 @@ fn advance(loops: [Loop]) {
 pub fn take_skipped() -> List<List<Finger>> { replace(edit @skipped, []) }
 
 task keep_moving {
-  run while are_moving(@loops)
+  run while @are_moving
 
   loop {
     await next_tick()
-    advance(@loops)
+    advance()
   }
 }
 

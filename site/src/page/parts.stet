@@ -1,6 +1,7 @@
 // Which of the speaker's two players has which voices.
 import ../music/touch { Touch, heard_voices }
 import ../music/voice { Voice, voices_at }
+import ./history
 import ./kitchen
 import ./looper
 
@@ -39,7 +40,7 @@ tested claim @voices.size
   )
 
 tested claim @voices
-  == looper.playing.flat_map(it => voices_at(kitchen.played, kitchen.dough, it.point))
+  == looper.playing.flat_map(it => voices_at(history.played, kitchen.dough, it.point))
     + heard_voices(kitchen.touches)
 
 tested claim if not kitchen.touches.is_empty() {

@@ -4,6 +4,7 @@ import ../music/pitch { Pitch }
 import ../music/recipes { Recipe }
 import ../picture/color
 import ./bell
+import ./history
 import ./kitchen
 
 // The computer's keys for each note from the lowest up, which lie as a piano's do.
@@ -28,10 +29,10 @@ pub fn play_key(event: KeyEvent) {
 
 live progress = if not kitchen.is_listening {
   ""
-} else if kitchen.played.beats.size == most_beats {
+} else if history.played.beats.size == most_beats {
   "The sheet is full"
 } else {
-  "Listening: {kitchen.played.beats.size} of {most_beats}"
+  "Listening: {history.played.beats.size} of {most_beats}"
 }
 
 pub view Piano() {

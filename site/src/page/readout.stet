@@ -4,6 +4,7 @@ import ../dough/sheet
 import ../music/pitch
 import ../music/voice { Voice }
 import ../picture/color
+import ./history
 import ./kitchen
 
 // With more layers than this, there's only room for their notes.
@@ -20,7 +21,7 @@ table feel(microns: Int) -> Str {
 fn millimeters(thickness: Int) -> F64 { F64(thickness) / F64(fresh.nanometers_per_mm) }
 
 // It goes by the whole phrase, so that the list keeps its shape as a finger slides.
-live has_chords = kitchen.played.beats.any(it => it.pitches.size > 1)
+live has_chords = history.played.beats.any(it => it.pitches.size > 1)
 
 pub view Readout() {
   <section id="readout">
@@ -40,7 +41,7 @@ pub view Readout() {
 }
 
 view Layer(layer: Voice) {
-  beat = kitchen.played.beats.get(layer.cue.beat) else return
+  beat = history.played.beats.get(layer.cue.beat) else return
   ink = color.ink(beat.pitches[0])
   thickness = millimeters(layer.thickness)
 
@@ -51,7 +52,7 @@ view Layer(layer: Voice) {
       style.background-color="rgb({ink.red} {ink.green} {ink.blue})"
     ></span>
     <b>{beat.pitches.map(pitch.name).join(" ")}</b>
-    <span class="detail">"at {(F64(layer.moment(kitchen.played)) / 1000.0).to_fixed(2)} s"</span>
+    <span class="detail">"at {(F64(layer.moment(history.played)) / 1000.0).to_fixed(2)} s"</span>
     <span class="detail">"{thickness.to_fixed(2)} mm"</span>
     <span class="detail">{feel(layer.thickness / 1000)}</span>
   </li>

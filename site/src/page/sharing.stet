@@ -2,11 +2,11 @@
 import browser
 import router
 import widgets/toasts
-import ../music/batch { Batch }
 import ../music/link
+import ./history
 import ./kitchen
 
-live written = link.write(kitchen.finished)
+live written = link.write(history.finished)
 
 // One task does both directions, so that the first batch can't overwrite a link before it's read.
 task keep_address_in_step {
@@ -35,8 +35,7 @@ pub action copy_link() {
 
   router.replace("#{@written}")
   (page, _) = window.location.href.cut('#')
-  on_the_table = Batch { ..kitchen.finished, dough: kitchen.dough }
-  if await Clipboard.write("{page}#{link.write(on_the_table)}") {
+  if await Clipboard.write("{page}#{link.write(kitchen.on_the_table)}") {
     toasts.show("Copied a link to this dough.")
   } else {
     toasts.show("This browser wouldn't copy it. The link is in the address bar.", kind: :warning)

@@ -10,6 +10,7 @@ import ../music/queue { Queue }
 import ../music/tape
 import ./audio
 import ./hall
+import ./history
 import ./kitchen
 import ./looper
 import ./parts { Part, voices_in, voices_with }
@@ -29,12 +30,12 @@ task watch_the_table {
 // Only a press or a lift is worth waiting for a tape.
 fn queue_changes(part: Part) {
   loop {
-    (sounding, played, finger_count) = (voices_in(part), kitchen.played, kitchen.touches.size)
-    await until voices_in(part) != sounding or kitchen.played != played
+    (sounding, played, finger_count) = (voices_in(part), history.played, kitchen.touches.size)
+    await until voices_in(part) != sounding or history.played != played
     if kitchen.touches.size != finger_count {
-      @queues[Int(part)].add(kitchen.played, voices_in(part))
+      @queues[Int(part)].add(history.played, voices_in(part))
     } else {
-      @queues[Int(part)].add_if_ready(kitchen.played, voices_in(part))
+      @queues[Int(part)].add_if_ready(history.played, voices_in(part))
     }
   }
 }
@@ -44,9 +45,9 @@ fn queue_changes(part: Part) {
 task queue_what_loops_skipped {
   loop {
     await until looper.has_skipped
-    (played, moves, places) = (kitchen.played, kitchen.dough.moves, looper.take_skipped())
+    (played, moves, places) = (history.played, kitchen.dough.moves, looper.take_skipped())
     found = await worker.run(() => places.map(it => touches_after(played, moves, it))) else return
-    if looper.is_paused or kitchen.played != played { continue }
+    if looper.is_paused or history.played != played { continue }
 
     // It ends with where the loops are now.
     part = parts.loops_part
@@ -98,18 +99,18 @@ fn play_ahead(context: AudioContext, door: AudioNode) {
 fn keep_playing(edit player: worker.Kept<Granulator>, rate: Int, part: Part) {
   loop {
     // Recording takes a while, and the old phrase's dough has already gone.
-    played = kitchen.played
+    played = history.played
     @queues[Int(part)].set_loaded(none)
     await player.run((edit it) => it.play([]))
     takes = await worker.run(() => tape.record(played, rate)) else return
     await player.run((edit it) => it.load(takes))
     @queues[Int(part)].set_loaded(played)
-    @queues[Int(part)].add(kitchen.played, voices_in(part))
+    @queues[Int(part)].add(history.played, voices_in(part))
 
-    while kitchen.played == played {
+    while history.played == played {
       due = @queues[Int(part)].take_due()
       await player.run((edit it) => for sounding in due { it.play(sounding) })
-      await until not @queues[Int(part)].is_empty() or kitchen.played != played
+      await until not @queues[Int(part)].is_empty() or history.played != played
     }
   }
 }

@@ -1,6 +1,7 @@
 import icons { Icon }
 import ../dough/sheet { Sheet, most_folds }
 import ../loops/seats { Loops }
+import ./history
 import ./kitchen { Tool }
 
 fn hint(tool: Tool, dough: Sheet, loops: Loops) -> Text {
@@ -38,7 +39,7 @@ pub view Tools() {
         </button>
       }
     </div>
-    <p id="hint" role="status">{hint(kitchen.tool, kitchen.dough, kitchen.finished.loops)}</p>
+    <p id="hint" role="status">{hint(kitchen.tool, kitchen.dough, history.finished.loops)}</p>
     <div class="row">
       <button class="small" aria-pressed={kitchen.is_drifting} on.click={kitchen.toggle_drift()}>
         <Icon name={icons.play}/>"Let a finger drift"
@@ -46,7 +47,7 @@ pub view Tools() {
       <button
         class="small"
         disabled={kitchen.dough == Sheet()}
-        on.click={kitchen.roll_out(kitchen.played)}
+        on.click={kitchen.roll_out(history.played)}
       >
         <Icon name={icons.rotate_ccw}/>"Fresh sheet"
       </button>
