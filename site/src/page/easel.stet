@@ -4,8 +4,8 @@ import worker
 import ../picture/bitmap { Bitmap }
 import ../picture/camera { Camera, Frame }
 import ../picture/painter { Painter, Scene }
+import ./fingers
 import ./history
-import ./kitchen
 import ./looper
 
 // Moving dough is painted with fewer pixels, and again with more once it has been still for a
@@ -33,7 +33,7 @@ fn scene_within(most_pixels: F64) -> Scene {
   (width, height) = @size
   scale = min(1.0, (most_pixels / max(1.0, width * height)).sqrt())
   Scene {
-    moves: kitchen.dough.moves,
+    moves: fingers.dough.moves,
     played: history.played,
     frame: @frame,
     width: (width * scale).round().to_int_clamped(1, 8192),
@@ -42,7 +42,7 @@ fn scene_within(most_pixels: F64) -> Scene {
 }
 
 task glide {
-  run while @frame != @needed_frame and not kitchen.is_dragging
+  run while @frame != @needed_frame and not fingers.is_dragging
 
   loop {
     await sleep(16ms)
@@ -51,7 +51,7 @@ task glide {
 }
 
 task notice_stillness {
-  restart on kitchen.dough, @frame
+  restart on fingers.dough, @frame
 
   @is_still = false
   await sleep(stillness)

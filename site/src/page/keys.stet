@@ -1,6 +1,7 @@
 // The keys that work anywhere on the page.
 import widgets/shortcuts
-import ./kitchen { Tool }
+import ./fingers { Tool }
+import ./kitchen
 import ./piano
 
 type Command = choose(Tool) | undo | redo
@@ -17,9 +18,9 @@ const commands: List<shortcuts.Command<Command>> = [
 var listener = shortcuts.Listener()
 
 pub fn press(event: KeyEvent) {
-  if event.key == "Escape" { kitchen.drop_strokes() }
+  if event.key == "Escape" { fingers.drop_strokes() }
   match @listener.press(event, commands) {
-    some(:choose(tool)) => kitchen.choose(tool)
+    some(:choose(tool)) => fingers.choose(tool)
     some(:undo) => kitchen.undo_change()
     some(:redo) => kitchen.redo_change()
     none => piano.play_key(event)

@@ -3,6 +3,7 @@ import ./hands {
   batch_in, count, drag, finger_places, hold, is_near, notes_at, opacity_at, open_window, paces,
   point, press_pace, rings,
 }
+import ../dough/sheet { Sheet }
 
 with test_tabs
 

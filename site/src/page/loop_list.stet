@@ -2,9 +2,9 @@
 import icons { Icon }
 import ../loops/route { Route }
 import ./audio
-import ./kitchen
 import ./loop_marks { hue, numeral }
 import ./looper
+import ./seating
 
 fn lap_label(way: Route) -> Text {
   if way.is_resting() { "resting" } else { "{(F64(way.lap()) / 1000.0).to_fixed(1)} s" }
@@ -41,7 +41,7 @@ pub view LoopList() {
                 class="pace"
                 class.slowed={it.route.pace != :as_drawn}
                 aria-label="Pace of loop {numeral(it.seat)}: {it.route.pace.label}"
-                on.click={kitchen.change_pace(it.seat)}
+                on.click={seating.change_pace(it.seat)}
               >
                 {it.route.pace.label}
               </button>
@@ -49,7 +49,7 @@ pub view LoopList() {
             <button
               class="ghost remove"
               aria-label="Remove loop {numeral(it.seat)}"
-              on.click={kitchen.remove_loop(it.seat)}
+              on.click={seating.remove_loop(it.seat)}
             >
               <Icon name={icons.x}/>
             </button>

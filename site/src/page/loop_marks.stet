@@ -4,8 +4,8 @@ import ../loops/route { Route }
 import ../loops/seats { Seat }
 import ../music/touch { Finger }
 import ./easel
-import ./kitchen
 import ./looper
+import ./mix
 
 // A digit could be taken for a count, and a letter for a note.
 pub table numeral(seat: Seat) -> Str {
@@ -48,7 +48,7 @@ view Track(way: Route, seat: Seat) {
 
 // It's drawn in pixels, so that it can be read however far the view steps back.
 view Mark(finger: Finger) {
-  live count = kitchen.loop_touches.first_where(it => it.id == finger.id)?.voices.size
+  live count = mix.loop_touches.first_where(it => it.id == finger.id)?.voices.size
 
   // The numeral is above the ring, clear of a neighbor in its row, unless the view's top is near.
   live tag_y = if in_mm(finger.point.y) < -easel.frame.height / 4.0 { 19 } else { -19 }

@@ -1,9 +1,10 @@
 // Which of the speaker's two players has which voices.
 import ../music/touch { Touch, heard_voices }
 import ../music/voice { Voice, voices_at }
+import ./fingers
 import ./history
-import ./kitchen
 import ./looper
+import ./mix
 
 // One part is made on the audio thread, and is heard at once. The other is made in a worker, which
 // stays ahead of the ear.
@@ -14,17 +15,17 @@ pub type Part = at_once | ahead
 const most_loop_voices_at_once = 32
 
 // It goes by the folds and not the voices, so that the sound isn't handed to and fro as loops move.
-live is_crowded = looper.loops.size * 2.pow(kitchen.dough.folds()) > most_loop_voices_at_once
+live is_crowded = looper.loops.size * 2.pow(fingers.dough.folds()) > most_loop_voices_at_once
 
 pub live loops_part = if @is_crowded { Part.ahead } else { Part.at_once }
 
-pub fn voices_in(part: Part) -> List<Voice> { voices_with(kitchen.loop_touches, part) }
+pub fn voices_in(part: Part) -> List<Voice> { voices_with(mix.loop_touches, part) }
 
 // What a part would have, if the loops' touches were these.
 pub fn voices_with(loop_touches: [Touch], part: Part) -> List<Voice> {
   match (part, @is_crowded) {
-    (:at_once, false) => heard_voices(loop_touches + kitchen.touches)
-    (:at_once, true) => heard_voices(kitchen.touches)
+    (:at_once, false) => heard_voices(loop_touches + mix.touches)
+    (:at_once, true) => heard_voices(mix.touches)
     (:ahead, false) => []
     (:ahead, true) => heard_voices(loop_touches)
   }
@@ -35,14 +36,14 @@ live voices = voices_in(:ahead) + voices_in(:at_once)
 
 // A proof can't follow live values, so the page's tests check these after every event.
 tested claim @voices.size
-  == (looper.playing.map(it => it.point) + kitchen.touches.map(it => it.point)).sum(
-    point => kitchen.dough.layers_at(point).size
+  == (looper.playing.map(it => it.point) + mix.touches.map(it => it.point)).sum(
+    point => fingers.dough.layers_at(point).size
   )
 
 tested claim @voices
-  == looper.playing.flat_map(it => voices_at(history.played, kitchen.dough, it.point))
-    + heard_voices(kitchen.touches)
+  == looper.playing.flat_map(it => voices_at(history.played, fingers.dough, it.point))
+    + heard_voices(mix.touches)
 
-tested claim if not kitchen.touches.is_empty() {
-  @voices[@voices.size - kitchen.beneath.size..] == kitchen.beneath
+tested claim if not mix.touches.is_empty() {
+  @voices[@voices.size - mix.beneath.size..] == mix.beneath
 }

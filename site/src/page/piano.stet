@@ -4,8 +4,10 @@ import ../music/pitch { Pitch }
 import ../music/recipes { Recipe }
 import ../picture/color
 import ./bell
+import ./composer
 import ./history
 import ./kitchen
+import ./mix
 
 // The computer's keys for each note from the lowest up, which lie as a piano's do.
 const letters: List<Text> = [
@@ -27,7 +29,7 @@ pub fn play_key(event: KeyEvent) {
   play(pitch.lowest + position, event.time_stamp)
 }
 
-live progress = if not kitchen.is_listening {
+live progress = if not composer.is_listening {
   ""
 } else if history.played.beats.size == most_beats {
   "The sheet is full"
@@ -60,7 +62,7 @@ view PianoKey(note: Pitch) {
 
   <button
     class={if is_black(note) { "black" } else { "white" }}
-    class.lit={kitchen.sounding_notes.has(note)}
+    class.lit={mix.notes.has(note)}
     style.--ink="rgb({ink.red} {ink.green} {ink.blue})"
     aria-label={pitch.name(note)}
     on.pointerdown={if event.button == 0 { play(note, event.time_stamp) }}

@@ -5,7 +5,7 @@ import ../music/pitch
 import ../music/voice { Voice }
 import ../picture/color
 import ./history
-import ./kitchen
+import ./mix
 
 // With more layers than this, there's only room for their notes.
 const most_in_full = 4
@@ -27,15 +27,15 @@ pub view Readout() {
   <section id="readout">
     <header>
       <h2>"Under your finger"</h2>
-      <p role="status">{kitchen.beneath.size.with_noun("layer", "layers")}</p>
+      <p role="status">{mix.beneath.size.with_noun("layer", "layers")}</p>
     </header>
-    if kitchen.beneath.is_empty() {
+    if mix.beneath.is_empty() {
       <p class="silence">
         "Bare cloth, and silence. Dough tears below {millimeters(sheet.tearing_limit).to_fixed(2)} mm."
       </p>
     }
-    <ol class.crowded={kitchen.beneath.size > most_in_full} class.chords={@has_chords}>
-      for i, layer in kitchen.beneath.reversed() key i { <Layer layer={layer}/> }
+    <ol class.crowded={mix.beneath.size > most_in_full} class.chords={@has_chords}>
+      for i, layer in mix.beneath.reversed() key i { <Layer layer={layer}/> }
     </ol>
   </section>
 }

@@ -3,6 +3,7 @@ import browser
 import router
 import widgets/toasts
 import ../music/link
+import ./fingers
 import ./history
 import ./kitchen
 
@@ -35,7 +36,7 @@ pub action copy_link() {
 
   router.replace("#{@written}")
   (page, _) = window.location.href.cut('#')
-  if await Clipboard.write("{page}#{link.write(kitchen.on_the_table)}") {
+  if await Clipboard.write("{page}#{link.write(fingers.on_the_table)}") {
     toasts.show("Copied a link to this dough.")
   } else {
     toasts.show("This browser wouldn't copy it. The link is in the address bar.", kind: :warning)

@@ -9,10 +9,11 @@ import ../music/grains { Granulator }
 import ../music/queue { Queue }
 import ../music/tape
 import ./audio
+import ./fingers
 import ./hall
 import ./history
-import ./kitchen
 import ./looper
+import ./mix
 import ./parts { Part, voices_in, voices_with }
 
 const crowd_lead = 100ms
@@ -30,9 +31,9 @@ task watch_the_table {
 // Only a press or a lift is worth waiting for a tape.
 fn queue_changes(part: Part) {
   loop {
-    (sounding, played, finger_count) = (voices_in(part), history.played, kitchen.touches.size)
+    (sounding, played, finger_count) = (voices_in(part), history.played, mix.touches.size)
     await until voices_in(part) != sounding or history.played != played
-    if kitchen.touches.size != finger_count {
+    if mix.touches.size != finger_count {
       @queues[Int(part)].add(history.played, voices_in(part))
     } else {
       @queues[Int(part)].add_if_ready(history.played, voices_in(part))
@@ -45,13 +46,13 @@ fn queue_changes(part: Part) {
 task queue_what_loops_skipped {
   loop {
     await until looper.has_skipped
-    (played, moves, places) = (history.played, kitchen.dough.moves, looper.take_skipped())
+    (played, moves, places) = (history.played, fingers.dough.moves, looper.take_skipped())
     found = await worker.run(() => places.map(it => touches_after(played, moves, it))) else return
     if looper.is_paused or history.played != played { continue }
 
     // It ends with where the loops are now.
     part = parts.loops_part
-    for loop_touches in found + [kitchen.loop_touches] {
+    for loop_touches in found + [mix.loop_touches] {
       @queues[Int(part)].add_if_ready(played, voices_with(loop_touches, part))
     }
   }

@@ -4,9 +4,11 @@ import ../music/touch { Touch }
 import ../picture/camera { Camera }
 import ./audio
 import ./easel { Easel }
-import ./kitchen { keyboard_finger }
+import ./fingers { keyboard_finger }
 import ./loop_marks { LoopMarks, LoopTracks }
 import ./looper { time_of }
+import ./mix
+import ./seating
 
 live frame = easel.frame
 live view_box = "{-@frame.width / 2.0} {-@frame.height / 2.0} {@frame.width} {@frame.height}"
@@ -48,7 +50,7 @@ task follow_the_view {
   restart on @frame
 
   for contact in @contacts {
-    kitchen.slide(contact.id, point_under(contact), looper.now())
+    fingers.slide(contact.id, point_under(contact), looper.now())
   }
 }
 
@@ -62,21 +64,21 @@ fn steer(event: KeyEvent) {
     "ArrowUp" => nudge(0.0, -step, time)
     "ArrowDown" => nudge(0.0, step, time)
     " " | "Enter" => if not event.repeat { press_or_lift(time) }
-    "Escape" => kitchen.abandon(keyboard_finger)
+    "Escape" => fingers.abandon(keyboard_finger)
     else => return
   }
 
   // The keyboard takes over from a mouse that's only resting on the table.
-  @contacts.retain(it => kitchen.touches.any(touch => touch.id == it.id))
+  @contacts.retain(it => mix.touches.any(touch => touch.id == it.id))
   event.prevent_default()
 }
 
-live keyboard_point = kitchen.touches.first_where(touch => touch.id == keyboard_finger)?.point
+live keyboard_point = mix.touches.first_where(touch => touch.id == keyboard_finger)?.point
 
-live aim = @frame.confine(@keyboard_point else kitchen.pointer)
+live aim = @frame.confine(@keyboard_point else fingers.pointer)
 
 fn nudge(dx: F64, dy: F64, time: Int) {
-  kitchen.slide(
+  fingers.slide(
     keyboard_finger,
     @frame.confine(Point.nearest(in_mm(@aim.x) + dx, in_mm(@aim.y) + dy)),
     time,
@@ -85,33 +87,33 @@ fn nudge(dx: F64, dy: F64, time: Int) {
 
 fn press_or_lift(time: Int) {
   if @keyboard_point is none {
-    kitchen.press(keyboard_finger, @aim, time)
+    fingers.press(keyboard_finger, @aim, time)
   } else {
-    kitchen.lift(keyboard_finger, time)
+    fingers.lift(keyboard_finger, time)
   }
 }
 
-live is_inviting = kitchen.tool == :pull and kitchen.dough.moves.is_empty()
+live is_inviting = fingers.tool == :pull and fingers.dough.moves.is_empty()
 
 pub view Tabletop() {
   <div
     id="table"
-    class="{kitchen.tool.name}ing"
+    class="{fingers.tool.name}ing"
     class.has-loops={not looper.loops.is_empty()}
     role="application"
     aria-label="The dough"
     aria-describedby="key-help"
     tabindex="0"
     on.keydown={steer(event)}
-    on.blur={kitchen.lift(keyboard_finger, looper.now())}
+    on.blur={fingers.lift(keyboard_finger, looper.now())}
     on.pointerdown={
       if event.button == 0 {
-        kitchen.press(event.id, track(event), time_of(event.time_stamp))
+        fingers.press(event.id, track(event), time_of(event.time_stamp))
       }
     }
-    on.pointermove={kitchen.slide(event.id, track(event), time_of(event.time_stamp))}
-    on.pointerup={kitchen.lift(event.id, time_of(event.time_stamp))}
-    on.pointercancel={kitchen.interrupt(event.id, time_of(event.time_stamp))}
+    on.pointermove={fingers.slide(event.id, track(event), time_of(event.time_stamp))}
+    on.pointerup={fingers.lift(event.id, time_of(event.time_stamp))}
+    on.pointercancel={fingers.interrupt(event.id, time_of(event.time_stamp))}
     on.pointerleave={forget(event.id)}
   >
     <svg class="letter" viewBox={@view_box} aria-hidden="true">
@@ -123,11 +125,11 @@ pub view Tabletop() {
       if @is_inviting { <Invitation/> }
       <LoopMarks/>
       <circle class="aim" cx={in_mm(@aim.x)} cy={in_mm(@aim.y)} r="7"/>
-      for touch in kitchen.touches { <Ring touch={touch}/> }
+      for touch in mix.touches { <Ring touch={touch}/> }
     </svg>
-    if not audio.is_awake and not kitchen.touches.is_empty() {
+    if not audio.is_awake and not mix.touches.is_empty() {
       <p class="notice">"Lift your finger once, and the sound will start."</p>
-    } else if kitchen.is_turning_away {
+    } else if seating.is_turning_away {
       <p class="notice refusal" role="alert">"Six loops is the most, so that's only a touch."</p>
     }
     <p id="key-help">

@@ -1,8 +1,10 @@
 import icons { Icon }
 import ../dough/sheet { Sheet, most_folds }
 import ../loops/seats { Loops }
+import ./drift
+import ./fingers { Tool }
 import ./history
-import ./kitchen { Tool }
+import ./kitchen
 
 fn hint(tool: Tool, dough: Sheet, loops: Loops) -> Text {
   folds_left = most_folds - dough.folds()
@@ -28,7 +30,7 @@ pub view Tools() {
     <h2>"Work the dough"</h2>
     <div class="tools" role="group" aria-label="What a drag does">
       for tool in Tool.all {
-        <button aria-pressed={kitchen.tool == tool} on.click={kitchen.choose(tool)}>
+        <button aria-pressed={fingers.tool == tool} on.click={fingers.choose(tool)}>
           match tool {
             :pull => <Icon name={icons.move_horizontal}/>
             :fold => <Icon name={icons.layers}/>
@@ -39,14 +41,14 @@ pub view Tools() {
         </button>
       }
     </div>
-    <p id="hint" role="status">{hint(kitchen.tool, kitchen.dough, history.finished.loops)}</p>
+    <p id="hint" role="status">{hint(fingers.tool, fingers.dough, history.finished.loops)}</p>
     <div class="row">
-      <button class="small" aria-pressed={kitchen.is_drifting} on.click={kitchen.toggle_drift()}>
+      <button class="small" aria-pressed={drift.is_on} on.click={drift.toggle()}>
         <Icon name={icons.play}/>"Let a finger drift"
       </button>
       <button
         class="small"
-        disabled={kitchen.dough == Sheet()}
+        disabled={fingers.dough == Sheet()}
         on.click={kitchen.roll_out(history.played)}
       >
         <Icon name={icons.rotate_ccw}/>"Fresh sheet"
