@@ -2,6 +2,7 @@
 // for sample, so a moment can be held for as long as anyone likes and keep its pitch.
 import math { pi }
 import random { Rng }
+import ./backlog { Backlog, Due }
 import ./phrase { Cue }
 import ./tape { Take }
 import ./voice { Voice }
@@ -28,19 +29,14 @@ type Grain {
   right: F64,
 }
 
-// A voice that's due a grain, and how many layers that has to stand for.
-type Seed { voice: Voice, layers: Int = 1 }
-
-// Grains start in rounds, and a voice can come and go between two of them. So `waiting` has those
-// of the `voices` that have had no grain yet. If one leaves, it's kept in `passed` until it has.
+// Grains start in rounds, and the next is `until_sowing` samples away.
 pub type Granulator {
   rate: Int,
   swell: List<F64>,
   chance: Rng,
   takes: List<Take> = [],
   voices: List<Voice> = [],
-  waiting: List<Voice> = [],
-  passed: List<Seed> = [],
+  backlog: Backlog = Backlog {},
   grains: List<Grain> = [],
   until_sowing: Int = 0,
 }
@@ -57,57 +53,29 @@ pub fn Granulator.new(rate: Int) -> Granulator {
 // Changes the tape, and stops whatever was being played from the old one.
 pub fn Granulator.load(edit self, take takes: List<Take>) {
   claim identical(@takes, old takes) and @voices.is_empty() and @grains.is_empty()
-  claim @passed.is_empty()
+  claim @backlog.passed.is_empty()
 
   @takes = takes
   @voices.clear()
-  @waiting.clear()
-  @passed.clear()
+  @backlog = Backlog {}
   @grains.clear()
 }
 
 pub fn Granulator.play(edit self, take voices: List<Voice>) {
   claim @voices == old voices
 
+  // After a silence, there's no round to wait for.
   if @voices.is_empty() { @until_sowing = 0 }
-  is_sliding = voices.size >= @voices.size
-  var arrivals = without(voices, @voices)
-  for gone in without(@voices, voices) {
-    // If another voice has come on the same beat, this one has only moved there.
-    moved = arrivals.find_where(it => it.cue.beat == gone.cue.beat).map(i => arrivals.remove(i))
-    at = @waiting.find(gone) else continue
-    _ = @waiting.remove(at)
-    if moved is some(later) {
-      @waiting.push(later)
-    } else if is_sliding
-        and edit @passed.first_where(it => it.voice.cue.beat == gone.cue.beat) is some(seed) {
-      // Fast loops slide past so many voices that a grain for each would make the sound skip.
-      seed.layers += 1
-    } else {
-      @passed.push(Seed { voice: gone })
-    }
-  }
-
-  @waiting.append(arrivals)
+  @backlog.follow(@voices, voices)
   @voices = voices
-}
-
-// Takes out one of `voices` for each that's among the `others`.
-fn without(voices: [Voice], others: [Voice]) -> List<Voice> {
-  var rest: List<Voice> = voices
-  for other in others {
-    if rest.find(other) is some(at) { _ = rest.remove(at) }
-  }
-
-  rest
 }
 
 // Fills a block of stereo samples, which are left and right by turns.
 pub fn Granulator.fill(edit self, edit block: [F32]) {
   // However many voices there are, none is dropped, and no grain is passed over.
-  spec sown = if old @until_sowing <= 0 { old @voices.size + old @passed.size } else { 0 }
+  spec sown = if old @until_sowing <= 0 { old @voices.size + old @backlog.passed.size } else { 0 }
   claim @voices == old @voices
-  claim if old @until_sowing > 0 { @waiting == old @waiting and @passed == old @passed }
+  claim if old @until_sowing > 0 { @backlog == old @backlog }
   claim Grain.mix_into.calls.size == old @grains.size + sown
 
   // Each grain is played from its own beat's recording, and is kept until it has all been heard.
@@ -131,7 +99,7 @@ pub fn Granulator.fill(edit self, edit block: [F32]) {
 // Starts one grain for each voice that's here or has passed, from its own beat and near its moment.
 fn Granulator.sow(edit self) {
   spec before = old @grains.size
-  spec due = old @voices + (old @passed).map(it => it.voice)
+  spec due = old @voices + (old @backlog.passed).map(it => it.voice)
   claim @grains.size == before + due.size
   claim every i in 0..due.size { @grains[before + i].beat == due[i].cue.beat }
   claim every i in 0..due.size {
@@ -143,22 +111,21 @@ fn Granulator.sow(edit self) {
   claim every grain in @grains[before..] { -@swell.size < grain.age <= 0 }
   claim identical(@grains[..before], old @grains[..])
 
-  round = @voices.map(it => Seed { voice: it }) + @passed
-  @waiting.clear()
-  @passed.clear()
+  round = @voices.map(it => Due { voice: it }) + @backlog.passed
+  @backlog = Backlog {}
   overlap = if round.size > crowd { 2 } else { 6 }
   @until_sowing = @swell.size / overlap
 
   // A chord is a little louder than a note, but sixteen layers aren't deafening.
   level = 0.45 / F64(overlap).sqrt() / F64(round.sum(it => it.layers)).pow(0.4)
-  for done, seed in round {
+  for done, owed in round {
     invariant @grains.size == before + done
     invariant every i in 0..done {
       @is_cut_near(@grains[before + i].tone_start, round[i].voice.cue)
         and @is_cut_near(@grains[before + i].breath_start, round[i].voice.cue)
     }
 
-    (sounding, gain) = (seed.voice, level * F64(seed.layers).sqrt())
+    (sounding, gain) = (owed.voice, level * F64(owed.layers).sqrt())
     moment = (sounding.cue.offset - grain_ms / 2) * @rate / 1000
     last_start = @takes[sounding.cue.beat].tone.size - @swell.size
     scatter = scatter_ms * @rate / 1000
