@@ -8,13 +8,13 @@ import ./tape { Take }
 import ./voice { Voice }
 
 // A grain is shorter than any beat, and is cut from just one, so no neighboring note leaks in.
-const grain_ms = 170
+internal const grain_ms = 170
 
 // Grains are cut from up to this far either side of their moment, or they'd buzz.
 const scatter_ms = 30
 
 // Past this many voices, each gets fewer grains, so that a phone can keep up.
-const crowd = 12
+internal const crowd = 12
 
 // A take's tone and breath have the same pitch, so wherever they're out of step on the tape, one
 // cancels the other. A grain cuts each from a start of its own, so that this evens out at every
@@ -44,10 +44,11 @@ pub type Granulator {
   // The next round is never more than half a grain away.
   claim @until_sowing <= @swell.size / 2
 
-pub fn Granulator.new(rate: Int) -> Granulator {
+// The seed decides where its grains fall.
+pub fn Granulator.new(rate: Int, seed: Int = 1) -> Granulator {
   size = grain_ms * rate / 1000
   swell = List.filled_by(size, i => (pi * F64(i) / F64(size)).sin().powi(2))
-  Granulator { rate, swell, chance: random.new(1) }
+  Granulator { rate, swell, chance: random.new(seed) }
 }
 
 // Changes the tape, and stops whatever was being played from the old one.
