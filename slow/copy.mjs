@@ -5,7 +5,7 @@
 import { setTimeout as sleep } from "node:timers/promises";
 import { withPage } from "../test/support/chromium.mjs";
 import { stepsFor } from "../test/support/ears.mjs";
-import { apple } from "../test/support/pictures.mjs";
+import { apple, sweep } from "../test/support/links.mjs";
 
 // This runs in the page, and presses a button this many times.
 async function press(selector, times) {
@@ -17,16 +17,15 @@ async function press(selector, times) {
 
 await withPage(() => (navigator.clipboard.writeText = async (text) => (window.copied = text)), async (tab) => {
   const { ask, expect, loadAgain } = stepsFor(tab);
-  const sweep = `-200.0${".20.0".repeat(20)}`;
   await expect("the page loads", `"hands" in window`, true);
   for (let tries = 0; tries < 3; tries++) {
-    await loadAgain(`${apple}_l${sweep}`);
+    await loadAgain(`${apple}_l${sweep()}`);
     await ask(`(${press})(".pace", 200)`);
     await sleep(11_000);
     for (const [label, times] of [["Undo", 200], ["Redo", 22], ["Copy link", 1]]) {
       await ask(`(${press})("[aria-label='${label}']", ${times})`);
     }
     await expect("the list says a quarter speed", `document.querySelector(".pace").textContent`, "1/4 speed");
-    await expect("and so does the link", "copied", `${await ask("location.origin")}/#${apple}_s4.${sweep}`);
+    await expect("and so does the link", "copied", `${await ask("location.origin")}/#${apple}_s4.${sweep()}`);
   }
 });

@@ -4,9 +4,10 @@
 //
 //     stet build && SITE=site/tmp/site slow/crowd.mjs
 import { setTimeout as sleep } from "node:timers/promises";
+import { check } from "../test/support/check.mjs";
 import { withPage } from "../test/support/chromium.mjs";
 import { stepsFor, tapSamples } from "../test/support/ears.mjs";
-import { apple, folds } from "../test/support/pictures.mjs";
+import { apple, sixteenLayers, wiggles } from "../test/support/links.mjs";
 
 // This runs in the page, and gives the usual and the longest wait for a ring to move.
 async function timeRing(seconds) {
@@ -31,14 +32,14 @@ const circling = spots.map((spot) => spot + ".1.0.-1.1.0.-1".repeat(100)).join("
 const slowed = circling.replaceAll("_l", "_s8.");
 
 // Folds that come last cost the most, since each layer is followed back through every tug.
-const kneading = "_p0.0" + ".1.0.-1.0".repeat(998);
+const mostWorked = apple + wiggles(998) + sixteenLayers;
 
 for (const [name, link, meanwhile] of [
-  ["resting loops", apple + folds.join("") + resting],
-  ["the longest laps", apple + folds.join("") + circling],
-  ["the longest laps, on the most worked sheet", apple + kneading + folds.join("") + circling],
-  ["the slowest laps, on that sheet", apple + kneading + folds.join("") + slowed],
-  ["laps whose paces keep changing, on that sheet", apple + kneading + folds.join("") + slowed, keepPressing],
+  ["resting loops", apple + sixteenLayers + resting],
+  ["the longest laps", apple + sixteenLayers + circling],
+  ["the longest laps, on the most worked sheet", mostWorked + circling],
+  ["the slowest laps, on that sheet", mostWorked + slowed],
+  ["laps whose paces keep changing, on that sheet", mostWorked + slowed, keepPressing],
 ]) {
   await withPage(tapSamples, async (tab) => {
     const { ask, expect, loadAgain } = stepsFor(tab);
@@ -51,13 +52,10 @@ for (const [name, link, meanwhile] of [
 
     const { peak, silences, skips } = await ask("watchSound(10)");
     const sound = `${name} peak at ${peak.toFixed(2)}, with ${silences} silent blocks and ${skips} skips`;
-    if (peak >= 1 || silences > 0 || skips !== 0) throw new Error(sound);
-    console.log(`ok: ${sound}`);
+    check(peak < 1 && silences === 0 && skips === 0, sound);
     if (link.endsWith(resting)) return;
 
     const { usual, longest } = await ask(`(${timeRing})(5)`);
-    const rings = `a ring moves every ${usual.toFixed()} ms, and waits ${longest.toFixed()} at most`;
-    if (longest > 100) throw new Error(rings);
-    console.log(`ok: ${rings}`);
+    check(longest <= 100, `a ring moves every ${usual.toFixed()} ms, and waits ${longest.toFixed()} at most`);
   });
 }

@@ -4,9 +4,10 @@
 //
 //     stet build && SITE=site/tmp/site slow/drift.mjs
 import { setTimeout as sleep } from "node:timers/promises";
+import { check } from "../test/support/check.mjs";
 import { withPage } from "../test/support/chromium.mjs";
 import { stepsFor } from "../test/support/ears.mjs";
-import { apple, folds } from "../test/support/pictures.mjs";
+import { apple, randomPulls, sixteenLayers, wiggles } from "../test/support/links.mjs";
 
 // This runs in the page. It notes when the loop moves, and when a finger is first on some dough.
 function watch() {
@@ -17,22 +18,15 @@ function watch() {
   }).observe(hands, { childList: true });
 }
 
-// Pulls of 200 mm, each from somewhere on the fresh sheet, in any direction.
-function kneading(pulls) {
-  let seed = 1;
-  const upTo = (most) => ((seed = (seed * 48271) % 2147483647) % (2 * most + 1)) - most;
-  return Array.from({ length: pulls }, () => `_p${upTo(250)}.${upTo(150)}${`.${upTo(20)}.${upTo(20)}`.repeat(10)}`).join("");
-}
-
 // These lift nothing, but each place is still followed back by both sides of each.
 const farFolds = "_f0.1900.0.1000_f0.1500.0.900_f0.-1900.0.-1000_f0.-1500.0.-900";
 const toBothEdges = `_p250.0${".20.0".repeat(85)}_p-250.0${".-20.0".repeat(85)}`;
 
 const loop = `_l-100.-70${".1.0".repeat(20)}`;
 for (const [name, dough, row] of [
-  ["1,900 small moves", `_p0.0${".1.0.-1.0".repeat(950)}${folds.join("")}`, 290],
-  ["random kneading", kneading(199) + folds.join(""), 380],
-  ["the widest kneading", kneading(182) + toBothEdges + farFolds, 500],
+  ["1,900 small moves", wiggles(950) + sixteenLayers, 290],
+  ["random kneading", randomPulls(199) + sixteenLayers, 380],
+  ["the widest kneading", randomPulls(182) + toBothEdges + farFolds, 500],
 ]) {
   await withPage(() => {}, async (tab) => {
     const { ask, click, mouse, playLoops } = stepsFor(tab);
@@ -63,7 +57,6 @@ for (const [name, dough, row] of [
     const [byPress, byPull] = [press.wait - idle.wait, driftingPull.wait - plainPull.wait];
     const isRight = press.delay <= 2000 && byPress <= 100 && byPull <= 100;
     const waits = `added ${byPress.toFixed()} ms to a loop's wait, and ${byPull.toFixed()} after a pull`;
-    console.log(`${isRight ? "ok" : "FAILED"}: on ${name}, a finger set off in ${press.delay.toFixed()} ms, ${waits}`);
-    if (!isRight) process.exitCode = 1;
+    check(isRight, `on ${name}, a finger set off in ${press.delay.toFixed()} ms, ${waits}`);
   });
 }

@@ -4,9 +4,10 @@
 //
 //     stet build && SITE=site/tmp/site slow/hidden.mjs
 import { setTimeout as sleep } from "node:timers/promises";
+import { check } from "../test/support/check.mjs";
 import { withPage } from "../test/support/chromium.mjs";
 import { stepsFor, tapNotes } from "../test/support/ears.mjs";
-import { apple, eightLayers } from "../test/support/pictures.mjs";
+import { apple, eightLayers } from "../test/support/links.mjs";
 
 // Each of these leaves D5 for bare cloth, and waits there for the rest of its lap. Times are in seconds.
 const away = (wait) => `_s8.0.0${".0.15".repeat(20)}${".0.0".repeat(10 * wait)}`;
@@ -33,8 +34,7 @@ await Promise.all(
       const isRight = ([began, length], i) => Math.abs(began - i * lap) <= 0.5 && lasts[0] <= length && length <= lasts[1];
       const hasKeptTime = spells.length === laps && spells.every(isRight);
       const times = spells.map(([began, length]) => `${began.toFixed(1)} for ${length.toFixed(1)}`);
-      console.log(`${hasKeptTime ? "ok" : "FAILED"}: ${name} came in at ${times.join(", ")}`);
-      if (!hasKeptTime) process.exitCode = 1;
+      check(hasKeptTime, `${name} came in at ${times.join(", ")}`);
     }, { seconds: seconds + 60 });
   }),
 );

@@ -2,19 +2,9 @@
 // Checks that the picture keeps up with a hand on sheets of every size, up to the most worked.
 //
 //     stet build && SITE=site/tmp/site slow/kneaded.mjs
-import { apple, expectSmooth, folds, withTable } from "../test/support/pictures.mjs";
-
-// A pull of this many tugs, which wanders over the middle of the table.
-function kneading(count, seed) {
-  const tugs = [];
-  let [x, y] = [0, 0];
-  for (let i = 1; i <= count; i++) {
-    const [toX, toY] = [40 * Math.sin(i / (7 + seed / 4)), 30 * Math.sin(i / 9)].map(Math.round);
-    tugs.push(toX - x, toY - y);
-    [x, y] = [toX, toY];
-  }
-  return `_p0.0.${tugs.join(".")}`;
-}
+import { check } from "../test/support/check.mjs";
+import { apple, folds, wanderingPull } from "../test/support/links.mjs";
+import { expectSmooth, withTable } from "../test/support/pictures.mjs";
 
 for (const [foldsBefore, foldsAfter, passing] of [
   [0, 0, 200],
@@ -26,7 +16,7 @@ for (const [foldsBefore, foldsAfter, passing] of [
 ]) {
   console.log(`with ${foldsBefore} folds before the kneading, and ${foldsAfter} after it`);
   const count = foldsBefore + foldsAfter;
-  const tugs = kneading(passing - 40 - count, count);
+  const tugs = wanderingPull(passing - 40 - count, count);
   const link = [apple, ...folds.slice(0, foldsBefore), tugs, ...folds.slice(foldsBefore, count)];
   await withTable(async (table) => {
     await table.open(link.join(""));
@@ -36,7 +26,7 @@ for (const [foldsBefore, foldsAfter, passing] of [
 
     // Nor may the wait just be put off until a later drag.
     const [usual, longest] = [drags[1].wait, Math.max(...drags.slice(3).map((it) => it.wait))];
-    if (longest > 3 * usual) throw new Error(`it froze later, for ${longest} ms beside ${usual} ms`);
+    check(longest <= 3 * usual, `later pictures took ${longest.toFixed()} ms beside ${usual.toFixed()} ms`);
     await table.expectSameAsItsLink();
   });
 }

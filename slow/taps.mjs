@@ -4,9 +4,10 @@
 //
 //     stet build && SITE=site/tmp/site slow/taps.mjs
 import { setTimeout as sleep } from "node:timers/promises";
+import { check } from "../test/support/check.mjs";
 import { withPage } from "../test/support/chromium.mjs";
 import { stepsFor, tapNotes } from "../test/support/ears.mjs";
-import { apple, eightLayers } from "../test/support/pictures.mjs";
+import { apple, eightLayers, shortNote, sweep } from "../test/support/links.mjs";
 
 const d5 = 74;
 
@@ -19,11 +20,6 @@ function watchTaps() {
     const count = document.querySelector(".touch text");
     if (count) taps.at(-1).count = count.textContent;
   }).observe(hands, { childList: true });
-}
-
-function report(isRight, words) {
-  console.log(`${isRight ? "ok" : "FAILED"}: ${words}`);
-  if (!isRight) process.exitCode = 1;
 }
 
 for (const length of [60, 20]) {
@@ -47,17 +43,16 @@ for (const length of [60, 20]) {
     const taps = await ask("taps");
     const belongsTo = (tap, spell) => spell.from > tap.pressed - 50 && spell.to < tap.lifted + 500;
     const heard = taps.filter((tap) => tap.count === "8" && spells.some((it) => belongsTo(tap, it))).length;
-    report(heard === 40, `${heard} of 40 taps of ${length} ms counted 8 and sounded D5`);
+    check(heard === 40, `${heard} of 40 taps of ${length} ms counted 8 and sounded D5`);
     const strays = spells.filter((it) => !taps.some((tap) => belongsTo(tap, it))).length;
-    report(strays === 0, `${strays} sounded on for over half a second`);
+    check(strays === 0, `${strays} sounded on for over half a second`);
   });
 }
 
 await withPage(tapNotes, async (tab) => {
   const { playLoops, spellsOf } = stepsFor(tab);
-  const phrase = "n1500.60_n1500.60_n1500.60_n250.74_n1500.60_n1500.60_n1500.60";
-  const start = await playLoops(`${phrase}${eightLayers}_l-220.-20_l-200.-20${".20.0".repeat(20)}`);
+  const start = await playLoops(`${shortNote}${eightLayers}_l-220.-20_l${sweep(-20)}`);
   const spells = await spellsOf(d5, sleep(60_000));
   const laps = new Set(spells.map((it) => Math.floor((it.from - start) / 2000))).size;
-  report(laps === 30, `a loop sounded its short note in ${laps} laps of 30`);
+  check(laps === 30, `a loop sounded its short note in ${laps} laps of 30`);
 });

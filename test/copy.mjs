@@ -2,9 +2,11 @@
 // Does the same random things twice on the built page. The first time, its address keeps up. The
 // second time, the address is stuck and the clipboard is slow, and Copy link must still give the same.
 import { setTimeout as sleep } from "node:timers/promises";
+import { check } from "./support/check.mjs";
 import { withPage } from "./support/chromium.mjs";
 import { stepsFor } from "./support/ears.mjs";
-import { apple } from "./support/pictures.mjs";
+import { apple, sweep } from "./support/links.mjs";
+import { randomFrom } from "./support/random.mjs";
 
 // This runs in the page. The browser takes no more changes of address, and never answers a copy.
 function fallBehind() {
@@ -31,9 +33,9 @@ await withPage(() => {}, async (tab) => {
     drag(2, [0, 100], [0, 60]),
     ...["[aria-label=Undo]", "[aria-label=Redo]", ".pace", ".remove"].map(button),
   ];
-  let seed = 1;
-  const steps = Array.from({ length: 30 }, () => kinds[(seed = (seed * 48271) % 2147483647) % kinds.length]);
-  const start = apple + `_l-200.0${".20.0".repeat(20)}`.repeat(6);
+  const below = randomFrom(1);
+  const steps = Array.from({ length: 30 }, () => kinds[below(kinds.length)]);
+  const start = apple + `_l${sweep()}`.repeat(6);
 
   await expect("the page loads", `"hands" in window`, true);
   await loadAgain(start);
@@ -46,10 +48,11 @@ await withPage(() => {}, async (tab) => {
 
   await loadAgain(start);
   await ask(`(${fallBehind})()`);
+  const faults = [];
   for (const [i, step] of steps.entries()) {
     await step(() => press("[aria-label='Copy link']"));
     const copied = await ask("copied");
-    if (copied !== wanted[i]) throw new Error(`step ${i + 1} copied another state: wanted ${wanted[i]}, but found ${copied}`);
+    if (copied !== wanted[i]) faults.push(`step ${i + 1} copied ${copied}, and not ${wanted[i]}`);
   }
-  console.log(`ok: ${steps.length} links had what was on the table, in ${new Set(wanted).size} states`);
+  check(faults.length === 0, faults[0] ?? `${steps.length} links had what was on the table, in ${new Set(wanted).size} states`);
 });

@@ -3,11 +3,12 @@
 // thing that gives a drifting finger a new course, on a bare row of a worked sheet, with and without
 // one. Other programs don't add to that time. slow/drift.mjs goes by the clock.
 import { setTimeout as sleep } from "node:timers/promises";
+import { check } from "./support/check.mjs";
 import { withPage } from "./support/chromium.mjs";
 import { stallWorkers, stepsFor } from "./support/ears.mjs";
-import { apple, folds } from "./support/pictures.mjs";
+import { apple, sixteenLayers, wiggles } from "./support/links.mjs";
 
-const worked = (pairs) => `${apple}_p0.0${".1.0.-1.0".repeat(pairs)}${folds.join("")}`;
+const worked = (pairs) => apple + wiggles(pairs) + sixteenLayers;
 
 await withPage(() => {}, async (tab) => {
   const { ask, expect, click, mouse, loadAgain } = stepsFor(tab);
@@ -53,9 +54,8 @@ await withPage(() => {}, async (tab) => {
 
   const plain = await bestTimes(false);
   for (const [name, time] of await bestTimes(true)) {
-    const report = `drifting added ${(time - plain.get(name)).toFixed()} ms to ${name}`;
-    if (time - plain.get(name) > 100) throw new Error(report);
-    console.log(`ok: ${report}`);
+    const added = time - plain.get(name);
+    check(added <= 100, `drifting added ${added.toFixed()} ms to ${name}`);
   }
   await expect("a finger drifts on the dough", `document.querySelectorAll(".touch:not(.silent)").length`, 1);
 });

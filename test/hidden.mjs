@@ -3,7 +3,7 @@
 // and listens for a loop's laps on the built page. slow/hidden.mjs leaves that to Chromium.
 import { withPage } from "./support/chromium.mjs";
 import { stepsFor, tapNotes } from "./support/ears.mjs";
-import { apple, eightLayers } from "./support/pictures.mjs";
+import { apple, eightLayers } from "./support/links.mjs";
 
 // This runs in the page. While that's hidden, no timer fires.
 function holdTimers() {

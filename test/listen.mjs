@@ -1,6 +1,7 @@
 #!/usr/bin/env node
 // Page tests have no ears, so this works the built page with a mouse and with fingers, and checks
 // which notes reach the loudspeaker.
+import { check } from "./support/check.mjs";
 import { withPage } from "./support/chromium.mjs";
 import { eavesdrop, stallWorkers, stepsFor } from "./support/ears.mjs";
 
@@ -97,7 +98,7 @@ await withPage(eavesdrop, async (tab) => {
   await mouse("Pressed", -15, 0);
   await expect("the largest phrase is heard", "hear(12)", "61 63 66 68");
   const waited = performance.now() - opened;
-  if (waited > patience) throw new Error(`it took ${waited} ms, and not under ${patience}`);
+  check(waited <= patience, `it took ${waited.toFixed()} ms, of the ${patience.toFixed()} allowed`);
   await mouse("Released", -15, 0);
 
   // These sheets have the twelve semitones from middle C up, and each has 45 mm.

@@ -1,9 +1,10 @@
 #!/usr/bin/env node
 // Leaves loops on the built page, and listens to them in real time. slow/crowd.mjs listens harder.
 import { setTimeout as sleep } from "node:timers/promises";
+import { check } from "./support/check.mjs";
 import { withPage } from "./support/chromium.mjs";
 import { eavesdrop, stepsFor, tapSamples } from "./support/ears.mjs";
-import { apple, folds } from "./support/pictures.mjs";
+import { apple, sixteenLayers } from "./support/links.mjs";
 
 await withPage(`() => { (${eavesdrop})(); (${tapSamples})(); }`, async (tab) => {
   const { ask, expect, click, mouse, loadAgain } = stepsFor(tab);
@@ -42,15 +43,13 @@ await withPage(`() => { (${eavesdrop})(); (${tapSamples})(); }`, async (tab) => 
   await tab("Runtime.evaluate", { expression: `document.querySelector(".toggle").click()`, userGesture: true });
   for (const note of ["60", "76", "60"]) await expect("a moving loop plays what it passes", "hear()", note);
 
-  await loadAgain(apple + folds.join(""));
+  await loadAgain(apple + sixteenLayers);
   await click("Loop");
   for (const y of [-70, -50]) for (const x of [-100, -90, -80]) await rest(x, y);
   await expect("six loops count sixteen layers each", counts, "16 16 16 16 16 16");
   await sleep(2000);
   const { peak, quietest } = await ask("watchSound(10)");
-  const report = `96 voices had peaks from ${quietest.toFixed(2)} to ${peak.toFixed(2)}`;
-  if (peak >= 1 || quietest < 0.02) throw new Error(report);
-  console.log(`ok: ${report}`);
+  check(peak < 1 && quietest >= 0.02, `96 voices had peaks from ${quietest.toFixed(2)} to ${peak.toFixed(2)}`);
 
   await click("Pause loops");
   await expect("a paused crowd is silent too", "hear()", "silence");

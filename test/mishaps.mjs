@@ -3,7 +3,7 @@
 // arrange: the window is left in mid-pull, a copy is refused, or there's no Web Audio.
 import { withPage } from "./support/chromium.mjs";
 import { stepsFor } from "./support/ears.mjs";
-import { apple } from "./support/pictures.mjs";
+import { apple } from "./support/links.mjs";
 
 const pulled = `#${apple}_p0.0${".20.0".repeat(5)}`;
 const says = (words) => `document.body.innerText.includes(${JSON.stringify(words)})`;

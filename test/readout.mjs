@@ -1,9 +1,10 @@
 #!/usr/bin/env node
 // Checks that every word in the built page's readout can be read, for any number of layers and size
 // of chord, in windows from 320 pixels wide, with a mouse and with a touch screen's larger type.
+import { check } from "./support/check.mjs";
 import { withPage } from "./support/chromium.mjs";
 import { stepsFor } from "./support/ears.mjs";
-import { eightLayers } from "./support/pictures.mjs";
+import { eightLayers } from "./support/links.mjs";
 
 // This runs in the page. It gives each layer the longest details that there are, and lists the faults.
 function faults(layers, notes) {
@@ -60,19 +61,19 @@ await withPage(() => {}, async (tab) => {
   const { ask, expect, mouse, loadAgain } = stepsFor(tab);
   const resize = (width) => tab("Emulation.setDeviceMetricsOverride", { width, height: 640, deviceScaleFactor: 1, mobile: false });
   await expect("the page loads", `"hands" in window`, true);
-  for (const [layers, folds] of sheets) {
+  for (const [layers, folded] of sheets) {
     for (const notes of [1, 2, 3, 4]) {
-      await loadAgain(`n800.${[68, 70, 73, 66].slice(0, notes).join(".")}${folds}`);
+      await loadAgain(`n800.${[68, 70, 73, 66].slice(0, notes).join(".")}${folded}`);
       await mouse("Moved", 0, -10);
+      const found = [];
       for (const enabled of [true, false]) {
         await tab("Emulation.setTouchEmulationEnabled", { enabled });
         for (const width of widths) {
           await resize(width);
-          const found = await ask(`(${faults})(${layers}, ${notes})`);
-          if (found.length > 0) throw new Error(`with ${layers} layers of ${notes} notes at ${width} pixels, ${found.join(", ")}`);
+          for (const fault of await ask(`(${faults})(${layers}, ${notes})`)) found.push(`at ${width} pixels, ${fault}`);
         }
       }
-      console.log(`ok: ${layers} layers of ${notes} notes can be read`);
+      check(found.length === 0, `with ${layers} layers of ${notes} notes, ${found.join("; ") || "every word can be read"}`);
     }
   }
 });

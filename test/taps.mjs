@@ -2,9 +2,10 @@
 // Listens for taps and short notes that come when the built page isn't ready for them: before its
 // sound has started, while a phrase is recorded, and while it's busy. slow/taps.mjs goes by real time.
 import { setTimeout as sleep } from "node:timers/promises";
+import { check } from "./support/check.mjs";
 import { withPage } from "./support/chromium.mjs";
 import { stallWorkers, stepsFor, tapNotes } from "./support/ears.mjs";
-import { apple, eightLayers } from "./support/pictures.mjs";
+import { apple, eightLayers, shortNote } from "./support/links.mjs";
 
 // This runs in the page. It's busy for a while, so that the events that come meanwhile arrive together.
 function stall(length) {
@@ -67,13 +68,12 @@ await withPage(`() => { (${tapNotes})(); window.stall = ${stall}; }`, async (tab
   await tap(30, 0);
   await ask("freeWorkers()");
   await expect("a tap is heard once its phrase has been recorded", isHeard(74), true);
-  if (await ask(isHeard(60))) throw new Error("a tap on one phrase was played from the next");
+  check(!(await ask(isHeard(60))), "a tap on one phrase isn't played from the next");
 
   // The last loop is over D5 for 70 ms of each lap, from x = -7 to 7, and its lap is 32 seconds.
-  const phrase = "n1500.60_n1500.60_n1500.60_n250.74_n1500.60_n1500.60_n1500.60";
-  const sweep = `_s2.-250.-20${".0.0".repeat(10)}${".40.0".repeat(12)}${".0.0".repeat(138)}`;
+  const crossing = `_s2.-250.-20${".0.0".repeat(10)}${".40.0".repeat(12)}${".0.0".repeat(138)}`;
   for (const resting of [1, 5]) {
-    await playLoops(phrase + eightLayers + "_l-220.-20".repeat(resting) + sweep);
+    await playLoops(shortNote + eightLayers + "_l-220.-20".repeat(resting) + crossing);
     await expect("the loops play", isHeard(60), true);
     await ask(`(${stallBefore})(-10, 250)`);
     await expectOnce(`one of ${resting + 1} loops sounds a note that it crossed while the page was busy`, 74);

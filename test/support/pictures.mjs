@@ -1,10 +1,8 @@
 // Times the pictures that the built page shows while a mouse works the dough.
 import { setTimeout as sleep } from "node:timers/promises";
+import { check } from "./check.mjs";
 import { withPage } from "./chromium.mjs";
-
-export const apple = "n700.60_n600.67_n700.76_n500.74_n700.69_n800.64";
-export const folds = ["_f250.0.-200.0", "_f-100.150.-100.-120", "_f-260.-60.0.-60", "_f-60.-150.-60.0"];
-export const eightLayers = "_f0.160.0.-160_f0.-160.0.0_f0.-80.0.0";
+import { movesIn } from "./links.mjs";
 
 // This runs in the page. It notes when each picture is shown, and when a worker was last given a job.
 function watch() {
@@ -20,11 +18,6 @@ function watch() {
     pictures.push(performance.now());
     return put.apply(this, rest);
   };
-}
-
-function movesIn(link) {
-  const parts = link.split("_").filter((part) => part[0] === "p" || part[0] === "f");
-  return parts.reduce((sum, part) => sum + (part[0] === "f" ? 1 : part.split(".").length / 2 - 1), 0);
 }
 
 export async function withTable(use) {
@@ -55,8 +48,7 @@ export async function withTable(use) {
       const worked = await settledPicture();
       await ask("window.isOld = true");
       await tab("Page.reload");
-      if (worked !== (await settledPicture())) throw new Error("the picture never sharpened");
-      console.log("ok: the picture ends up just as its link paints it");
+      check(worked === (await settledPicture()), "the picture ends up just as its link paints it");
     }
 
     // Pulls 150 mm out and back in about a second. Returns the sheet's moves before and after, and
@@ -98,10 +90,8 @@ export function expectSmooth(drags, count) {
   for (const [i, { before, after, wait }] of drags.entries()) {
     if (Math.ceil(before / 200) === Math.ceil(after / 200)) continue;
     const usual = Math.max(drags[i - 1].wait, drags[i + 1].wait);
-    const report = `from ${before} to ${after} moves, ${wait.toFixed()} ms beside ${usual.toFixed()} ms`;
-    if (wait > 3 * usual) throw new Error(`the picture froze: ${report}`);
-    console.log(`ok: ${report}`);
+    check(wait <= 3 * usual, `from ${before} to ${after} moves, a picture took ${wait.toFixed()} ms beside ${usual.toFixed()} ms`);
     judged++;
   }
-  if (judged !== count) throw new Error(`${judged} drags passed 200 moves, and not ${count}`);
+  check(judged === count, `${judged} drags passed a multiple of 200 moves, where ${count} should`);
 }
