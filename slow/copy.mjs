@@ -3,9 +3,8 @@
 //
 //     stet build && SITE=site/tmp/site slow/copy.mjs
 import { setTimeout as sleep } from "node:timers/promises";
-import { withPage } from "../test/support/chromium.mjs";
-import { stepsFor } from "../test/support/ears.mjs";
 import { apple, sweep } from "../test/support/links.mjs";
+import { textsOf, withPage } from "../test/support/page.mjs";
 
 // This runs in the page, and presses a button this many times.
 async function press(selector, times) {
@@ -15,17 +14,21 @@ async function press(selector, times) {
   }
 }
 
-await withPage(() => (navigator.clipboard.writeText = async (text) => (window.copied = text)), async (tab) => {
-  const { ask, expect, loadAgain } = stepsFor(tab);
-  await expect("the page loads", `"hands" in window`, true);
+// This runs in the page too, and keeps what's copied.
+function keepCopies() {
+  navigator.clipboard.writeText = async (text) => (window.copied = text);
+}
+
+await withPage([keepCopies], async (page) => {
+  const { ask, run, expect, loadAgain } = page;
   for (let tries = 0; tries < 3; tries++) {
     await loadAgain(`${apple}_l${sweep()}`);
-    await ask(`(${press})(".pace", 200)`);
+    await run(press, ".pace", 200);
     await sleep(11_000);
     for (const [label, times] of [["Undo", 200], ["Redo", 22], ["Copy link", 1]]) {
-      await ask(`(${press})("[aria-label='${label}']", ${times})`);
+      await run(press, `[aria-label='${label}']`, times);
     }
-    await expect("the list says a quarter speed", `document.querySelector(".pace").textContent`, "1/4 speed");
+    await expect("the list says a quarter speed", textsOf(".pace"), "1/4 speed");
     await expect("and so does the link", "copied", `${await ask("location.origin")}/#${apple}_s4.${sweep()}`);
   }
 });

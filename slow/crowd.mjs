@@ -5,9 +5,9 @@
 //     stet build && SITE=site/tmp/site slow/crowd.mjs
 import { setTimeout as sleep } from "node:timers/promises";
 import { check } from "../test/support/check.mjs";
-import { withPage } from "../test/support/chromium.mjs";
-import { stepsFor, tapSamples } from "../test/support/ears.mjs";
+import { tapSamples } from "../test/support/ears.mjs";
 import { apple, sixteenLayers, wiggles } from "../test/support/links.mjs";
+import { countOf, withPage } from "../test/support/page.mjs";
 
 // This runs in the page, and gives the usual and the longest wait for a ring to move.
 async function timeRing(seconds) {
@@ -41,13 +41,11 @@ for (const [name, link, meanwhile] of [
   ["the slowest laps, on that sheet", mostWorked + slowed],
   ["laps whose paces keep changing, on that sheet", mostWorked + slowed, keepPressing],
 ]) {
-  await withPage(tapSamples, async (tab) => {
-    const { ask, expect, loadAgain } = stepsFor(tab);
-    await expect("the page loads", `"hands" in window`, true);
-    await loadAgain(link);
-    await expect("its loops are waiting", `document.querySelectorAll(".loop").length`, 6);
-    await tab("Runtime.evaluate", { expression: `document.querySelector(".toggle").click()`, userGesture: true });
-    if (meanwhile) await ask(`(${meanwhile})()`);
+  await withPage([tapSamples], async (page) => {
+    const { ask, run, expect, playLoops } = page;
+    await playLoops(link);
+    await expect("there are six", countOf(".loop"), 6);
+    if (meanwhile) await run(meanwhile);
     await sleep(5000);
 
     const { peak, silences, skips } = await ask("watchSound(10)");
@@ -55,7 +53,7 @@ for (const [name, link, meanwhile] of [
     check(peak < 1 && silences === 0 && skips === 0, sound);
     if (link.endsWith(resting)) return;
 
-    const { usual, longest } = await ask(`(${timeRing})(5)`);
+    const { usual, longest } = await run(timeRing, 5);
     check(longest <= 100, `a ring moves every ${usual.toFixed()} ms, and waits ${longest.toFixed()} at most`);
   });
 }

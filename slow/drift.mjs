@@ -5,9 +5,8 @@
 //     stet build && SITE=site/tmp/site slow/drift.mjs
 import { setTimeout as sleep } from "node:timers/promises";
 import { check } from "../test/support/check.mjs";
-import { withPage } from "../test/support/chromium.mjs";
-import { stepsFor } from "../test/support/ears.mjs";
 import { apple, randomPulls, sixteenLayers, wiggles } from "../test/support/links.mjs";
+import { withPage } from "../test/support/page.mjs";
 
 // This runs in the page. It notes when the loop moves, and when a finger is first on some dough.
 function watch() {
@@ -28,13 +27,13 @@ for (const [name, dough, row] of [
   ["random kneading", randomPulls(199) + sixteenLayers, 380],
   ["the widest kneading", randomPulls(182) + toBothEdges + farFolds, 500],
 ]) {
-  await withPage(() => {}, async (tab) => {
-    const { ask, click, mouse, playLoops } = stepsFor(tab);
+  await withPage([], async (page) => {
+    const { ask, run, click, drag, tap, playLoops } = page;
     await playLoops(apple + dough + loop);
 
     // The picture sharpens meanwhile.
     await sleep(20_000);
-    await ask(`(${watch})()`);
+    await run(watch);
 
     async function longestWait(act) {
       const start = await ask("moves.splice(0, moves.length - 1); setOff = undefined; performance.now()");
@@ -44,12 +43,9 @@ for (const [name, dough, row] of [
       return { wait: Math.max(...times.slice(1).map((time, i) => time - times[i])), delay: (await ask("setOff")) - start };
     }
 
-    async function pull() {
-      for (const [action, x] of [["Pressed", -90], ["Moved", -75], ["Released", -75]]) await mouse(action, x, -60);
-    }
-
+    const pull = () => drag([-90, -60], [-75, -60]);
     const plainPull = await longestWait(pull);
-    for (const action of ["Pressed", "Released"]) await mouse(action, 0, row);
+    await tap(0, row);
     const idle = await longestWait(() => {});
     const press = await longestWait(() => click("Let a finger drift"));
     const driftingPull = await longestWait(pull);

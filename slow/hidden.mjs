@@ -5,9 +5,9 @@
 //     stet build && SITE=site/tmp/site slow/hidden.mjs
 import { setTimeout as sleep } from "node:timers/promises";
 import { check } from "../test/support/check.mjs";
-import { withPage } from "../test/support/chromium.mjs";
-import { stepsFor, tapNotes } from "../test/support/ears.mjs";
+import { spellsOf, tapNotes } from "../test/support/ears.mjs";
 import { apple, eightLayers } from "../test/support/links.mjs";
+import { withPage } from "../test/support/page.mjs";
 
 // Each of these leaves D5 for bare cloth, and waits there for the rest of its lap. Times are in seconds.
 const away = (wait) => `_s8.0.0${".0.15".repeat(20)}${".0.0".repeat(10 * wait)}`;
@@ -20,12 +20,12 @@ await Promise.all(
     ["a crowd", apple + eightLayers + folded.repeat(6), { lap: 48, laps: 10, lasts: [0.7, 1.7] }],
   ].map(([name, link, { lap, laps, lasts }], turn) => {
     const seconds = lap * (laps - 1) + 12;
-    return withPage(tapNotes, async (tab, hide) => {
-      const { expect, playLoops, spellsOf } = stepsFor(tab);
+    return withPage([tapNotes], async (page) => {
+      const { hide, expect, playLoops } = page;
 
       // They start one at a time, so that none is slow to start its sound.
       const start = await playLoops(link, 5000 * (turn + 1));
-      const listening = spellsOf(74, sleep(1000 * seconds));
+      const listening = spellsOf(page, 74, sleep(1000 * seconds));
       await sleep(1000);
       await hide();
       await expect("the tab is hidden", "document.hidden", true);

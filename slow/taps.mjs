@@ -5,9 +5,9 @@
 //     stet build && SITE=site/tmp/site slow/taps.mjs
 import { setTimeout as sleep } from "node:timers/promises";
 import { check } from "../test/support/check.mjs";
-import { withPage } from "../test/support/chromium.mjs";
-import { stepsFor, tapNotes } from "../test/support/ears.mjs";
+import { spellsOf, tapNotes } from "../test/support/ears.mjs";
 import { apple, eightLayers, shortNote, sweep } from "../test/support/links.mjs";
+import { withPage } from "../test/support/page.mjs";
 
 const d5 = 74;
 
@@ -23,23 +23,22 @@ function watchTaps() {
 }
 
 for (const length of [60, 20]) {
-  await withPage(tapNotes, async (tab) => {
-    const { ask, click, onScreen, playLoops, spellsOf } = stepsFor(tab);
+  await withPage([tapNotes], async (page) => {
+    const { ask, run, click, pixelOf, mouseAt, playLoops } = page;
     await playLoops(`${apple}${eightLayers}_l-220.-20_l-200.-20`);
     await click("Touch");
     await sleep(2000);
-    await ask(`(${watchTaps})()`);
-    const { x, y } = await onScreen(30, -20);
-    const mouse = (action) => tab("Input.dispatchMouseEvent", { type: `mouse${action}`, x, y, button: "left" });
+    await run(watchTaps);
+    const pixel = await pixelOf(30, -20);
 
     async function tapAway() {
       for (let i = 0; i < 40; i++) {
-        await Promise.all([mouse("Pressed"), sleep(length).then(() => mouse("Released"))]);
+        await Promise.all([mouseAt("Pressed", pixel), sleep(length).then(() => mouseAt("Released", pixel))]);
         await sleep(900 + ((i * 137) % 200));
       }
     }
 
-    const spells = await spellsOf(d5, tapAway());
+    const spells = await spellsOf(page, d5, tapAway());
     const taps = await ask("taps");
     const belongsTo = (tap, spell) => spell.from > tap.pressed - 50 && spell.to < tap.lifted + 500;
     const heard = taps.filter((tap) => tap.count === "8" && spells.some((it) => belongsTo(tap, it))).length;
@@ -49,10 +48,10 @@ for (const length of [60, 20]) {
   });
 }
 
-await withPage(tapNotes, async (tab) => {
-  const { playLoops, spellsOf } = stepsFor(tab);
+await withPage([tapNotes], async (page) => {
+  const { playLoops } = page;
   const start = await playLoops(`${shortNote}${eightLayers}_l-220.-20_l${sweep(-20)}`);
-  const spells = await spellsOf(d5, sleep(60_000));
+  const spells = await spellsOf(page, d5, sleep(60_000));
   const laps = new Set(spells.map((it) => Math.floor((it.from - start) / 2000))).size;
   check(laps === 30, `a loop sounded its short note in ${laps} laps of 30`);
 });

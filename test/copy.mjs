@@ -3,9 +3,8 @@
 // second time, the address is stuck and the clipboard is slow, and Copy link must still give the same.
 import { setTimeout as sleep } from "node:timers/promises";
 import { check } from "./support/check.mjs";
-import { withPage } from "./support/chromium.mjs";
-import { stepsFor } from "./support/ears.mjs";
 import { apple, sweep } from "./support/links.mjs";
+import { withPage } from "./support/page.mjs";
 import { randomFrom } from "./support/random.mjs";
 
 // This runs in the page. The browser takes no more changes of address, and never answers a copy.
@@ -14,30 +13,26 @@ function fallBehind() {
   navigator.clipboard.writeText = (text) => new Promise(() => (window.copied = text));
 }
 
-await withPage(() => {}, async (tab) => {
-  const { ask, expect, mouse, loadAgain } = stepsFor(tab);
+await withPage([], async (page) => {
+  const { ask, run, drag, loadAgain } = page;
   const press = (selector) => ask(`document.querySelector(\`${selector}\`)?.click()`);
 
   // `look` is called in the middle of a drag, which counts as far as it has got.
-  const drag = (tool, from, to) => async (look) => {
+  const dragWith = (tool, from, to) => async (look) => {
     await press(`.tools button:nth-child(${tool})`);
-    await mouse("Pressed", ...from);
-    await mouse("Moved", ...to);
-    await look();
-    await mouse("Released", ...to);
+    await drag(from, to, look);
   };
 
   const button = (selector) => (look) => press(selector).then(look);
   const kinds = [
-    drag(1, [60, -20], [70, -20]),
-    drag(2, [0, 100], [0, 60]),
+    dragWith(1, [60, -20], [70, -20]),
+    dragWith(2, [0, 100], [0, 60]),
     ...["[aria-label=Undo]", "[aria-label=Redo]", ".pace", ".remove"].map(button),
   ];
   const below = randomFrom(1);
   const steps = Array.from({ length: 30 }, () => kinds[below(kinds.length)]);
   const start = apple + `_l${sweep()}`.repeat(6);
 
-  await expect("the page loads", `"hands" in window`, true);
   await loadAgain(start);
   const wanted = [];
   for (const step of steps) {
@@ -47,7 +42,7 @@ await withPage(() => {}, async (tab) => {
   }
 
   await loadAgain(start);
-  await ask(`(${fallBehind})()`);
+  await run(fallBehind);
   const faults = [];
   for (const [i, step] of steps.entries()) {
     await step(() => press("[aria-label='Copy link']"));

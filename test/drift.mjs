@@ -4,37 +4,30 @@
 // one. Other programs don't add to that time. slow/drift.mjs goes by the clock.
 import { setTimeout as sleep } from "node:timers/promises";
 import { check } from "./support/check.mjs";
-import { withPage } from "./support/chromium.mjs";
-import { stallWorkers, stepsFor } from "./support/ears.mjs";
 import { apple, sixteenLayers, wiggles } from "./support/links.mjs";
+import { countOf, withPage } from "./support/page.mjs";
+import { stalls } from "./support/stalls.mjs";
 
 const worked = (pairs) => apple + wiggles(pairs) + sixteenLayers;
 
-await withPage(() => {}, async (tab) => {
-  const { ask, expect, click, mouse, loadAgain } = stepsFor(tab);
-  await expect("the page loads", `"hands" in window`, true);
+await withPage([stalls], async (page) => {
+  const { tab, ask, expect, click, drag, tap, open, loadAgain } = page;
   await tab("Performance.enable");
   const threadTime = async () =>
     1000 * (await tab("Performance.getMetrics")).metrics.find((it) => it.name === "ThreadTime").value;
 
-  async function drag(from, to) {
-    await mouse("Pressed", ...from);
-    await mouse("Moved", ...to);
-    await mouse("Released", ...to);
-  }
-
   // The workers are held, so that the time has none of the picture, or of the finger's small steps.
   async function timeEach(isDrifting) {
     await loadAgain(worked(950));
-    await drag([0, 290], [0, 290]);
-    await ask(`(${stallWorkers})()`);
+    await tap(0, 290);
+    await ask("stallWorkers()");
     const times = new Map();
     for (const [name, act] of [
       ["its button", () => isDrifting && click("Let a finger drift")],
       ["a pull", () => drag([-90, -60], [-75, -60])],
       ["Undo", () => click("Undo")],
       ["Redo", () => click("Redo")],
-      ["a link", () => ask(`location.hash = "${worked(990)}"`)],
+      ["a link", () => open(worked(990))],
     ]) {
       await sleep(500);
       const before = await threadTime();
@@ -57,5 +50,5 @@ await withPage(() => {}, async (tab) => {
     const added = time - plain.get(name);
     check(added <= 100, `drifting added ${added.toFixed()} ms to ${name}`);
   }
-  await expect("a finger drifts on the dough", `document.querySelectorAll(".touch:not(.silent)").length`, 1);
+  await expect("a finger drifts on the dough", countOf(".touch:not(.silent)"), 1);
 });

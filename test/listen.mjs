@@ -2,8 +2,9 @@
 // Page tests have no ears, so this works the built page with a mouse and with fingers, and checks
 // which notes reach the loudspeaker.
 import { check } from "./support/check.mjs";
-import { withPage } from "./support/chromium.mjs";
-import { eavesdrop, stallWorkers, stepsFor } from "./support/ears.mjs";
+import { eavesdrop } from "./support/ears.mjs";
+import { textsOf, withPage } from "./support/page.mjs";
+import { stalls } from "./support/stalls.mjs";
 
 // This runs in the page, and says how fast the machine is. The largest phrase needs this many sines.
 function timeSines() {
@@ -13,31 +14,14 @@ function timeSines() {
   return { sum, time: performance.now() - start };
 }
 
-// This runs in the page. The next call of this method is held up, as it may be on a busy device.
-function stallOnce(type, name) {
-  const method = type.prototype[name];
-  type.prototype[name] = function (...rest) {
-    type.prototype[name] = method;
-    const end = performance.now() + 150;
-    while (performance.now() < end);
-    return method.apply(this, rest);
-  };
-}
-
-await withPage(eavesdrop, async (tab) => {
-  const { ask, expect, click, onScreen, mouse, loadAgain } = stepsFor(tab);
+await withPage([eavesdrop, stalls], async (page) => {
+  const { ask, run, expect, click, clickAsPerson, pressKey, view, mouseAt, touchAt, mouse, open, loadAgain } = page;
 
   // Each finger is known by its column.
   async function fingers(action, columns, y) {
-    const touchPoints = [];
-    for (const x of columns) {
-      const at = await onScreen(x, y);
-      touchPoints.push({ id: Math.abs(x), x: at.x, y: at.y });
-    }
-    await tab("Input.dispatchTouchEvent", { type: `touch${action}`, touchPoints });
+    const pixelOf = await view();
+    await touchAt(action, columns.map((x) => ({ id: Math.abs(x), ...pixelOf(x, y) })));
   }
-
-  await expect("the page loads", `"hands" in window`, true);
 
   await mouse("Pressed", 140, 0);
   await expect("a touch plays its note", "hear()", "69");
@@ -64,10 +48,10 @@ await withPage(eavesdrop, async (tab) => {
     ["a recipe", () => click("Sour cherry"), "62"],
     ["Undo", () => click("Undo"), "70"],
     ["Redo", () => click("Redo"), "62"],
-    ["a link", () => ask(`location.hash = "n800.66"`), "66"],
-    ["a key", () => tab("Input.dispatchKeyEvent", { type: "keyDown", key: "d", code: "KeyD" }), "64"],
+    ["a link", () => open("n800.66"), "66"],
+    ["a key", () => pressKey("d"), "64"],
   ]) {
-    await ask(`(${stallWorkers})()`);
+    await ask("stallWorkers()");
     await change();
     await expect(`${name} stops the old phrase, however slow the new one is`, "hear()", "silence");
     await ask("freeWorkers()");
@@ -78,23 +62,23 @@ await withPage(eavesdrop, async (tab) => {
 
   // A key's note is brief, so the last touch's echo has to end first, or it could hide all of it.
   await expect("the echo dies away", "hear()", "silence");
-  await tab("Input.dispatchKeyEvent", { type: "keyDown", key: "f", code: "KeyF" });
+  await pressKey("f");
   await expect("a piano key plays its note", "hear()", "65");
 
-  for (const [call, code, note] of [
-    [`AudioNode, "connect"`, "KeyA", "60"],
-    [`AudioParam, "setTargetAtTime"`, "KeyJ", "71"],
-    [`OscillatorNode, "start"`, "KeyS", "62"],
-    [`OscillatorNode, "setPeriodicWave"`, "KeyH", "69"],
+  for (const [call, key, note] of [
+    [`AudioNode, "connect"`, "A", "60"],
+    [`AudioParam, "setTargetAtTime"`, "J", "71"],
+    [`OscillatorNode, "start"`, "S", "62"],
+    [`OscillatorNode, "setPeriodicWave"`, "H", "69"],
   ]) {
-    await ask(`(${stallOnce})(${call})`);
-    await tab("Input.dispatchKeyEvent", { type: "keyDown", key: code[3], code });
+    await ask(`stallOnce(${call})`);
+    await pressKey(key);
     await expect(`a piano key plays despite a stall at ${call}`, "hear()", note);
   }
 
-  const patience = 1000 + 3 * (await ask(`(${timeSines})()`)).time;
+  const patience = 1000 + 3 * (await run(timeSines)).time;
   const opened = performance.now();
-  await ask(`location.hash = "${Array(12).fill("n1500.61.63.66.68").join("_")}"`);
+  await open(Array(12).fill("n1500.61.63.66.68").join("_"));
   await mouse("Pressed", -15, 0);
   await expect("the largest phrase is heard", "hear(12)", "61 63 66 68");
   const waited = performance.now() - opened;
@@ -103,17 +87,17 @@ await withPage(eavesdrop, async (tab) => {
 
   // These sheets have the twelve semitones from middle C up, and each has 45 mm.
   const scale = Array.from({ length: 12 }, (_, i) => `n250.${60 + i}`).join("_");
-  const rings = `[...document.querySelectorAll(".touch text")].map((it) => it.textContent).join(" ")`;
+  const rings = textsOf(".touch text");
   const inScale = "hear(12, 10)";
 
-  await ask(`location.hash = "${scale}_f200.0.-200.0_f-270.0.0.0_f-135.0.0.0_f-68.0.0.0"`);
+  await open(`${scale}_f200.0.-200.0_f-270.0.0.0_f-135.0.0.0_f-68.0.0.0`);
   await expect("a link with four folds opens", `hint.innerText.includes("as many folds")`, true);
   await mouse("Pressed", -15, 0);
   await expect("sixteen layers are counted", rings, "16");
   await expect("all of their notes are heard", inScale, "60 61 62 63 64 65 66 67 68 69 70 71");
   await mouse("Released", -15, 0);
 
-  await ask(`location.hash = "${scale}_f200.0.-200.0_f0.100.0.-100_f0.-150.0.0"`);
+  await open(`${scale}_f200.0.-200.0_f0.100.0.-100_f0.-150.0.0`);
   await expect("a link with three folds opens", `hint.innerText.includes("1 fold left")`, true);
   await click("Touch");
   await fingers("Start", [-245, -155, -65], -40);
@@ -124,27 +108,25 @@ await withPage(eavesdrop, async (tab) => {
   await expect("and their rings", rings, "8 8");
   await fingers("End", [], 0);
 
-  const pianoKey = `document.querySelector("[aria-label='F♯4']")`;
-  const box = await ask(`${pianoKey}.getBoundingClientRect().toJSON()`);
+  const pianoKey = "[aria-label='F♯4']";
+  const box = await ask(`document.querySelector("${pianoKey}").getBoundingClientRect().toJSON()`);
   const onKey = { x: box.x + box.width / 2, y: box.y + box.height / 2 };
 
   async function tapKey() {
-    await tab("Input.dispatchTouchEvent", { type: "touchStart", touchPoints: [onKey] });
-    await tab("Input.dispatchTouchEvent", { type: "touchEnd", touchPoints: [] });
+    await touchAt("Start", [onKey]);
+    await touchAt("End", []);
   }
 
   async function clickKey(pointerType) {
-    for (const type of ["mousePressed", "mouseReleased"]) {
-      await tab("Input.dispatchMouseEvent", { type, ...onKey, button: "left", clickCount: 1, pointerType });
-    }
+    for (const action of ["Pressed", "Released"]) await mouseAt(action, onKey, { clickCount: 1, pointerType });
   }
 
   for (const [name, play] of [
-    ["a screen reader", () => tab("Runtime.evaluate", { expression: `${pianoKey}.click()`, userGesture: true })],
+    ["a screen reader", () => clickAsPerson(pianoKey)],
     ["a finger", tapKey],
     ["a mouse", () => clickKey("mouse")],
     ["a pen", () => clickKey("pen")],
-    ["the keyboard", () => tab("Input.dispatchKeyEvent", { type: "keyDown", key: "t", code: "KeyT" })],
+    ["the keyboard", () => pressKey("t")],
   ]) {
     await loadAgain("n800.60");
     await play();

@@ -2,34 +2,24 @@
 // Leaves loops on the built page, and listens to them in real time. slow/crowd.mjs listens harder.
 import { setTimeout as sleep } from "node:timers/promises";
 import { check } from "./support/check.mjs";
-import { withPage } from "./support/chromium.mjs";
-import { eavesdrop, stepsFor, tapSamples } from "./support/ears.mjs";
+import { eavesdrop, tapSamples } from "./support/ears.mjs";
 import { apple, sixteenLayers } from "./support/links.mjs";
+import { textsOf, withPage } from "./support/page.mjs";
 
-await withPage(`() => { (${eavesdrop})(); (${tapSamples})(); }`, async (tab) => {
-  const { ask, expect, click, mouse, loadAgain } = stepsFor(tab);
-  const counts = `[...document.querySelectorAll(".loop .layers")].map((it) => it.textContent).join(" ")`;
-
-  async function rest(x, y) {
-    await mouse("Pressed", x, y);
-    await mouse("Released", x, y);
-  }
-
-  await expect("the page loads", `"hands" in window`, true);
+await withPage([eavesdrop, tapSamples], async (page) => {
+  const { ask, expect, click, pressKey, mouse, drag, tap, loadAgain, playLoops } = page;
   await click("Loop");
-  await rest(-220, 0);
-  await rest(120, 0);
+  await tap(-220, 0);
+  await tap(120, 0);
   await sleep(3000);
   await expect("two resting loops outlast the echo", "hear()", "60 69");
   await mouse("Pressed", 30, 0);
   await expect("a finger is heard with them", "hear()", "60 69 74");
-  await tab("Input.dispatchKeyEvent", { type: "keyDown", key: "Escape", code: "Escape" });
+  await pressKey("Escape", "Escape");
   await mouse("Released", 30, 0);
 
   await click("Fold");
-  await mouse("Pressed", -200, 0);
-  await mouse("Moved", 200, 0);
-  await mouse("Released", 200, 0);
+  await drag([-200, 0], [200, 0]);
   await expect("a fold changes what they play", "hear()", "67 69");
   await click("Sour cherry");
   await expect("and so does a new phrase", "hear()", "69 72");
@@ -38,15 +28,13 @@ await withPage(`() => { (${eavesdrop})(); (${tapSamples})(); }`, async (tab) => 
 
   // This loop spends two seconds on C4, and then two on E5.
   const wait = ".0.0".repeat(20);
-  await loadAgain(`${apple}_l-220.0${wait}.170.0${wait}`);
-  await expect("a link's loop waits to be played", `document.body.innerText.includes("Play loops")`, true);
-  await tab("Runtime.evaluate", { expression: `document.querySelector(".toggle").click()`, userGesture: true });
+  await playLoops(`${apple}_l-220.0${wait}.170.0${wait}`);
   for (const note of ["60", "76", "60"]) await expect("a moving loop plays what it passes", "hear()", note);
 
   await loadAgain(apple + sixteenLayers);
   await click("Loop");
-  for (const y of [-70, -50]) for (const x of [-100, -90, -80]) await rest(x, y);
-  await expect("six loops count sixteen layers each", counts, "16 16 16 16 16 16");
+  for (const y of [-70, -50]) for (const x of [-100, -90, -80]) await tap(x, y);
+  await expect("six loops count sixteen layers each", textsOf(".loop .layers"), "16 16 16 16 16 16");
   await sleep(2000);
   const { peak, quietest } = await ask("watchSound(10)");
   check(peak < 1 && quietest >= 0.02, `96 voices had peaks from ${quietest.toFixed(2)} to ${peak.toFixed(2)}`);

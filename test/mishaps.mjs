@@ -1,18 +1,16 @@
 #!/usr/bin/env node
 // Checks what the built page does when the browser lets it down, in ways that a page test can't
 // arrange: the window is left in mid-pull, a copy is refused, or there's no Web Audio.
-import { withPage } from "./support/chromium.mjs";
-import { stepsFor } from "./support/ears.mjs";
+import { setTimeout as sleep } from "node:timers/promises";
+import { check } from "./support/check.mjs";
 import { apple } from "./support/links.mjs";
+import { countOf, says, withPage } from "./support/page.mjs";
 
 const pulled = `#${apple}_p0.0${".20.0".repeat(5)}`;
-const says = (words) => `document.body.innerText.includes(${JSON.stringify(words)})`;
 
-await withPage(() => {}, async (tab) => {
-  const { ask, expect, click, mouse, loadAgain } = stepsFor(tab);
-  const fingers = `document.querySelectorAll(".touch").length`;
-  await expect("the page loads", `"hands" in window`, true);
-
+await withPage([], async (page) => {
+  const { ask, expect, click, mouse, drag, loadAgain } = page;
+  const fingers = countOf(".touch");
   await mouse("Pressed", 0, 0);
   await mouse("Moved", 100, 0);
   await expect("a finger is pulling", fingers, 1);
@@ -21,7 +19,8 @@ await withPage(() => {}, async (tab) => {
   await expect("and keeps its pull", "location.hash", pulled);
   await mouse("Moved", 200, 0);
   await mouse("Released", 200, 0);
-  await expect("the rest of that drag changes nothing", "new Promise((done) => setTimeout(() => done(location.hash), 300))", pulled);
+  await sleep(300);
+  check((await ask("location.hash")) === pulled, "the rest of that drag changes nothing");
 
   await ask(`navigator.clipboard.writeText = () => Promise.reject(new DOMException("", "NotAllowedError"))`);
   await click("Poppy seed");
@@ -33,9 +32,7 @@ await withPage(() => {}, async (tab) => {
   await ask("delete window.AudioContext");
   const noSound = says("This browser wouldn't start the sound. The page needs Web Audio, and an https address.");
   await expect("nothing is said of the sound before a press", noSound, false);
-  await mouse("Pressed", 0, 0);
-  await mouse("Moved", 100, 0);
-  await mouse("Released", 100, 0);
+  await drag([0, 0], [100, 0]);
   await expect("with no Web Audio, a pull still works", `location.hash.startsWith("#${apple}_p0.0.")`, true);
   await expect("and the page says why it's silent", noSound, true);
 });

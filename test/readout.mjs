@@ -2,9 +2,8 @@
 // Checks that every word in the built page's readout can be read, for any number of layers and size
 // of chord, in windows from 320 pixels wide, with a mouse and with a touch screen's larger type.
 import { check } from "./support/check.mjs";
-import { withPage } from "./support/chromium.mjs";
-import { stepsFor } from "./support/ears.mjs";
 import { eightLayers } from "./support/links.mjs";
+import { withPage } from "./support/page.mjs";
 
 // This runs in the page. It gives each layer the longest details that there are, and lists the faults.
 function faults(layers, notes) {
@@ -57,10 +56,9 @@ const sheets = [
   [16, eightLayers + "_f0.-40.0.0"],
 ];
 
-await withPage(() => {}, async (tab) => {
-  const { ask, expect, mouse, loadAgain } = stepsFor(tab);
+await withPage([], async (page) => {
+  const { tab, run, mouse, loadAgain } = page;
   const resize = (width) => tab("Emulation.setDeviceMetricsOverride", { width, height: 640, deviceScaleFactor: 1, mobile: false });
-  await expect("the page loads", `"hands" in window`, true);
   for (const [layers, folded] of sheets) {
     for (const notes of [1, 2, 3, 4]) {
       await loadAgain(`n800.${[68, 70, 73, 66].slice(0, notes).join(".")}${folded}`);
@@ -70,7 +68,7 @@ await withPage(() => {}, async (tab) => {
         await tab("Emulation.setTouchEmulationEnabled", { enabled });
         for (const width of widths) {
           await resize(width);
-          for (const fault of await ask(`(${faults})(${layers}, ${notes})`)) found.push(`at ${width} pixels, ${fault}`);
+          for (const fault of await run(faults, layers, notes)) found.push(`at ${width} pixels, ${fault}`);
         }
       }
       check(found.length === 0, `with ${layers} layers of ${notes} notes, ${found.join("; ") || "every word can be read"}`);

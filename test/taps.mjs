@@ -3,41 +3,20 @@
 // sound has started, while a phrase is recorded, and while it's busy. slow/taps.mjs goes by real time.
 import { setTimeout as sleep } from "node:timers/promises";
 import { check } from "./support/check.mjs";
-import { withPage } from "./support/chromium.mjs";
-import { stallWorkers, stepsFor, tapNotes } from "./support/ears.mjs";
+import { tapNotes } from "./support/ears.mjs";
 import { apple, eightLayers, shortNote } from "./support/links.mjs";
+import { withPage } from "./support/page.mjs";
+import { stalls } from "./support/stalls.mjs";
 
-// This runs in the page. It's busy for a while, so that the events that come meanwhile arrive together.
-function stall(length) {
-  const end = performance.now() + length;
-  while (performance.now() < end);
-}
-
-// This runs in the page too. It's busy from just before the last loop next passes this column.
-function stallBefore(column, length) {
-  const ring = [...document.querySelectorAll(".loop")].at(-1);
-  const place = () => ring.transform.baseVal[0].matrix.e;
-  return new Promise((resolve) => {
-    const watcher = new MutationObserver(() => {
-      if (place() < column - 25 || place() > column) return;
-      watcher.disconnect();
-      resolve(stall(length));
-    });
-    watcher.observe(ring, { attributes: true });
-  });
-}
-
-await withPage(`() => { (${tapNotes})(); window.stall = ${stall}; }`, async (tab) => {
-  const { ask, expect, click, onScreen, loadAgain, playLoops } = stepsFor(tab);
+await withPage([tapNotes, stalls], async (page) => {
+  const { ask, expect, click, pixelOf, mouseAt, touchAt, loadAgain, playLoops } = page;
   const isHeard = (note) => `timesOf(${note}).length > 0`;
 
-  async function tap(x, y, device = "mouse") {
-    const at = await onScreen(x, y);
-    const send = (isDown) =>
-      device === "mouse"
-        ? tab("Input.dispatchMouseEvent", { type: isDown ? "mousePressed" : "mouseReleased", x: at.x, y: at.y, button: "left" })
-        : tab("Input.dispatchTouchEvent", { type: isDown ? "touchStart" : "touchEnd", touchPoints: isDown ? [{ x: at.x, y: at.y }] : [] });
-    await Promise.all([ask("stall(150)"), send(true), sleep(20).then(() => send(false))]);
+  async function tapWhileBusy(x, y, device = "mouse") {
+    const pixel = await pixelOf(x, y);
+    const press = () => (device === "mouse" ? mouseAt("Pressed", pixel) : touchAt("Start", [pixel]));
+    const lift = () => (device === "mouse" ? mouseAt("Released", pixel) : touchAt("End", []));
+    await Promise.all([ask("stall(150)"), press(), sleep(20).then(lift)]);
   }
 
   async function expectOnce(what, note) {
@@ -51,21 +30,21 @@ await withPage(`() => { (${tapNotes})(); window.stall = ${stall}; }`, async (tab
   ]) {
     await playLoops(link);
     await expect(`${name} play`, isHeard(60), true);
-    await tap(...place);
+    await tapWhileBusy(...place);
     await expectOnce(`a tap on a busy page is heard among ${name}`, note);
   }
 
   for (const device of ["mouse", "finger"]) {
     await loadAgain(apple);
-    await tap(220, 0, device);
+    await tapWhileBusy(220, 0, device);
     await expectOnce(`the very first tap is heard from a ${device}`, 64);
   }
 
-  await ask(`(${stallWorkers})()`);
+  await ask("stallWorkers()");
   await click("Sour cherry");
-  await tap(-220, 0);
+  await tapWhileBusy(-220, 0);
   await click("Apple");
-  await tap(30, 0);
+  await tapWhileBusy(30, 0);
   await ask("freeWorkers()");
   await expect("a tap is heard once its phrase has been recorded", isHeard(74), true);
   check(!(await ask(isHeard(60))), "a tap on one phrase isn't played from the next");
@@ -75,7 +54,7 @@ await withPage(`() => { (${tapNotes})(); window.stall = ${stall}; }`, async (tab
   for (const resting of [1, 5]) {
     await playLoops(shortNote + eightLayers + "_l-220.-20".repeat(resting) + crossing);
     await expect("the loops play", isHeard(60), true);
-    await ask(`(${stallBefore})(-10, 250)`);
+    await ask("stallBefore(-10, 250)");
     await expectOnce(`one of ${resting + 1} loops sounds a note that it crossed while the page was busy`, 74);
   }
 });

@@ -40,9 +40,9 @@ function connect(browser) {
   };
 }
 
-// `prelude` runs in the page before its own scripts. `use` is given the tab's DevTools calls, and
-// a function that hides the tab behind another. The browser is ended after this many `seconds`.
-export async function withPage(prelude, use, { seconds = 180 } = {}) {
+// `use` is given the tab's DevTools calls, and a function that hides the tab behind another.
+// Scripts go through `withPage`, in page.mjs.
+export async function withTab(preludes, seconds, use) {
   const server = await serve(process.env.SITE);
   const profile = mkdtempSync(join(tmpdir(), "dough-"));
   const flags = ["--headless", "--mute-audio", "--remote-debugging-pipe", `--user-data-dir=${profile}`];
@@ -61,7 +61,7 @@ export async function withPage(prelude, use, { seconds = 180 } = {}) {
     const screen = { width: 1280, height: 800, deviceScaleFactor: 1, mobile: false };
     await tab("Emulation.setDeviceMetricsOverride", screen);
     await tab("Page.enable");
-    await tab("Page.addScriptToEvaluateOnNewDocument", { source: `(${prelude})()` });
+    await tab("Page.addScriptToEvaluateOnNewDocument", { source: preludes.map((it) => `(${it})();`).join("\n") });
     await tab("Page.navigate", { url: `http://127.0.0.1:${server.address().port}/` });
     await use(tab, () => send("Target.createTarget", { url: "about:blank" }));
   } finally {

@@ -95,81 +95,21 @@ export function tapNotes() {
   };
 }
 
-// This runs in the page. No worker is given a job until `freeWorkers` is called.
-export function stallWorkers() {
-  const post = Worker.prototype.postMessage;
-  const jobs = [];
-  Worker.prototype.postMessage = function (...message) {
-    jobs.push(() => post.apply(this, message));
-  };
-
-  window.freeWorkers = () => {
-    Worker.prototype.postMessage = post;
-    for (const job of jobs) job();
-  };
-}
-
-export function stepsFor(tab) {
-  const ask = async (expression) =>
-    (await tab("Runtime.evaluate", { expression, returnByValue: true, awaitPromise: true })).result.value;
-
-  async function expect(what, expression, wanted) {
-    let found;
-    for (let tries = 0; tries < 600; tries++) {
-      // A question fails if a reload overtakes it.
-      found = await ask(expression).catch((error) => error);
-      if (found === wanted) return console.log(`ok: ${what}`);
-      await sleep(50);
-    }
-    throw new Error(`${what}: wanted ${wanted}, but found ${found}`);
+// With `tapNotes`, this gives each spell for which a note sounded until `work` was done.
+export async function spellsOf({ ask }, note, work) {
+  const times = [];
+  let isDone = false;
+  const working = work.finally(() => (isDone = true));
+  while (!isDone) {
+    await sleep(200);
+    times.push(...(await ask(`timesOf(${note})`)));
   }
+  await working;
 
-  const click = (label) =>
-    ask(`[...document.querySelectorAll("button")].find((it) => it.innerText === "${label}").click()`);
-
-  // Places are in millimeters from the table's middle.
-  const onScreen = (x, y) => ask(`new DOMPoint(${x}, ${y}).matrixTransform(hands.getScreenCTM()).toJSON()`);
-
-  async function mouse(action, x, y) {
-    const at = await onScreen(x, y);
-    await tab("Input.dispatchMouseEvent", { type: `mouse${action}`, x: at.x, y: at.y, button: "left" });
+  const spells = [];
+  for (const time of times.sort((a, b) => a - b)) {
+    if (time - spells.at(-1)?.to < 250) spells.at(-1).to = time;
+    else spells.push({ from: time, to: time });
   }
-
-  // After several fingers and a Page.navigate, Chromium gives a tap no pointer events, so this reloads.
-  async function loadAgain(link) {
-    await ask(`location.hash = "${link}"; window.isOld = true`);
-    await tab("Page.reload");
-    await expect("the page loads again", `!window.isOld && "hands" in window`, true);
-  }
-
-  // Opens a link, and plays its loops after a pause. It gives the page's time at that press.
-  async function playLoops(link, pause = 0) {
-    await expect("the page loads", `"hands" in window`, true);
-    await loadAgain(link);
-    await expect("its loops are waiting", `document.body.innerText.includes("Play loops")`, true);
-    await sleep(pause);
-    const expression = `document.querySelector(".toggle").click(); performance.now()`;
-    return (await tab("Runtime.evaluate", { expression, userGesture: true })).result.value;
-  }
-
-  // With `tapNotes`, this gives each spell for which a note sounded until `work` was done.
-  async function spellsOf(note, work) {
-    const times = [];
-    let isDone = false;
-    const working = work.finally(() => (isDone = true));
-    while (!isDone) {
-      await sleep(200);
-      times.push(...(await ask(`timesOf(${note})`)));
-    }
-    await working;
-
-    const spells = [];
-    for (const time of times.sort((a, b) => a - b)) {
-      if (time - spells.at(-1)?.to < 250) spells.at(-1).to = time;
-      else spells.push({ from: time, to: time });
-    }
-    return spells;
-  }
-
-  return { ask, expect, click, onScreen, mouse, loadAgain, playLoops, spellsOf };
+  return spells;
 }

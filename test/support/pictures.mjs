@@ -1,8 +1,8 @@
 // Times the pictures that the built page shows while a mouse works the dough.
 import { setTimeout as sleep } from "node:timers/promises";
 import { check } from "./check.mjs";
-import { withPage } from "./chromium.mjs";
 import { movesIn } from "./links.mjs";
+import { withPage } from "./page.mjs";
 
 // This runs in the page. It notes when each picture is shown, and when a worker was last given a job.
 function watch() {
@@ -21,21 +21,12 @@ function watch() {
 }
 
 export async function withTable(use) {
-  await withPage(watch, async (tab) => {
-    const ask = async (expression) =>
-      (await tab("Runtime.evaluate", { expression, returnByValue: true })).result.value;
-
-    async function until(expression) {
-      for (let tries = 0; tries < 3000; tries++) {
-        if (await ask(expression).catch(() => false)) return;
-        await sleep(20);
-      }
-      throw new Error(`it never came true that ${expression}`);
-    }
+  await withPage([watch], async ({ ask, until, view, mouseAt, reload }) => {
+    const patience = { seconds: 60 };
 
     // Waits until the painter has nothing left to do, and returns its picture.
     async function settledPicture() {
-      await until("!window.isOld && pictures.at(-1) > lastJob && performance.now() - lastJob > 1000");
+      await until("pictures.at(-1) > lastJob && performance.now() - lastJob > 1000", true, patience);
       return ask(`document.querySelector("canvas").toDataURL()`);
     }
 
@@ -46,23 +37,15 @@ export async function withTable(use) {
 
     async function expectSameAsItsLink() {
       const worked = await settledPicture();
-      await ask("window.isOld = true");
-      await tab("Page.reload");
+      await reload();
       check(worked === (await settledPicture()), "the picture ends up just as its link paints it");
     }
 
     // Pulls 150 mm out and back in about a second. Returns the sheet's moves before and after, and
     // the longest wait for a picture, up to the one that comes after the hand's last step.
     async function pull(x, y, angle) {
-      const { a, d, e, f } = await ask(`DOMMatrix.fromMatrix(hands.getScreenCTM()).toJSON()`);
-      const mouse = (action, away) =>
-        tab("Input.dispatchMouseEvent", {
-          type: `mouse${action}`,
-          x: a * (x + away * Math.cos(angle)) + e,
-          y: d * (y + away * Math.sin(angle)) + f,
-          button: "left",
-        });
-
+      const pixelOf = await view();
+      const mouse = (action, away) => mouseAt(action, pixelOf(x + away * Math.cos(angle), y + away * Math.sin(angle)));
       const before = movesIn(await ask("location.hash"));
       await mouse("Pressed", 0);
       const start = await ask("performance.now()");
@@ -73,7 +56,7 @@ export async function withTable(use) {
       const end = await ask("performance.now()");
       await mouse("Moved", 0);
       await mouse("Released", 0);
-      await until(`pictures.at(-1) > ${end}`);
+      await until(`pictures.at(-1) > ${end}`, true, patience);
       const times = [start, ...(await ask(`pictures.filter((time) => time > ${start})`))];
       const waits = times.slice(1).map((time, i) => (times[i] <= end ? time - times[i] : 0));
       return { before, after: movesIn(await ask("location.hash")), wait: Math.max(...waits) };
