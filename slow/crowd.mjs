@@ -5,7 +5,7 @@
 //     stet build && SITE=site/tmp/site slow/crowd.mjs
 import { setTimeout as sleep } from "node:timers/promises";
 import { check } from "../test/support/check.mjs";
-import { tapSamples } from "../test/support/ears.mjs";
+import { ears } from "../test/support/ears.mjs";
 import { apple, sixteenLayers, wiggles } from "../test/support/links.mjs";
 import { countOf, withPage } from "../test/support/page.mjs";
 
@@ -41,7 +41,7 @@ for (const [name, link, meanwhile] of [
   ["the slowest laps, on that sheet", mostWorked + slowed],
   ["laps whose paces keep changing, on that sheet", mostWorked + slowed, keepPressing],
 ]) {
-  await withPage([tapSamples], async (page) => {
+  await withPage(ears, async (page) => {
     const { ask, run, expect, playLoops } = page;
     await playLoops(link);
     await expect("there are six", countOf(".loop"), 6);

@@ -5,7 +5,7 @@
 //     stet build && SITE=site/tmp/site slow/hidden.mjs
 import { setTimeout as sleep } from "node:timers/promises";
 import { check } from "../test/support/check.mjs";
-import { spellsOf, tapNotes } from "../test/support/ears.mjs";
+import { ears, spellsOf } from "../test/support/ears.mjs";
 import { apple, eightLayers } from "../test/support/links.mjs";
 import { withPage } from "../test/support/page.mjs";
 
@@ -20,7 +20,7 @@ await Promise.all(
     ["a crowd", apple + eightLayers + folded.repeat(6), { lap: 48, laps: 10, lasts: [0.7, 1.7] }],
   ].map(([name, link, { lap, laps, lasts }], turn) => {
     const seconds = lap * (laps - 1) + 12;
-    return withPage([tapNotes], async (page) => {
+    return withPage(ears, async (page) => {
       const { hide, expect, playLoops } = page;
 
       // They start one at a time, so that none is slow to start its sound.

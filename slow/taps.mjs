@@ -5,7 +5,7 @@
 //     stet build && SITE=site/tmp/site slow/taps.mjs
 import { setTimeout as sleep } from "node:timers/promises";
 import { check } from "../test/support/check.mjs";
-import { spellsOf, tapNotes } from "../test/support/ears.mjs";
+import { ears, spellsOf } from "../test/support/ears.mjs";
 import { apple, eightLayers, shortNote, sweep } from "../test/support/links.mjs";
 import { withPage } from "../test/support/page.mjs";
 
@@ -23,7 +23,7 @@ function watchTaps() {
 }
 
 for (const length of [60, 20]) {
-  await withPage([tapNotes], async (page) => {
+  await withPage(ears, async (page) => {
     const { ask, run, click, pixelOf, mouseAt, playLoops } = page;
     await playLoops(`${apple}${eightLayers}_l-220.-20_l-200.-20`);
     await click("Touch");
@@ -48,7 +48,7 @@ for (const length of [60, 20]) {
   });
 }
 
-await withPage([tapNotes], async (page) => {
+await withPage(ears, async (page) => {
   const { playLoops } = page;
   const start = await playLoops(`${shortNote}${eightLayers}_l-220.-20_l${sweep(-20)}`);
   const spells = await spellsOf(page, d5, sleep(60_000));

@@ -2,7 +2,7 @@
 // Page tests have no ears, so this works the built page with a mouse and with fingers, and checks
 // which notes reach the loudspeaker.
 import { check } from "./support/check.mjs";
-import { eavesdrop } from "./support/ears.mjs";
+import { ears } from "./support/ears.mjs";
 import { textsOf, withPage } from "./support/page.mjs";
 import { stalls } from "./support/stalls.mjs";
 
@@ -14,7 +14,7 @@ function timeSines() {
   return { sum, time: performance.now() - start };
 }
 
-await withPage([eavesdrop, stalls], async (page) => {
+await withPage([...ears, stalls], async (page) => {
   const { ask, run, expect, click, clickAsPerson, pressKey, view, mouseAt, touchAt, mouse, open, loadAgain } = page;
 
   // Each finger is known by its column.
@@ -138,5 +138,5 @@ await withPage([eavesdrop, stalls], async (page) => {
   await ask(`AudioContext = AudioContext.bind(null, { sampleRate: 32000 })`);
   await mouse("Pressed", 0, 0);
   await expect("a device with an unusual rate plays the same note", "hear()", "67");
-  await expect("it had that rate", "sampleRate", 32000);
+  await expect("it had that rate", "audioTaps.wet.context.sampleRate", 32000);
 });

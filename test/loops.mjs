@@ -2,11 +2,11 @@
 // Leaves loops on the built page, and listens to them in real time. slow/crowd.mjs listens harder.
 import { setTimeout as sleep } from "node:timers/promises";
 import { check } from "./support/check.mjs";
-import { eavesdrop, tapSamples } from "./support/ears.mjs";
+import { ears } from "./support/ears.mjs";
 import { apple, sixteenLayers } from "./support/links.mjs";
 import { textsOf, withPage } from "./support/page.mjs";
 
-await withPage([eavesdrop, tapSamples], async (page) => {
+await withPage(ears, async (page) => {
   const { ask, expect, click, pressKey, mouse, drag, tap, loadAgain, playLoops } = page;
   await click("Loop");
   await tap(-220, 0);

@@ -3,12 +3,12 @@
 // sound has started, while a phrase is recorded, and while it's busy. slow/taps.mjs goes by real time.
 import { setTimeout as sleep } from "node:timers/promises";
 import { check } from "./support/check.mjs";
-import { tapNotes } from "./support/ears.mjs";
+import { ears } from "./support/ears.mjs";
 import { apple, eightLayers, shortNote } from "./support/links.mjs";
 import { withPage } from "./support/page.mjs";
 import { stalls } from "./support/stalls.mjs";
 
-await withPage([tapNotes, stalls], async (page) => {
+await withPage([...ears, stalls], async (page) => {
   const { ask, expect, click, pixelOf, mouseAt, touchAt, loadAgain, playLoops } = page;
   const isHeard = (note) => `timesOf(${note}).length > 0`;
 

@@ -1,21 +1,30 @@
-// What the scripts that listen to the built page share.
+// Listens to the built page.
 import { setTimeout as sleep } from "node:timers/promises";
 
-// This runs in the page. It taps the loudspeaker, and `hear` gives the MIDI notes that stand out.
-export function eavesdrop() {
+// These are the preludes that a script needs in order to listen.
+export const ears = [tapAudio, listenForChords, listenForGaps, listenForOneNote];
+
+// It taps the loudspeaker, which is `wet`, and also the players, which are `dry`, since the echo
+// could hide a gap. A tap appears in `audioTaps` once there's something to hear.
+function tapAudio() {
   const connect = AudioNode.prototype.connect;
-  let ear;
+  window.audioTaps = {};
   AudioNode.prototype.connect = function (target, ...rest) {
+    const tap = (name, fftSize) => connect.call(this, (audioTaps[name] ??= new AnalyserNode(this.context, { fftSize })));
+    if (this instanceof AudioWorkletNode) tap("dry", 32768);
     if (target instanceof AudioDestinationNode) {
-      ear ??= new AnalyserNode(this.context, { fftSize: 16384 });
-      connect.call(this, ear);
-      window.sampleRate = this.context.sampleRate;
+      tap("wet", 32768);
+      tap("spectrum", 16384);
     }
     return connect.call(this, target, ...rest);
   };
+}
 
+// `hear` gives the MIDI notes that stand out at the loudspeaker.
+function listenForChords() {
   // It listens for this many notes from middle C up, and for those within `spread` dB of the loudest.
   window.hear = (count = 17, spread = 6) => {
+    const ear = audioTaps.spectrum;
     if (!ear) return "nothing yet";
     const decibels = new Float32Array(ear.frequencyBinCount);
     ear.getFloatFrequencyData(decibels);
@@ -28,32 +37,24 @@ export function eavesdrop() {
   };
 }
 
-// This runs in the page. It taps the loudspeaker, and also each player, since the echo could hide
-// a gap. `watchSound` looks at every sample, in windows that overlap.
-export function tapSamples() {
-  const connect = AudioNode.prototype.connect;
-  const taps = {};
-  AudioNode.prototype.connect = function (target, ...rest) {
-    const name = target instanceof AudioDestinationNode ? "wet" : this instanceof AudioWorkletNode && "dry";
-    if (name) connect.call(this, (taps[name] ??= new AnalyserNode(this.context, { fftSize: 32768 })));
-    return connect.call(this, target, ...rest);
-  };
-
+// `watchSound` looks at every sample, in windows that overlap.
+function listenForGaps() {
   window.watchSound = async (seconds) => {
+    const { wet, dry } = audioTaps;
     const samples = new Float32Array(32768);
-    const end = taps.wet.context.currentTime + seconds;
-    const skips = () => taps.wet.context.playbackStats?.underrunEvents;
+    const end = wet.context.currentTime + seconds;
+    const skips = () => wet.context.playbackStats?.underrunEvents;
     const [found, skipped] = [{ peak: 0, quietest: 1, silences: 0 }, skips()];
-    while (taps.wet.context.currentTime < end) {
+    while (wet.context.currentTime < end) {
       await new Promise((resolve) => setTimeout(resolve, 300));
-      taps.wet.getFloatTimeDomainData(samples);
+      wet.getFloatTimeDomainData(samples);
       for (let at = 0; at < samples.length; at += 512) {
         const loudest = Math.max(...samples.subarray(at, at + 512).map(Math.abs));
         found.peak = Math.max(found.peak, loudest);
         found.quietest = Math.min(found.quietest, loudest);
       }
 
-      taps.dry.getFloatTimeDomainData(samples);
+      dry.getFloatTimeDomainData(samples);
       for (let at = 0; at < samples.length; at += 128) {
         if (samples.subarray(at, at + 128).every((it) => it === 0)) found.silences++;
       }
@@ -62,19 +63,13 @@ export function tapSamples() {
   };
 }
 
-// This runs in the page. It taps the players, before the echo. `timesOf` gives the times, in about
-// the last two thirds of a second, at which a MIDI note was sounding.
-export function tapNotes() {
-  const connect = AudioNode.prototype.connect;
-  let ear;
-  AudioNode.prototype.connect = function (target, ...rest) {
-    if (this instanceof AudioWorkletNode) connect.call(this, (ear ??= new AnalyserNode(this.context, { fftSize: 32768 })));
-    return connect.call(this, target, ...rest);
-  };
-
+// `timesOf` gives the times, in about the last two thirds of a second, at which the players were
+// sounding a MIDI note.
+function listenForOneNote() {
   const samples = new Float32Array(32768);
   const fade = Float32Array.from({ length: 4096 }, (_, i) => Math.sin((Math.PI * i) / 4096) ** 2);
   window.timesOf = (note) => {
+    const ear = audioTaps.dry;
     if (!ear) return [];
     const [now, rate, times] = [performance.now(), ear.context.sampleRate, []];
     ear.getFloatTimeDomainData(samples);
@@ -95,7 +90,7 @@ export function tapNotes() {
   };
 }
 
-// With `tapNotes`, this gives each spell for which a note sounded until `work` was done.
+// Gives each spell for which a note sounded until `work` was done.
 export async function spellsOf({ ask }, note, work) {
   const times = [];
   let isDone = false;
