@@ -1,8 +1,9 @@
-import test_tabs { BrowserTab, css, open_tab, wait }
+import test_tabs { BoundingBox, BrowserTab, css, open_tab, wait }
 import ./page/hands {
-  count, drag, frame_size, hold, laps, leave_the_sweep, loop_counts, notes_at, on_screen,
+  count, drag, frame_size, hold, is_inside, laps, leave_the_sweep, loop_counts, notes_at, on_screen,
   opacity_at, open_window, paces, point, press_pace, rest_a_loop, rings,
 }
+import ./page/links { sweep }
 
 with test_tabs
 
@@ -76,11 +77,7 @@ test "in any window, the whole frame is on the first screen, with no words or bu
 fn expect_loops_to_fit(tab: BrowserTab, width: Int) {
   (cloth, marks) = (tab.bounding_box(css("#table")), tab.bounding_boxes(css(".loop")))
   expect marks.size == 6 and not tab.overflows_horizontally(css("html"))
-  for mark in marks {
-    expect mark.x >= cloth.x and mark.x + mark.width <= cloth.x + cloth.width
-    expect mark.y >= cloth.y and mark.y + mark.height <= cloth.y + cloth.height
-    expect 27.0 < mark.width < 32.0
-  }
+  for mark in marks { expect is_inside(mark, cloth) and 27.0 < mark.width < 32.0 }
 
   buttons = tab.bounding_boxes(css(".tools button, #loops button"))
   expect buttons.size == 4 + 1 + 6 + paces(tab).size
@@ -129,9 +126,7 @@ fn expect_paces_to_fit(tab: BrowserTab, width: Int) {
     parts = tab.bounding_boxes(css("#loops li:nth-child({i + 1}) > *"))
     expect parts.size == 4
     for j, part in parts {
-      expect part.x >= chip.x and part.x + part.width <= chip.x + chip.width
-      expect part.y >= chip.y and part.y + part.height <= chip.y + chip.height
-      expect not parts[..j].any(it => it.overlaps(part))
+      expect is_inside(part, chip) and not parts[..j].any(it => it.overlaps(part))
     }
 
     expect parts[2..].all(button => button.width >= 24.0 and button.height >= 32.0)
@@ -171,7 +166,7 @@ test "the longest laps fit the list in a window of any width" {
 // The stroke is the keyboard's, whose help would otherwise show in the same place.
 test "the notice of a seventh loop is on the first screen, and covers and moves nothing" {
   set_time_limit(240s)
-  tab = open_tab("/#n700.60" + ("_s8.-200.0" + ".20.0".repeat(20)).repeat(6))
+  tab = open_tab("/#n700.60" + "_s8.{sweep}".repeat(6))
   tab.click("Loop")
   for (width, height) in [
     (1280, 800), (390, 800), (800, 390), (320, 568), (667, 375), (1000, 700),
@@ -188,8 +183,8 @@ test "the notice of a seventh loop is on the first screen, and covers and moves 
     notice = tab.bounding_box(css(".refusal"))
     others = tab.bounding_boxes(css("header, #table, #key-help, #loops, .dock > *"))
     expect others.filter(it => it.overlaps(notice)) == []
-    expect notice.x >= 0.0 and notice.x + notice.width <= F64(width)
-    expect layout[0].y >= 0.0 and notice.y + notice.height <= F64(height)
+    first_screen = BoundingBox { x: 0.0, y: 0.0, width: F64(width), height: F64(height) }
+    expect layout[0].y >= 0.0 and is_inside(notice, first_screen)
   }
 }
 

@@ -3,6 +3,7 @@ import ../dough/places { Point }
 import ./hands {
   batch_in, count, drag, framing, hold, laps, opacity_at, open_window, point, rest_a_loop, rings,
 }
+import ./links { apple }
 
 with test_tabs
 
@@ -38,11 +39,7 @@ test "a phone's view follows a fold past the side, and so does a link's" {
 }
 
 test "the view goes as far as the table's edge, where dough can still be touched" {
-  tab = open_window(
-    1280,
-    800,
-    address: "/#n700.60_n600.67_n700.76_n500.74_n700.69_n800.64_f0.0.1780.0",
-  )
+  tab = open_window(1280, 800, address: "/#{apple}_f0.0.1780.0")
   expect_first_note(tab, 2000, 0)
   expect framing(tab).starts_with("-2040 ")
 }

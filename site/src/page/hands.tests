@@ -1,5 +1,5 @@
 // Steps and questions that the page's tests share. Places are millimeters from the table's middle.
-import test_tabs { BoundingBox, BrowserTab, css, open_blank_tab, wait }
+import test_tabs { BoundingBox, BrowserTab, css, open_blank_tab, open_tab, wait }
 import ../music/batch { Batch }
 import ../music/link
 
@@ -10,11 +10,27 @@ pub fn open_window(width: Int, height: Int, address: Str = "/") -> BrowserTab {
   tab
 }
 
+// Opens the link that this tab last copied, in another browser.
+pub fn open_for_a_friend(tab: BrowserTab) -> BrowserTab {
+  open_tab("/#{(tab.copied() else "").cut('#').1 else ""}", browser: "friend")
+}
+
 pub fn point(tab: BrowserTab, x: Int, y: Int) { tab.point_at(css("#hands"), F64(x), F64(y)) }
 
 pub fn hold(tab: BrowserTab, x: Int, y: Int) {
   point(tab, x, y)
   tab.pointer_down()
+}
+
+pub type Hand = mouse | finger | keyboard
+
+// The mouse and a finger press at the table's middle, and the keyboard where the pointer last was.
+pub fn put_down(tab: BrowserTab, hand: Hand) {
+  match hand {
+    :mouse => hold(tab, 0, 0)
+    :finger => tab.finger_down(css("#hands"), 0.0, 0.0)
+    :keyboard => tab.press_in("The dough", "space")
+  }
 }
 
 pub fn drag(tab: BrowserTab, tool: Str, from: (Int, Int), to: (Int, Int)) {
@@ -68,6 +84,14 @@ pub fn on_screen(tab: BrowserTab, size: (F64, F64)) -> BoundingBox {
   }
 }
 
+// It may stick out by `slack` pixels, at the right and the bottom.
+pub fn is_inside(part: BoundingBox, whole: BoundingBox, slack: F64 = 0.0) -> Bool {
+  whole.x <= part.x
+    and part.x + part.width <= whole.x + whole.width + slack
+    and whole.y <= part.y
+    and part.y + part.height <= whole.y + whole.height + slack
+}
+
 // How opaque the picture is at a place, from 0 to 255.
 pub fn opacity_at(tab: BrowserTab, x: Int, y: Int) -> Int {
   wait(1s)
@@ -91,7 +115,13 @@ pub fn stroke_a_loop(tab: BrowserTab, from: Int, to: Int, time: Duration, steps:
 
 pub fn loop_places(tab: BrowserTab) -> List<(Int, Int)> { places_of(tab, ".loop") }
 
-pub fn finger_places(tab: BrowserTab) -> List<(Int, Int)> { places_of(tab, ".touch") }
+// Whether there's a ring at each place and no other, give or take some millimeters along its row.
+// The page moves its loops every 16 ms, which is under 4 mm of a sweep, or 2 mm at half that speed.
+pub fn are_at(tab: BrowserTab, places: [(Int, Int)], within: Int = 4, ring: Str = ".loop") -> Bool {
+  found = places_of(tab, ring)
+  found.size == places.size
+    and (every i, (x, y) in places { (found[i].0 - x).abs() <= within and found[i].1 == y })
+}
 
 // Where each ring of this kind is drawn, to the nearest millimeter.
 fn places_of(tab: BrowserTab, ring: Str) -> List<(Int, Int)> {
@@ -115,9 +145,6 @@ pub fn leave_two_drones(tab: BrowserTab) {
   drag(tab, "Loop", (-220, 0), (-217, 4))
   rest_a_loop(tab, 120, 0)
 }
-
-// The page moves its loops every 16 ms, so this allows for 2 mm at 100 mm a second.
-pub fn is_near(place: (Int, Int), x: Int) -> Bool { (place.0 - x).abs() <= 2 and place.1 == 0 }
 
 // What the list says of each loop.
 pub fn laps(tab: BrowserTab) -> List<Text> { tab.texts(css("#loops .lap")) }

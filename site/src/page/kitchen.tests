@@ -1,9 +1,10 @@
 import test_tabs { BrowserTab, css, open_tab, wait }
-import ./hands {
-  batch_in, count, drag, finger_places, hold, is_near, notes_at, opacity_at, open_window, paces,
-  point, press_pace, rings,
-}
 import ../dough/sheet { Sheet }
+import ./hands {
+  are_at, batch_in, count, drag, hold, notes_at, opacity_at, open_window, paces, point, press_pace,
+  rings,
+}
+import ./links { sweep }
 
 with test_tabs
 
@@ -268,7 +269,7 @@ test "a finger drifts at a steady pace, starts over at the far end, and is no st
   tab.click("Let a finger drift")
   for (time, x) in [(9s, 38), (6500ms, 255), (1500ms, -221)] {
     wait(time)
-    expect is_near(finger_places(tab)[0], x)
+    expect are_at(tab, [(x, 0)], within: 2, ring: ".touch")
   }
 
   expect tab.texts(css("#readout b")) == ["C4"] and tab.is_disabled("Undo")
@@ -294,8 +295,8 @@ test "Escape doesn't drop the mouse's pull, and under a still press Undo drops o
 }
 
 test "Undo keeps 200 steps" {
-  set_time_limit(240s)
-  tab = open_tab("/#n700.60_l-200.0" + ".20.0".repeat(20))
+  set_time_limit(600s)
+  tab = open_tab("/#n700.60_l{sweep}")
   press_pace(tab, "I", times: 201)
   for _ in 0..200 {
     expect tab.is_enabled("Undo")

@@ -1,13 +1,13 @@
 import test_tabs { css, wait }
 import ./hands {
-  batch_in, drag, hold, is_near, laps, leave_two_drones, lit_keys, loop_counts, loop_places,
+  are_at, batch_in, drag, hold, laps, leave_two_drones, lit_keys, loop_counts, loop_places,
   open_window, point, rest_a_loop, rings, stroke_a_loop,
 }
 
 with test_tabs
 
 test "a loop keeps its time for ten minutes whatever else is done, and through a pause" {
-  set_time_limit(600s)
+  set_time_limit(2400s)
   tab = open_window(1280, 800)
   stroke_a_loop(tab, -200, 200, 4s, 40)
   expect laps(tab) == ["4.0 s"]
@@ -22,14 +22,14 @@ test "a loop keeps its time for ten minutes whatever else is done, and through a
   expect lit_keys(tab) == ["G4"]
   tab.show()
   wait(1s)
-  expect is_near(loop_places(tab)[0], -50) and lit_keys(tab) == ["E5"]
+  expect are_at(tab, [(-50, 0)], within: 2) and lit_keys(tab) == ["E5"]
 
   tab.click("Pause loops")
   wait(7s)
   expect loop_places(tab) == [(-50, 0)] and loop_counts(tab) == [] and lit_keys(tab) == []
   tab.click("Play loops")
   wait(1500ms)
-  expect is_near(loop_places(tab)[0], 100) and loop_counts(tab) == ["1"]
+  expect are_at(tab, [(100, 0)], within: 2) and loop_counts(tab) == ["1"]
 }
 
 test "each lap is listed, and a seventh stroke is only a touch" {

@@ -1,18 +1,12 @@
-import test_tabs { BrowserTab, css, open_tab, wait }
+import test_tabs { css, wait }
 import ../dough/sheet { Sheet }
 import ./hands {
-  batch_in, drag, laps, leave_the_sweep, lit_keys, loop_counts, loop_places, open_window, paces,
-  press_pace, rest_a_loop, stroke_a_loop,
+  are_at, batch_in, drag, laps, leave_the_sweep, lit_keys, loop_counts, loop_places,
+  open_for_a_friend, open_window, paces, press_pace, rest_a_loop, stroke_a_loop,
 }
+import ./links { sweep }
 
 with test_tabs
-
-// The page moves its loops every 16 ms, which is under 4 mm of a sweep.
-fn are_at(tab: BrowserTab, places: [Int]) -> Bool {
-  found = loop_places(tab)
-  found.size == places.size
-    and (every i, x in places { (found[i].0 - x).abs() <= 4 and found[i].1 == 0 })
-}
 
 test "presses go through the four paces, and a resting loop has none" {
   set_time_limit(120s)
@@ -34,13 +28,13 @@ test "a slowed loop carries on from where it is, and into its next lap" {
   tab = open_window(1280, 800)
   leave_the_sweep(tab)
   wait(500ms)
-  expect are_at(tab, [-100])
+  expect are_at(tab, [(-100, 0)])
   press_pace(tab, "I")
   expect loop_places(tab) == [(-100, 0)]
   wait(1500ms)
-  expect are_at(tab, [50]) and lit_keys(tab) == ["D5"]
+  expect are_at(tab, [(50, 0)]) and lit_keys(tab) == ["D5"]
   wait(2s)
-  expect are_at(tab, [-150]) and lit_keys(tab) == ["G4"]
+  expect are_at(tab, [(-150, 0)]) and lit_keys(tab) == ["G4"]
 }
 
 test "a paused loop stays still and silent as it's slowed, and plays on at its new pace" {
@@ -57,12 +51,12 @@ test "a paused loop stays still and silent as it's slowed, and plays on at its n
 
   tab.click("Play loops")
   wait(2s)
-  expect are_at(tab, [-50]) and lit_keys(tab) == ["E5"]
+  expect are_at(tab, [(-50, 0)]) and lit_keys(tab) == ["E5"]
   wait(6s)
-  expect are_at(tab, [100]) and lit_keys(tab) == ["A4"]
+  expect are_at(tab, [(100, 0)]) and lit_keys(tab) == ["A4"]
   press_pace(tab, "I")
   wait(250ms)
-  expect are_at(tab, [150])
+  expect are_at(tab, [(150, 0)])
 }
 
 test "slowing a loop leaves its twin alone" {
@@ -72,10 +66,10 @@ test "slowing a loop leaves its twin alone" {
   wait(2s)
   leave_the_sweep(tab)
   wait(500ms)
-  expect are_at(tab, [-100, -100])
+  expect are_at(tab, [(-100, 0), (-100, 0)])
   press_pace(tab, "II")
   wait(1250ms)
-  expect are_at(tab, [150, 25]) and laps(tab) == ["2.0 s", "4.0 s"]
+  expect are_at(tab, [(150, 0), (25, 0)]) and laps(tab) == ["2.0 s", "4.0 s"]
   expect loop_counts(tab) == ["1", "1"] and lit_keys(tab) == ["A4", "D5"]
 }
 
@@ -89,22 +83,22 @@ test "Undo and Redo change a pace with no jump, and a removed loop comes back at
   tab.click("Undo")
   expect loop_places(tab) == [(50, 0)] and laps(tab) == ["2.0 s"]
   wait(250ms)
-  expect are_at(tab, [100])
+  expect are_at(tab, [(100, 0)])
   tab.click("Redo")
   expect loop_places(tab) == [(100, 0)]
   wait(500ms)
-  expect are_at(tab, [150])
+  expect are_at(tab, [(150, 0)])
   tab.click("Remove loop I")
   tab.click("Undo")
   expect loop_places(tab) == [(-200, 0)] and laps(tab) == ["4.0 s"]
   wait(1s)
-  expect are_at(tab, [-100])
+  expect are_at(tab, [(-100, 0)])
 
   // A new loop doesn't get the pace of the one whose seat it takes.
   tab.click("Remove loop I")
   leave_the_sweep(tab)
   wait(500ms)
-  expect are_at(tab, [-100]) and paces(tab) == ["as drawn"]
+  expect are_at(tab, [(-100, 0)]) and paces(tab) == ["as drawn"]
 }
 
 test "the wait at a lap's end slows too, whatever is done to the dough" {
@@ -123,7 +117,7 @@ test "the wait at a lap's end slows too, whatever is done to the dough" {
     expect laps(tab) == ["4.0 s"] and paces(tab) == ["1/4 speed"]
     for (time, x) in [(600ms, 30), (600ms, 60), (2780ms, 60), (20ms, 0)] {
       wait(time)
-      expect are_at(tab, [x])
+      expect are_at(tab, [(x, 0)])
     }
   }
 }
@@ -193,25 +187,24 @@ test "a slowed loop keeps its pace through a reload, and in a friend's window" {
   tab.reload()
   expect loop_places(tab) == [(-200, 0)] and laps(tab) == ["8.0 s"]
 
-  friend = open_tab("/#{(tab.copied() else "").cut('#').1 else ""}", browser: "friend")
+  friend = open_for_a_friend(tab)
   wait(1s)
   expect loop_places(friend) == [(-200, 0)] and paces(friend) == ["1/4 speed"]
   friend.click("Play loops")
   wait(2s)
-  expect are_at(friend, [-100])
+  expect are_at(friend, [(-100, 0)])
 }
 
 test "a link that differs only in a pace still replaces the loop, at its start" {
   set_time_limit(120s)
-  path = "-200.0" + ".20.0".repeat(20)
-  tab = open_window(1280, 800, address: "/#n700.60_s2.{path}")
+  tab = open_window(1280, 800, address: "/#n700.60_s2.{sweep}")
   tab.click("Play loops")
   wait(1s)
-  tab.visit("/#n700.60_s8.{path}")
+  tab.visit("/#n700.60_s8.{sweep}")
   expect loop_places(tab) == [(-200, 0)] and laps(tab) == ["16.0 s"]
   tab.click("Play loops")
   wait(2s)
-  expect are_at(tab, [-150])
+  expect are_at(tab, [(-150, 0)])
   tab.click("Undo")
   expect loop_places(tab) == [(-200, 0)] and laps(tab) == ["4.0 s"]
 }

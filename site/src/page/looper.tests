@@ -1,9 +1,10 @@
 import test_tabs { css, wait }
 import ../dough/sheet { Sheet }
 import ./hands {
-  batch_in, count, drag, hold, is_near, laps, leave_two_drones, lit_keys, loop_counts, loop_places,
-  notes_at, open_window, point, rest_a_loop, rings, stroke_a_loop,
+  Hand, are_at, batch_in, count, drag, hold, laps, leave_two_drones, lit_keys, loop_counts,
+  loop_places, notes_at, open_window, point, put_down, rest_a_loop, rings, stroke_a_loop,
 }
+import ./links { usual_folds }
 
 with test_tabs
 
@@ -26,7 +27,7 @@ test "a stroke is repeated at its own pace, from the moment that it's lifted" {
   expect loop_places(tab) == [(-200, 0)] and tab.count(css(".track")) == 1
   for (x, note) in [(-50, "E5"), (100, "A4"), (-150, "G4")] {
     wait(1500ms)
-    expect is_near(loop_places(tab)[0], x) and lit_keys(tab) == [note]
+    expect are_at(tab, [(x, 0)], within: 2) and lit_keys(tab) == [note]
   }
 }
 
@@ -86,19 +87,12 @@ test "the keyboard leaves a loop, and so does each of several fingers" {
   expect batch_in(tab).loops.all().map(it => it.route.lap()) == [1200, 0, 1500]
 }
 
-type Hand = mouse | finger | keyboard
-
 test "Escape or Undo in mid-stroke leaves no loop, and takes back nothing else" {
   set_time_limit(120s)
   tab = open_window(1280, 800)
   rest_a_loop(tab, 120, 0)
   hand = Hand.all[each(0..Hand.all.size)]
-  match hand {
-    :mouse => hold(tab, 0, 0)
-    :finger => tab.finger_down(css("#hands"), 0.0, 0.0)
-    :keyboard => tab.press_in("The dough", "space")
-  }
-
+  put_down(tab, hand)
   tab.press(each("escape", "ctrl+z"))
   match hand {
     :mouse => tab.pointer_up()
@@ -152,14 +146,12 @@ test "moving the focus away in mid-stroke counts as lifting" {
 test "six loops count sixteen layers each, or eight once a fold is undone, beside a finger" {
   set_time_limit(120s)
   tab = open_window(1280, 800)
-  drag(tab, "Fold", (250, 0), (-200, 0))
-  drag(tab, "Fold", (-100, 150), (-100, -120))
-  drag(tab, "Fold", (-260, -60), (0, -60))
+  for (from, to) in usual_folds[..3] { drag(tab, "Fold", from, to) }
   for y in [-70, -50] {
     for x in [-100, -90, -80] { rest_a_loop(tab, x, y) }
   }
 
-  drag(tab, "Fold", (-60, -150), (-60, 0))
+  drag(tab, "Fold", usual_folds[3].0, usual_folds[3].1)
   tab.click("Touch")
   hold(tab, -90, -60)
   for layers in ["16", "8"] {

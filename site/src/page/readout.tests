@@ -1,28 +1,19 @@
-import test_tabs { BoundingBox, BrowserTab, css, wait }
-import ./hands { count, drag, hold, notes_at, open_window, point }
+import test_tabs { BrowserTab, css, wait }
+import ./hands { count, drag, hold, is_inside, notes_at, open_window, point }
+import ./links { folds }
 
 with test_tabs
-
-const four = "_f250.0.-200.0_f-100.150.-100.-120"
-const sixteen = "{four}_f-260.-60.0.-60_f-60.-150.-60.0"
-
-fn is_inside(part: BoundingBox, whole: BoundingBox) -> Bool {
-  whole.x <= part.x
-    and part.x + part.width <= whole.x + whole.width + 0.5
-    and whole.y <= part.y
-    and part.y + part.height <= whole.y + whole.height + 0.5
-}
 
 fn expect_to_show_it_all(tab: BrowserTab) {
   readout = tab.bounding_box(css("#readout"))
   expect tab.bounding_boxes(css("#readout li, #readout li *"))
-      .filter(it => not is_inside(it, readout))
+      .filter(it => not is_inside(it, readout, slack: 0.5))
     == []
   expect not tab.overflows_horizontally(css("#readout"))
 }
 
 test "four layers of triads can be read in full in a small window" {
-  tab = open_window(1024, 768, address: "/#n800.60.64.67_n800.62.65.69{four}")
+  tab = open_window(1024, 768, address: "/#n800.60.64.67_n800.62.65.69{folds(2)}")
   point(tab, -100, -70)
   expect tab.texts(css("#readout li")) == [
     "C4 E4 G4 at 0.50 s 2.01 mm plain",
@@ -36,7 +27,7 @@ test "four layers of triads can be read in full in a small window" {
 test "sixteen layers of four-note chords all show, and don't move the table" {
   set_time_limit(120s)
   (width, height) = each((1280, 800), (1024, 768), (800, 390), (390, 800), (320, 640))
-  tab = open_window(width, height, address: "/#n800.61.63.66.68_n800.66.70.73.75{sixteen}")
+  tab = open_window(width, height, address: "/#n800.61.63.66.68_n800.66.70.73.75{folds(4)}")
   tab.click("Touch")
   hold(tab, -100, -70)
   chords = tab.texts(css("#readout b"))

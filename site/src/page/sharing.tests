@@ -2,9 +2,10 @@ import random
 import test_tabs { css, open_tab, wait }
 import ../music/pitch
 import ./hands {
-  batch_in, drag, is_near, laps, leave_two_drones, lit_keys, loop_counts, loop_places, notes_at,
-  opacity_at, open_window, stroke_a_loop,
+  are_at, batch_in, drag, laps, leave_two_drones, lit_keys, loop_counts, loop_places, notes_at,
+  opacity_at, open_for_a_friend, open_window, stroke_a_loop,
 }
+import ./links { apple }
 
 with test_tabs
 
@@ -18,8 +19,7 @@ test "the dough outlasts a reload, and a copied link gives it to a friend" {
 
   tab.click("Copy link")
   expect tab.is_visible("Copied a link to this dough.")
-  copied = tab.copied() else ""
-  friend = open_tab("/#{copied.cut('#').1 else ""}", browser: "friend")
+  friend = open_for_a_friend(tab)
   expect notes_at(friend, 400, 0) == ["A4", "G4"]
 }
 
@@ -67,7 +67,7 @@ test "a link's loops wait paused at their starts, and an old link leaves none un
   stroke_a_loop(tab, -200, 200, 4s, 8)
   wait(1s)
   tab.click("Copy link")
-  friend = open_tab("/#{(tab.copied() else "").cut('#').1 else ""}", browser: "friend")
+  friend = open_for_a_friend(tab)
   tab.reload()
   wait(2s)
   starts = [(-220, 0), (120, 0), (-200, 0)]
@@ -81,24 +81,24 @@ test "a link's loops wait paused at their starts, and an old link leaves none un
   expect loop_places(friend)[2] == (100, 0) and loop_counts(friend) == ["1", "1", "1"]
   expect lit_keys(friend) == ["C4", "A4"]
 
-  friend.visit("/#n700.60_n600.67_n700.76_n500.74_n700.69_n800.64")
+  friend.visit("/#{apple}")
   expect laps(friend) == [] and lit_keys(friend) == []
   friend.click("Undo")
   expect loop_places(friend) == starts and loop_counts(friend) == ["1", "1", "1"]
 }
 
 test "a link replaces even a loop that's just like its own, in the same step as its dough" {
-  sweep = "_l-100.0" + ".10.0".repeat(20)
-  tab = open_window(1280, 800, address: "/#n700.60{sweep}")
+  moving = "_l-100.0" + ".10.0".repeat(20)
+  tab = open_window(1280, 800, address: "/#n700.60{moving}")
   tab.click("Play loops")
   wait(500ms)
-  tab.visit("/#n700.62{sweep}_l0.50")
+  tab.visit("/#n700.62{moving}_l0.50")
   wait(500ms)
   expect loop_places(tab) == [(-100, 0), (0, 50)] and loop_counts(tab) == []
 
   tab.click("Play loops")
   wait(500ms)
-  expect is_near(loop_places(tab)[0], -50) and lit_keys(tab) == ["D4"]
+  expect are_at(tab, [(-50, 0), (0, 50)], within: 2) and lit_keys(tab) == ["D4"]
   tab.click("Undo")
   expect loop_places(tab) == [(-100, 0)] and lit_keys(tab) == ["C4"]
 }

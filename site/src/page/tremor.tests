@@ -1,7 +1,7 @@
 // A hand that holds still to listen isn't quite still.
 import test_tabs { BrowserTab, css }
 import ../dough/sheet { Sheet }
-import ./hands { batch_in, count, drag, hold, notes_at, open_window, point }
+import ./hands { Hand, batch_in, count, drag, hold, notes_at, open_window, point, put_down }
 
 with test_tabs
 
@@ -53,19 +53,19 @@ test "a hand that slips back doesn't close the tear that it has just made" {
   expect count(tab) == layers
 }
 
-type Hand = mouse | finger | keyboard
-
 // Presses at the table's middle, goes along that row through these columns, and lets go.
 fn pull_with(tab: BrowserTab, hand: Hand, columns: [Int]) {
+  put_down(tab, hand)
   match hand {
-    :mouse => pull_along(tab, [0] + columns)
+    :mouse => {
+      for x in columns { point(tab, x, 0) }
+      tab.pointer_up()
+    }
     :finger => {
-      tab.finger_down(css("#hands"), 0.0, 0.0)
       for x in columns { tab.finger_move(css("#hands"), F64(x), 0.0) }
       tab.finger_up()
     }
     :keyboard => {
-      tab.press_in("The dough", "space")
       var here = 0
       for x in columns {
         for _ in 0..(x - here).abs() {
