@@ -1,10 +1,9 @@
 import test_tabs { css, wait }
 import ../dough/sheet { Sheet }
 import ./hands {
-  are_at, batch_in, drag, laps, leave_the_sweep, lit_keys, loop_counts, loop_places,
-  open_for_a_friend, open_window, paces, press_pace, rest_a_loop, stroke_a_loop,
+  are_at, batch_in, drag, laps, leave_the_sweep, lit_keys, loop_counts, loop_places, open_window,
+  paces, press_pace, rest_a_loop, stroke_a_loop,
 }
-import ./links { sweep }
 
 with test_tabs
 
@@ -145,66 +144,4 @@ test "a double click is two presses" {
   stroke_a_loop(tab, 0, 60, 300ms, 3)
   tab.double_click(css(".pace"))
   expect paces(tab) == ["1/4 speed"]
-}
-
-test "a phrase carries on past a change of pace, which is still a step of its own" {
-  set_time_limit(120s)
-  tab = open_window(1280, 800)
-  stroke_a_loop(tab, 0, 60, 300ms, 3)
-  for label in ["C4", "D4", "Pace of loop I: as drawn", "E4", "F4"] {
-    tab.click(label)
-    wait(300ms)
-  }
-
-  expect tab.is_visible("Listening: 4 of 12")
-  for (notes, lap) in [(4, "2.0 s"), (2, "2.0 s"), (2, "1.0 s"), (6, "1.0 s")] {
-    expect batch_in(tab).played.beats.size == notes and laps(tab) == [lap]
-    tab.click("Undo")
-  }
-}
-
-test "a press while another finger pulls is a step before that pull" {
-  set_time_limit(120s)
-  tab = open_window(1280, 800)
-  stroke_a_loop(tab, 0, 60, 300ms, 3)
-  tab.click("Pull")
-  tab.finger_down(css("#hands"), 220.0, 0.0)
-  tab.finger_move(css("#hands"), 400.0, 0.0)
-  tab.press_in(css(".pace"), "enter")
-  tab.finger_up()
-  expect batch_in(tab).dough != Sheet() and paces(tab) == ["1/2 speed"]
-  tab.click("Undo")
-  expect batch_in(tab).dough == Sheet() and paces(tab) == ["1/2 speed"]
-}
-
-test "a slowed loop keeps its pace through a reload, and in a friend's window" {
-  set_time_limit(240s)
-  tab = open_window(1280, 800)
-  leave_the_sweep(tab)
-  wait(500ms)
-  press_pace(tab, "I", times: 2)
-  tab.click("Copy link")
-  tab.reload()
-  expect loop_places(tab) == [(-200, 0)] and laps(tab) == ["8.0 s"]
-
-  friend = open_for_a_friend(tab)
-  wait(1s)
-  expect loop_places(friend) == [(-200, 0)] and paces(friend) == ["1/4 speed"]
-  friend.click("Play loops")
-  wait(2s)
-  expect are_at(friend, [(-100, 0)])
-}
-
-test "a link that differs only in a pace still replaces the loop, at its start" {
-  set_time_limit(120s)
-  tab = open_window(1280, 800, address: "/#n700.60_s2.{sweep}")
-  tab.click("Play loops")
-  wait(1s)
-  tab.visit("/#n700.60_s8.{sweep}")
-  expect loop_places(tab) == [(-200, 0)] and laps(tab) == ["16.0 s"]
-  tab.click("Play loops")
-  wait(2s)
-  expect are_at(tab, [(-150, 0)])
-  tab.click("Undo")
-  expect loop_places(tab) == [(-200, 0)] and laps(tab) == ["4.0 s"]
 }

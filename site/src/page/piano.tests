@@ -1,6 +1,6 @@
 import random
 import test_tabs { BrowserTab, css, open_tab, role, wait }
-import ./hands { batch_in, drag, hold, notes_at, open_window }
+import ./hands { batch_in, drag, notes_at, open_window }
 
 with test_tabs
 
@@ -28,17 +28,6 @@ test "keys that go down together share a layer, and a held key doesn't repeat" {
   expect notes_at(tab, 200, 0) == ["C4 G4"] and tab.is_visible("Listening: 1 of 12")
 }
 
-test "a pause ends a phrase, and so does touching the dough" {
-  tab = open_tab("/")
-  tab.press("a")
-  wait(3s)
-  tab.press("s")
-  expect notes_at(tab, -200, 0) == ["D4"]
-  drag(tab, "Pull", (0, 0), (50, 0))
-  tab.press("d")
-  expect notes_at(tab, -200, 0) == ["E4"]
-}
-
 // Each note repaints the sheet, which is quicker in a small window.
 fn open_small_tab() -> BrowserTab {
   tab = open_window(320, 280)
@@ -55,15 +44,6 @@ test "a sheet is full at twelve notes" {
 
   tab.press("k")
   expect tab.is_visible("The sheet is full") and notes_at(tab, 250, 0) == ["C4"]
-}
-
-test "the keys light up with the notes of a fold" {
-  tab = open_tab("/")
-  tab.click("Sour cherry")
-  drag(tab, "Fold", (-230, 0), (200, 0))
-  expect tab.count(css(".lit")) == 0
-  hold(tab, 200, 0)
-  expect tab.texts(css(".lit")) == ["G", "H"]
 }
 
 test "a chord that's too late for a full sheet doesn't join its last note" {

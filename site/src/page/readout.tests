@@ -1,8 +1,43 @@
-import test_tabs { BrowserTab, css, wait }
+import test_tabs { BrowserTab, css, open_tab, wait }
 import ./hands { count, drag, hold, is_inside, notes_at, open_window, point }
 import ./links { folds }
 
 with test_tabs
+
+test "the readout gives a stretched moment's own time and thickness" {
+  tab = open_tab("/")
+
+  // Half a reach behind the hand, a tug of 20 mm moves the dough 10 mm, and thins it by a sixth.
+  drag(tab, "Pull", (110, 0), (130, 0))
+  point(tab, 10, 0)
+  expect tab.texts(css("#readout li")) == ["D5 at 2.00 s 1.67 mm slowed"]
+}
+
+test "the readout follows a moment as it's pulled thin, and folded onto another" {
+  tab = open_tab("/")
+  drag(tab, "Pull", (220, 0), (420, 0))
+  point(tab, 170, 0)
+  expect tab.texts(css("#readout li")) == ["A4 at 2.90 s 0.69 mm airy"]
+  drag(tab, "Fold", (170, 0), (-220, 0))
+  expect notes_at(tab, -220, 0) == ["A4", "C4"]
+
+  tab.click("Sour cherry")
+  drag(tab, "Pull", (-220, 0), (-420, 0))
+  point(tab, -150, 0)
+  expect tab.texts(css("#readout li")) == ["D4 at 1.25 s 0.77 mm airy"]
+}
+
+test "the readout says when dough is bunched, and when it's about to tear" {
+  (from, to, x, said) = each(
+    (0, 100, 200, "A4 at 3.09 s 4.01 mm bunched"),
+    (220, 540, 370, "E4 at 3.21 s 0.29 mm about to tear"),
+  )
+  tab = open_window(1280, 800)
+  drag(tab, "Pull", (from, 0), (to, 0))
+  wait(1s)
+  point(tab, x, 0)
+  expect tab.texts(css("#readout li")) == [said]
+}
 
 fn expect_to_show_it_all(tab: BrowserTab) {
   readout = tab.bounding_box(css("#readout"))
@@ -40,16 +75,4 @@ test "sixteen layers of four-note chords all show, and don't move the table" {
 
   cloth = tab.bounding_box(css("#table"))
   expect notes_at(tab, 200, 200) == [] and tab.bounding_box(css("#table")) == cloth
-}
-
-test "the readout says when dough is bunched, and when it's about to tear" {
-  (from, to, x, said) = each(
-    (0, 100, 200, "A4 at 3.09 s 4.01 mm bunched"),
-    (220, 540, 370, "E4 at 3.21 s 0.29 mm about to tear"),
-  )
-  tab = open_window(1280, 800)
-  drag(tab, "Pull", (from, 0), (to, 0))
-  wait(1s)
-  point(tab, x, 0)
-  expect tab.texts(css("#readout li")) == [said]
 }

@@ -2,10 +2,11 @@ import random
 import test_tabs { css, open_tab, wait }
 import ../music/pitch
 import ./hands {
-  are_at, batch_in, drag, laps, leave_two_drones, lit_keys, loop_counts, loop_places, notes_at,
-  opacity_at, open_for_a_friend, open_window, stroke_a_loop,
+  are_at, batch_in, drag, laps, leave_the_sweep, leave_two_drones, lit_keys, loop_counts,
+  loop_places, notes_at, opacity_at, open_for_a_friend, open_window, paces, press_pace,
+  stroke_a_loop,
 }
-import ./links { apple }
+import ./links { apple, sweep }
 
 with test_tabs
 
@@ -109,4 +110,36 @@ test "a link with seven loops is refused, and mine play on" {
   tab.visit("/#n700.60" + "_l0.0".repeat(7))
   expect tab.is_visible("That link's dough couldn't be read. It may have been cut short.")
   expect loop_counts(tab) == ["1", "1"] and batch_in(tab).loops.all().size == 2
+}
+
+test "a slowed loop keeps its pace through a reload, and in a friend's window" {
+  set_time_limit(240s)
+  tab = open_window(1280, 800)
+  leave_the_sweep(tab)
+  wait(500ms)
+  press_pace(tab, "I", times: 2)
+  tab.click("Copy link")
+  tab.reload()
+  expect loop_places(tab) == [(-200, 0)] and laps(tab) == ["8.0 s"]
+
+  friend = open_for_a_friend(tab)
+  wait(1s)
+  expect loop_places(friend) == [(-200, 0)] and paces(friend) == ["1/4 speed"]
+  friend.click("Play loops")
+  wait(2s)
+  expect are_at(friend, [(-100, 0)])
+}
+
+test "a link that differs only in a pace still replaces the loop, at its start" {
+  set_time_limit(120s)
+  tab = open_window(1280, 800, address: "/#n700.60_s2.{sweep}")
+  tab.click("Play loops")
+  wait(1s)
+  tab.visit("/#n700.60_s8.{sweep}")
+  expect loop_places(tab) == [(-200, 0)] and laps(tab) == ["16.0 s"]
+  tab.click("Play loops")
+  wait(2s)
+  expect are_at(tab, [(-150, 0)])
+  tab.click("Undo")
+  expect loop_places(tab) == [(-200, 0)] and laps(tab) == ["4.0 s"]
 }
