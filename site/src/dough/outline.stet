@@ -63,6 +63,8 @@ fn around(moves: [Move]) -> List<Fence> {
 }
 
 fn around_fresh_dough() -> List<Fence> {
+  // These are half of the fresh sheet's length and width, in microns. They're written out, as they
+  // are in `spreads_to`, so that a slip in fresh.stet can't change the claim too.
   claim every fence in result {
     fence.limit >= fence.across.abs() * 270_000 + fence.down.abs() * 160_000
   }

@@ -6,7 +6,7 @@ import ./fresh
 import ./places { Point, Spot, in_mm, microns_per_mm }
 import ./tug { Tug }
 
-part history
+part many_moves
 
 // Dough that gets thinner than this, a quarter of a millimeter, tears.
 pub const tearing_limit = fresh.nanometers_per_mm / 4

@@ -52,7 +52,8 @@ test "times that are out of order still make a route" {
   expect route_of([(500, 0, 0), (2000, 9, 0), (400, 20, 0)], 300).lap() == 1400
 }
 
-// The ticket's words, with every sighting to hand.
+// README.md's rules for making a loop and for its lap, worked out with every sighting to hand. It
+// shares no code with Stroke, so that one slip can't change both.
 fn plain_route(seen: [Sighting], lifted: Int) -> List<(Int, Int)> {
   (pressed, start_x, start_y) = seen[0]
   counted = seen.filter(it => it.0 - pressed <= 30_000)

@@ -8,7 +8,8 @@ fn sweep() -> Route {
   Route { spots: List.filled_by(11, i => Spot { x: 10 * i, y: 0 }) }
 }
 
-// The ticket's words: each press halves a loop's speed, and the fourth restores it.
+// Each press halves a loop's speed, and the fourth restores it. This doesn't use Pace, so that one
+// slip can't change both.
 fn plain_speed(presses: Int) -> F64 { [1.0, 0.5, 0.25, 0.125][presses % 4] }
 
 // Every loop has the same path, so only its seat tells it from the others.

@@ -2,6 +2,9 @@
 //
 // A `ply` names one layer of the whole sheet. It has a binary digit for each fold, from the latest
 // back, which is 1 if that fold turned the layer over.
+//
+// The fresh sheet reaches 270_000 microns to each side of the table's middle, and 160_000 above and
+// below it. Those are written out here, so that a slip in fresh.stet can't change the claims too.
 part of sheet
 
 // Where the bit of this ply that's at `point` was before the move.
