@@ -45,13 +45,13 @@ b { white-space: nowrap; }
 .crowded li { grid-template-columns: var(--slice-width) 1fr; }
 .crowded .detail { display: none; }
 
-/* There's room for two columns of chords, so past eight layers the rows are half as high. */
 .crowded.chords { --slice-width: 1.4rem; }
 .crowded.chords b { font-size: 0.75rem; }
 .crowded.chords .slice { grid-row: auto; }
-.crowded.chords:has(li:nth-child(9)) { grid-template-rows: repeat(8, auto); }
-.crowded.chords:has(li:nth-child(9)) li { height: 0.9rem; min-height: 0; }
-.crowded.chords:has(li:nth-child(9)) .slice { max-height: 0.75rem; }
+
+.crowded.packed { grid-template-rows: repeat(8, auto); }
+.crowded.packed li { height: 0.9rem; min-height: 0; }
+.crowded.packed .slice { max-height: 0.75rem; }
 
 @container (max-width: 21rem) {
   ol, .crowded { --slice-width: 1.4rem; --detail-size: 0.75rem; }

@@ -10,6 +10,9 @@ import ./mix
 // With more layers than this, there's only room for their notes.
 const most_in_full = 4
 
+// There's room for just two columns of chords, so with more than this, their rows are half as high.
+const most_chords_at_full_height = 8
+
 table feel(microns: Int) -> Str {
   0..=349     => "about to tear"
   350..=999   => "airy"
@@ -22,6 +25,8 @@ fn millimeters(thickness: Int) -> F64 { F64(thickness) / F64(fresh.nanometers_pe
 
 // It goes by the whole phrase, so that the list keeps its shape as a finger slides.
 live has_chords = history.played.beats.any(it => it.pitches.size > 1)
+live is_crowded = mix.beneath.size > most_in_full
+live is_packed = @has_chords and mix.beneath.size > most_chords_at_full_height
 
 pub view Readout() {
   <section id="readout">
@@ -34,7 +39,7 @@ pub view Readout() {
         "Bare cloth, and silence. Dough tears below {millimeters(sheet.tearing_limit).to_fixed(2)} mm."
       </p>
     }
-    <ol class.crowded={mix.beneath.size > most_in_full} class.chords={@has_chords}>
+    <ol class.chords={@has_chords} class.crowded={@is_crowded} class.packed={@is_packed}>
       for i, layer in mix.beneath.reversed() key i { <Layer layer={layer}/> }
     </ol>
   </section>
