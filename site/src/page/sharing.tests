@@ -2,7 +2,7 @@ import random
 import test_tabs { css, open_tab, wait }
 import ../music/pitch
 import ./hands {
-  are_at, batch_in, drag, laps, leave_the_sweep, leave_two_drones, lit_keys, loop_counts,
+  are_at, batch_in, count, drag, laps, leave_the_sweep, leave_two_drones, lit_keys, loop_counts,
   loop_places, notes_at, opacity_at, open_for_a_friend, open_window, paces, press_pace,
   stroke_a_loop,
 }
@@ -142,4 +142,13 @@ test "a link that differs only in a pace still replaces the loop, at its start" 
   expect are_at(tab, [(-150, 0)])
   tab.click("Undo")
   expect loop_places(tab) == [(-200, 0)] and laps(tab) == ["4.0 s"]
+}
+
+test "README.md's example runs as it's shown" {
+  tab = open_tab("/#{apple}_p220.0{".20.0".repeat(10)}_f170.0.0.0_l0.0")
+  expect count(tab) == "2 layers" and loop_places(tab) == [(0, 0)]
+  expect tab.texts(css("#readout li"))
+    == ["A4 at 2.90 s 0.69 mm airy", "D5 at 2.00 s 2.00 mm plain"]
+  tab.click("Play loops")
+  expect loop_counts(tab) == ["2"] and lit_keys(tab) == ["A4", "D5"]
 }
