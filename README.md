@@ -230,7 +230,8 @@ how closely the tests look.
 - **Loops.** Their places are rounded to the right millimeter, they glide evenly, and links give back
   random paths at every pace. One is followed for ten minutes of simulated time, mostly in a hidden
   window. On the built page, they go on in a hidden tab with every timer stopped, and laps of 48 seconds
-  and 4 minutes come in within half a second for up to twelve minutes.
+  and 4 minutes come in within half a second for up to twelve minutes. The very first lap also waits
+  for the sound to start, which for six loops on folded dough can take slightly longer than that.
 - **Keeping up.** Six loops never wait a tenth of a second on the most worked sheet, while no hand is on
   it. Drifting adds less than that to a loop's wait, on sheets of up to 1,994 moves. A pull past 200
   moves waits at most three times as long for a picture as its neighbors. Copy link is right after
